@@ -1,0 +1,22 @@
+// Short ways to write braids in tests.
+import ./braid { Crossing, Dog, Pass }
+
+// Reads a braid such as "1 -3". The gaps count from 1, and a minus puts the right leash on top.
+pub fn braid_of(text: Str) -> List<Crossing> {
+  text.words().list().map(word => {
+    number = word.to_int() else panic("a crossing is a number")
+    Crossing { gap: number.abs() - 1, is_left_over: number > 0 }
+  })
+}
+
+// Writes "A/B" for Alfie over Biscuit.
+pub fn spelled(passes: [Pass]) -> Text {
+  passes.map(pass => "{pass.over.initial}/{pass.under.initial}").join(" ")
+}
+
+pub fn initials(dogs: [Dog]) -> Text { dogs.map(dog => dog.initial).join("") }
+
+// The calls that undo a braid by going back the way it came.
+pub fn retraced(braid: [Crossing]) -> List<Crossing> {
+  braid.reversed().map(crossing => crossing.opposite())
+}
