@@ -1,5 +1,6 @@
 // Short ways to write braids in tests.
 import ./braid { Crossing, Dog, Pass }
+import ./trio { Trio, trio_of }
 
 // Reads a braid such as "1 -3". The gaps count from 1, and a minus puts the right leash on top.
 pub fn braid_of(text: Str) -> List<Crossing> {
@@ -19,4 +20,9 @@ pub fn initials(dogs: [Dog]) -> Text { dogs.map(dog => dog.initial).join("") }
 // The calls that undo a braid by going back the way it came.
 pub fn retraced(braid: [Crossing]) -> List<Crossing> {
   braid.reversed().map(crossing => crossing.opposite())
+}
+
+// Reads a trio such as "ACF".
+pub fn trio_named(text: Str) -> Trio {
+  trio_of(Dog.all.filter(dog => text.contains(dog.initial))) else panic("a trio has three initials")
 }
