@@ -1,0 +1,84 @@
+// Decides whether a braid is really untangled, by its Dynnikov coordinates.
+//
+// Picture a rubber band around each leash, which is dragged along as the leashes cross. Two numbers
+// for each lane say how the bands are stretched, and they're back at rest exactly when the braid
+// could be shaken straight. See Dehornoy, "Efficient solutions to the braid isotopy problem"
+// (2008). The numbers can grow exponentially, so they're big integers, and there's no limit on
+// calls.
+import big { Integer }
+import ./braid { Crossing }
+import ./moves { Move, is_slide, straightens }
+
+part proofs/judge
+
+data Stretch { x: Integer, y: Integer }
+
+pub fn is_untangled(braid: [Crossing]) -> Bool {
+  claim result == ends_at_rest(braid)
+
+  var lanes = List.filled(6, Stretch { x: Integer.from_int(0), y: Integer.from_int(1) })
+  for at, crossing in braid {
+    invariant lanes.size == 6 and lanes.map(exact) == stretched(at_rest(), braid[..at])
+
+    (left, right) = cross(lanes[crossing.gap], lanes[crossing.gap + 1], crossing.is_left_over)
+    lanes[crossing.gap] = left
+    lanes[crossing.gap + 1] = right
+  }
+
+  lanes.all(lane => lane.x.to_int() == 0 and lane.y.to_int() == 1)
+}
+
+// Whatever can be worked straight is judged to be untangled, however long the way there.
+pub proof fn every_real_untangling_counts(moves: [Move], braid: [Crossing]) {
+  require straightens(moves, braid)
+  claim ends_at_rest(braid)
+
+  if moves.first() is some(move) {
+    move_changes_nothing(move)
+    every_real_untangling_counts(moves[1..], move.above + move.to + move.below)
+  }
+}
+
+fn cross(left: Stretch, right: Stretch, is_left_over: Bool) -> (Stretch, Stretch) {
+  claim (exact(result.0), exact(result.1)) == crossed(exact(left), exact(right), is_left_over)
+
+  if is_left_over { return cross_over(left, right) }
+  (new_left, new_right) = cross_over(mirrored(left), mirrored(right))
+  (mirrored(new_left), mirrored(new_right))
+}
+
+fn cross_over(left: Stretch, right: Stretch) -> (Stretch, Stretch) {
+  claim (exact(result.0), exact(result.1)) == crossed(exact(left), exact(right), true)
+
+  slack = left.x.sub(below_zero(left.y)).sub(right.x).add(above_zero(right.y))
+  new_left = Stretch {
+    x: left.x.add(above_zero(left.y)).add(above_zero(above_zero(right.y).sub(slack))),
+    y: right.y.sub(above_zero(slack)),
+  }
+
+  new_right = Stretch {
+    x: right.x.add(below_zero(right.y)).add(below_zero(below_zero(left.y).add(slack))),
+    y: left.y.add(above_zero(slack)),
+  }
+
+  (new_left, new_right)
+}
+
+fn mirrored(lane: Stretch) -> Stretch { Stretch { x: lane.x.neg(), y: lane.y } }
+
+fn above_zero(n: Integer) -> Integer {
+  claim result.value() == max(n.value(), 0)
+
+  if n.sign() > 0 { n } else { Integer.from_int(0) }
+}
+
+fn below_zero(n: Integer) -> Integer {
+  claim result.value() == min(n.value(), 0)
+
+  if n.sign() < 0 { n } else { Integer.from_int(0) }
+}
+
+pub spec fn ends_at_rest(braid: [Crossing]) -> Bool {
+  opaque
+  stretched(at_rest(), braid) == at_rest()
+}
