@@ -1,0 +1,29 @@
+// Finds crossings that would simply lift off each other.
+import ./braid { Crossing }
+
+// Whether two crossings undo each other, with nothing between them that holds either leash.
+pub spec fn lift_off(braid: [Crossing], upper: Int, lower: Int) -> Bool {
+  0 <= upper < lower < braid.size
+    and braid[upper].gap == braid[lower].gap
+    and braid[upper].is_left_over != braid[lower].is_left_over
+    and every between in upper + 1..lower { (braid[between].gap - braid[lower].gap).abs() >= 2 }
+}
+
+pub spec fn is_snug(braid: [Crossing]) -> Bool {
+  every lower in 0..braid.size {
+    every upper in 0..lower { not lift_off(braid, upper, lower) }
+  }
+}
+
+// The position of the earlier crossing that the one at `lower` undoes, if there is one.
+pub fn undone_by(braid: [Crossing], lower: Int) -> Int? {
+  require 0 <= lower < braid.size
+  claim if result is some(upper) { lift_off(braid, upper, lower) }
+  claim if result is none {
+    every upper in 0..lower { not lift_off(braid, upper, lower) }
+  }
+
+  crossing = braid[lower]
+  nearest = try braid[..lower].find_last_where(other => (other.gap - crossing.gap).abs() < 2)
+  if braid[nearest] == crossing.opposite() { nearest } else { none }
+}

@@ -1,0 +1,43 @@
+// Makes the tangles. A walk and a number give everyone the same one, so it can be shared by a link.
+import random
+import ./braid { Crossing }
+import ./slack { is_snug, lift_off, undone_by }
+
+// `par` is how many peeks a player may take and still earn every bone.
+pub table Walk | title: Str  | crossings: Size | par: Size {
+  stroll       | "Stroll"    | 5               | 4
+  walkies      | "Walkies"   | 8               | 6
+  zoomies      | "Zoomies"   | 11              | 7
+  squirrel     | "Squirrel!" | 14              | 8
+}
+
+pub data Puzzle { walk: Walk, number: Int }
+
+pub fn Puzzle.tangle(self) -> List<Crossing> {
+  claim result.size == @walk.crossings
+  claim is_snug(result)
+
+  var rng = random.stream(@number, Int(@walk))
+  loop {
+    braid = weave(edit rng, @walk.crossings)
+    if ties_in_every_leash(braid) { return braid }
+  }
+}
+
+fn weave(edit rng: random.Rng, size: Size) -> List<Crossing> {
+  claim result.size == size and is_snug(result)
+
+  var braid = List<Crossing>()
+  while braid.size < size {
+    invariant braid.size <= size and is_snug(braid)
+
+    braid.push(Crossing { gap: rng.below(5), is_left_over: rng.below(2) == 0 })
+    if undone_by(braid, braid.size - 1) is not none { _ = braid.pop() }
+  }
+
+  braid
+}
+
+fn ties_in_every_leash(braid: [Crossing]) -> Bool {
+  Set.of(braid.map(crossing => crossing.gap)).size == 5
+}
