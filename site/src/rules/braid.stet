@@ -16,6 +16,10 @@ pub type Lineup = [Dog; 6]
 
 pub const rail_order: Lineup = [:alfie, :biscuit, :coco, :dot, :enzo, :fig]
 
+pub fn Dog.lane_in(self, lanes: [Dog]) -> Int {
+  lanes.find(self) else panic("the dog is in one of the lanes")
+}
+
 // Gap 0 is between lanes 0 and 1.
 pub type Gap = Int where 0 <= it <= 4
 

@@ -1,14 +1,15 @@
 // Makes the tangles. A walk and a number give everyone the same one, so it can be shared by a link.
 import random
 import ./braid { Crossing }
-import ./slack { is_snug, lift_off, undone_by }
+import ./fairness { is_fair }
+import ./slack { is_snug, undone_by }
 
 // `par` is how many peeks a player may take and still earn every bone.
 pub table Walk | title: Str  | crossings: Size | par: Size {
   stroll       | "Stroll"    | 5               | 4
   walkies      | "Walkies"   | 8               | 6
-  zoomies      | "Zoomies"   | 11              | 7
-  squirrel     | "Squirrel!" | 14              | 8
+  zoomies      | "Zoomies"   | 11              | 8
+  squirrel     | "Squirrel!" | 14              | 10
 }
 
 pub data Puzzle { walk: Walk, number: Int }
@@ -20,7 +21,7 @@ pub fn Puzzle.tangle(self) -> List<Crossing> {
   var rng = random.stream(@number, Int(@walk))
   loop {
     braid = weave(edit rng, @walk.crossings)
-    if ties_in_every_leash(braid) { return braid }
+    if ties_in_every_leash(braid) and is_fair(braid) { return braid }
   }
 }
 

@@ -1,0 +1,84 @@
+// Checks that a tangle's views tell the truth about it, and all of the truth.
+import ./braid { Crossing, Dog, Pass, all_crossings, lineup_after }
+import ./judge { is_untangled }
+import ./trio { Trio, add_or_cancel, all_trios }
+
+// One view for each of all_trios.
+type Views = List<List<Pass>>
+
+pub fn is_fair(tangle: [Crossing]) -> Bool {
+  views = all_trios.map(trio => trio.view_of(tangle))
+  for at, trio in all_trios {
+    if not is_taut(trio, views[at]) { return false }
+  }
+
+  crossings_shown(views) == tangle.size and not can_mislead(tangle, views, tangle.size, 0)
+}
+
+// Whether no amount of tugging could leave a view with fewer crossings. The test is from Sabalka,
+// "Geodesics in the braid group on three strands" (2003).
+fn is_taut(trio: Trio, passes: [Pass]) -> Bool {
+  braid = by_place(trio, passes)
+  (leftward, rightward) = (longest_zigzag(braid, true), longest_zigzag(braid, false))
+  leftward == 0 or rightward == 0 or leftward + rightward <= 3
+}
+
+// A view as a braid of three lanes.
+fn by_place(trio: Trio, passes: [Pass]) -> List<Crossing> {
+  var lanes = trio.dogs(), braid = List<Crossing>()
+  for pass in passes {
+    (over, under) = (pass.over.lane_in(lanes), pass.under.lane_in(lanes))
+    braid.push(Crossing { gap: min(over, under), is_left_over: over < under })
+    lanes.swap(over, under)
+  }
+
+  braid
+}
+
+// The longest run of crossings that all turn the given way, and switch gaps each time.
+fn longest_zigzag(braid: [Crossing], is_left_over: Bool) -> Int {
+  var longest = 0, run = 0
+  for at, crossing in braid {
+    if at > 0 and braid[at - 1].gap == crossing.gap { run = 0 }
+    run = if crossing.is_left_over == is_left_over { run + 1 } else { 0 }
+    longest = max(longest, run)
+  }
+
+  longest
+}
+
+// Adds up the crossings of each pair of leashes, as counted in the view that has the most of them.
+fn crossings_shown(views: Views) -> Int {
+  var most = [0; 36]
+  for passes in views {
+    var counts = [0; 36]
+    for pass in passes {
+      pair = 6 * min(Int(pass.over), Int(pass.under)) + max(Int(pass.over), Int(pass.under))
+      counts[pair] += 1
+      most[pair] = max(most[pair], counts[pair])
+    }
+  }
+
+  most.sum()
+}
+
+// Whether this many calls could clear every view and still leave the six leashes tangled.
+fn can_mislead(braid: [Crossing], views: Views, calls_left: Int, last_gap: Int) -> Bool {
+  if crossings_shown(views) > calls_left { return false }
+  if calls_left == 0 { return not is_untangled(braid) }
+
+  lineup = lineup_after(braid)
+
+  // Calls that share no leash can be made in either order, so only one order is tried.
+  all_crossings.filter(call => call.gap >= last_gap - 1).any(call => {
+    can_mislead(braid + [call], after_pass(views, call.pass(lineup)), calls_left - 1, call.gap)
+  })
+}
+
+fn after_pass(take views: Views, pass: Pass) -> Views {
+  for at, trio in all_trios {
+    if trio.sees(pass) { add_or_cancel(edit views[at], pass) }
+  }
+
+  views
+}
