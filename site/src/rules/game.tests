@@ -1,0 +1,50 @@
+import ./notation { braid_of, trio_named }
+
+fn after_calls(calls: Str) -> Game {
+  var game = Game(braid_of("1 2 1 4"), 1)
+  for crossing in braid_of(calls) { game.call(crossing) }
+  game
+}
+
+test "any calls that untangle the leashes win, but not until the hedge drops" {
+  var game = after_calls(each("-4 -1 -2 -1", "-1 -2 -4 -1", "-2 -1 -2 -4", "3 5 -3 -5 -2 -1 -4 -2"))
+  expect game.phase == :hidden and game.bones() == 0
+  game.drop_hedge()
+  expect game.phase == :won and game.bones() == 3
+}
+
+test "a miss can be finished in the open, for one bone" {
+  var game = after_calls("-1 -2 -1 4")
+  game.drop_hedge()
+  game.call(braid_of("-4")[0])
+  expect game.phase == :exposed and game.bones() == 0
+  game.call(braid_of("-4")[0])
+  expect game.phase == :won and game.bones() == 1
+}
+
+test "a peek over par costs a bone, and a repeated one doesn't" {
+  (second, bones) = each(("ABC", 3), ("ABD", 2))
+  var game = after_calls("-4 -1 -2 -1")
+  game.peek(trio_named("ABC"))
+  game.peek(trio_named(second))
+  game.drop_hedge()
+  game.peek(trio_named("DEF"))
+  expect game.bones() == bones
+}
+
+test "calls can be taken back only while the hedge is up" {
+  var game = after_calls("3 -5")
+  game.take_back()
+  expect game.calls == braid_of("3")
+  game.drop_hedge()
+  game.take_back()
+  game.take_all_back()
+  expect game.calls == braid_of("3")
+}
+
+test "taking every call back keeps the peeks" {
+  var game = after_calls("3 -5")
+  game.peek(trio_named("ABC"))
+  game.take_all_back()
+  expect game.calls.is_empty() and game.peeks.size == 1
+}
