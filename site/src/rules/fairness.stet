@@ -71,7 +71,7 @@ fn can_mislead(braid: [Crossing], views: Views, calls_left: Int, last_gap: Int) 
 
   // Calls that share no leash can be made in either order, so only one order is tried.
   all_crossings.filter(call => call.gap >= last_gap - 1).any(call => {
-    can_mislead(braid + [call], after_pass(views, call.pass(lineup)), calls_left - 1, call.gap)
+    can_mislead(braid + [call], after_pass(copy views, call.pass(lineup)), calls_left - 1, call.gap)
   })
 }
 
