@@ -1,0 +1,60 @@
+// Draws a braid, whether it's the one in the park or a view of three leashes.
+import ../rules/braid { Dog }
+import ./knots { Knot, lane_at, mix }
+
+const points_in_a_knot = 20
+
+// Where the lanes run. They may spread out on their way down, which looks like perspective.
+pub data Lanes { middle: F64, top: F64, bottom: F64, top_spacing: F64, bottom_spacing: F64 }
+
+pub fn Lanes.x_at(self, lane: F64, lane_count: Int, y: F64) -> F64 {
+  spacing = mix(@top_spacing, @bottom_spacing, (y - @top) / (@bottom - @top))
+  @middle + (lane - F64(lane_count - 1) / 2.0) * spacing
+}
+
+// `dogs` is the order of the leashes at the top.
+pub data Weave { lanes: Lanes, dogs: List<Dog>, knots: List<Knot> }
+
+pub fn Weave.x_at(self, dog: Dog, y: F64) -> F64 {
+  @lanes.x_at(lane_at(@dogs, @knots, dog, y), @dogs.size, y)
+}
+
+fn Weave.path_through(self, dog: Dog, heights: [F64]) -> Text {
+  "M" + heights.map(y => "{@x_at(dog, y).to_fixed(1)},{y.to_fixed(1)}").join(" ")
+}
+
+fn Weave.leash_path(self, dog: Dog) -> Text {
+  own_knots = @knots.filter(knot => knot.pass.over == dog or knot.pass.under == dog)
+  heights = own_knots.flat_map(knot => heights_in(knot, 0)) + [@lanes.top, @lanes.bottom]
+  @path_through(dog, heights.sorted())
+}
+
+// Evenly spaced heights through a knot, without the first and last `margin` of them.
+fn heights_in(knot: Knot, margin: Int) -> List<F64> {
+  List.filled_by(
+    points_in_a_knot + 1 - 2 * margin,
+    n => knot.y_at(F64(margin + n) / F64(points_in_a_knot)),
+  )
+}
+
+pub view Leashes(weave: Weave) {
+  <g class="leashes">
+    for dog in weave.dogs key dog {
+      <g class="leash dog-{dog.name}"><Strap path={weave.leash_path(dog)}/></g>
+    }
+
+    // At each knot, a strip of the background is painted over both leashes, and the upper one is
+    // drawn across it again.
+    for at, knot in weave.knots key at {
+      <g class="bridge dog-{knot.pass.over.name}">
+        <path class="clearing" d={weave.path_through(knot.pass.over, heights_in(knot, 5))}/>
+        <Strap path={weave.path_through(knot.pass.over, heights_in(knot, 4))}/>
+      </g>
+    }
+  </g>
+}
+
+view Strap(path: Str) {
+  <path class="edge" d={path}/>
+  <path class="strap" d={path}/>
+}
