@@ -3,6 +3,9 @@
 @palette { color: #2c6b3f; gray: warm }
 
 :root {
+  --background: light-dark(#f7f1e1, #171d17);
+  --card: light-dark(#fffdf6, #232a22);
+  --font-size: 15px;
   --ink: #33261f;
   --lawn: #cbe59a;
   --paper: #fffdf6;

@@ -1,19 +1,53 @@
 // The picture of the park.
+import math { pi }
 import ./drawing/dogs { SittingDog }
+import ./drawing/hedge { Hedge }
+import ./drawing/knots { lane_at }
 import ./drawing/leashes { Leashes, Weave }
 import ./drawing/scenery
+import ./drawing/scenes
+import ./round
 import ./rules/braid { Dog }
+import ./stage
 
-pub view Park(weave: Weave) {
-  <svg class="park" viewBox="0 0 {scenery.width} {scenery.height}" role="img" aria-label="The park">
+const nose_y = 582.0
+const jump_height = 58.0
+
+pub view Park() {
+  live names = round.lineup.map(dog => dog.title).join(", ")
+
+  <svg
+    class="park"
+    viewBox="0 0 {scenery.width} {scenery.height}"
+    role="img"
+    aria-label="From left to right: {@names}"
+  >
     <scenery.Backdrop/>
-    <Leashes weave={weave}/>
+    <Leashes weave={scenes.above_hedge()}/>
+    <g class="braid"><Leashes weave={stage.weave}/></g>
     <scenery.Tags/>
-    for dog in Dog.all key dog {
-      <g transform="translate({weave.x_at(dog, scenery.lanes.bottom)} 582)">
-        <SittingDog dog={dog} is_happy={false}/>
-        <text class="name" y="99">{dog.title}</text>
-      </g>
-    }
+    <Hedge crossings={round.game.tangle.size}/>
+    for dog in stage.weave.back_to_front() key dog { <DogOnLeash dog={dog}/> }
   </svg>
+}
+
+view DogOnLeash(dog: Dog) {
+  live x = stage.weave.x_at(dog, scenery.lanes.bottom)
+  live lift = lift_of(dog, stage.weave)
+
+  <g
+    class="dog"
+    data-dog={dog.name}
+    transform="translate({@x.to_fixed(1)} {(nose_y - @lift).to_fixed(1)})"
+  >
+    <SittingDog dog={dog} is_happy={@lift > 1.0}/>
+    if @lift <= 1.0 { <text class="name" y="99">{dog.title}</text> }
+  </g>
+}
+
+// A dog is in the air while it's between two lanes, if it's the one that's going over.
+fn lift_of(dog: Dog, weave: Weave) -> F64 {
+  if not weave.is_going_over(dog) { return 0.0 }
+  lane = lane_at(weave.dogs, weave.knots, dog, scenery.lanes.bottom)
+  jump_height * (pi * lane).sin().abs()
 }

@@ -11,9 +11,9 @@ pub data Knot { id: Int, pass: Pass, way: F64, top: F64, bottom: F64, pull: F64 
 // The heights between which knots are spread. They start at the top, in rows of equal height.
 pub data Band { top: F64, bottom: F64, tallest_row: F64 = 1000.0 }
 
-// Gives each pass an id, counting up from `first_id`.
-pub fn numbered(passes: [Pass], first_id: Int = 0) -> List<(Int, Pass)> {
-  List.filled_by(passes.size, at => (first_id + at, passes[at]))
+// Gives each pass an id, by which its knot is known from one picture to the next.
+pub fn numbered(passes: [Pass]) -> List<(Int, Pass)> {
+  List.filled_by(passes.size, at => (at, passes[at]))
 }
 
 // Puts each pass in the highest row that's below its leashes' earlier knots.

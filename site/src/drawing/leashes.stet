@@ -7,9 +7,23 @@ const points_in_a_knot = 20
 // Where the lanes run. They may spread out on their way down, which looks like perspective.
 pub data Lanes { middle: F64, top: F64, bottom: F64, top_spacing: F64, bottom_spacing: F64 }
 
+fn Lanes.spacing_at(self, y: F64) -> F64 {
+  mix(@top_spacing, @bottom_spacing, (y - @top) / (@bottom - @top))
+}
+
 pub fn Lanes.x_at(self, lane: F64, lane_count: Int, y: F64) -> F64 {
-  spacing = mix(@top_spacing, @bottom_spacing, (y - @top) / (@bottom - @top))
-  @middle + (lane - F64(lane_count - 1) / 2.0) * spacing
+  @middle + (lane - F64(lane_count - 1) / 2.0) * @spacing_at(y)
+}
+
+// The part of these lanes that's between two heights.
+pub fn Lanes.between(self, top: F64, bottom: F64) -> Lanes {
+  Lanes {
+    middle: @middle,
+    top,
+    bottom,
+    top_spacing: @spacing_at(top),
+    bottom_spacing: @spacing_at(bottom),
+  }
 }
 
 // `dogs` is the order of the leashes at the top.
@@ -17,6 +31,13 @@ pub data Weave { lanes: Lanes, dogs: List<Dog>, knots: List<Knot> }
 
 pub fn Weave.x_at(self, dog: Dog, y: F64) -> F64 {
   @lanes.x_at(lane_at(@dogs, @knots, dog, y), @dogs.size, y)
+}
+
+// The dogs in the order to draw them, which puts one that's partway over another on top of it.
+pub fn Weave.back_to_front(self) -> List<Dog> { @dogs.sorted_by(dog => @is_going_over(dog)) }
+
+pub fn Weave.is_going_over(self, dog: Dog) -> Bool {
+  @knots.any(knot => knot.pass.over == dog and knot.pull < 1.0)
 }
 
 fn Weave.path_through(self, dog: Dog, heights: [F64]) -> Text {
@@ -39,7 +60,7 @@ fn heights_in(knot: Knot, margin: Int) -> List<F64> {
 
 pub view Leashes(weave: Weave) {
   <g class="leashes">
-    for dog in weave.dogs key dog {
+    for dog in weave.back_to_front() key dog {
       <g class="leash dog-{dog.name}"><Strap path={weave.leash_path(dog)}/></g>
     }
 

@@ -42,6 +42,14 @@ pub fn Crossing.pass(self, lineup: Lineup) -> Pass {
   if @is_left_over { Pass { over: left, under: right } } else { Pass { over: right, under: left } }
 }
 
+// Sends the dog in this lane over its neighbor. It's none if there's nobody on that side.
+pub fn jump_from(lane: Int, is_rightward: Bool) -> Crossing? {
+  Crossing {
+    gap: try Gap.of(if is_rightward { lane } else { lane - 1 }),
+    is_left_over: is_rightward,
+  }
+}
+
 pub fn Crossing.swapped(self, lineup: Lineup) -> Lineup {
   var after = lineup
   after[@gap] = lineup[@gap + 1]

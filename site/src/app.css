@@ -1,0 +1,25 @@
+/* The park is as wide as it can be while its picture and its buttons still fit the window's height. */
+main {
+  display: grid;
+  grid-template:
+    "board header" auto
+    "board notes" 1fr
+    / clamp(420px, (100dvh - 154px) * 600 / 690, min(52vw, 760px)) minmax(0, 680px);
+  justify-content: center;
+  gap: 18px 36px;
+  padding: 20px;
+}
+
+header { grid-area: header; display: grid; gap: 14px }
+h1 { margin: 0; font-size: clamp(1.4rem, 3vw, 2.3rem); font-weight: 700; line-height: 1.15 }
+
+.board {
+  grid-area: board;
+  align-self: start;
+  position: sticky;
+  top: 20px;
+  overflow: hidden;
+  border: 2px solid var(--ink);
+  border-radius: 20px;
+  background: var(--card);
+}

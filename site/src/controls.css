@@ -1,0 +1,33 @@
+/* The padding puts each pair of arrows under its dog. */
+.arrows {
+  display: grid;
+  grid-template-columns: repeat(6, 1fr);
+  margin-top: -1px;
+  padding: 0 2% 12px;
+  background: var(--lawn);
+}
+
+.arrows div { display: flex; justify-content: center; gap: 2px; padding-inline: 4% }
+
+.arrows button {
+  flex: 0 1 42px;
+  min-width: 0;
+  min-height: 38px;
+  padding: 0;
+  border: 2px solid var(--ink);
+  border-radius: 10px;
+  background: var(--leash);
+  color: var(--on-leash);
+  box-shadow: 0 2px 0 var(--ink);
+  outline-color: var(--ink);
+  touch-action: manipulation;
+  transition: background-color 0.4s, color 0.4s;
+}
+
+.arrows :global(svg) { width: 20px; height: 20px; stroke-width: 3 }
+.arrows button:enabled:hover { filter: brightness(1.12) }
+.arrows button:enabled:active { translate: 0 2px; box-shadow: none }
+
+.toolbar { display: flex; align-items: center; gap: 4px; min-height: 60px; padding: 8px 10px 8px 16px }
+.toolbar button { white-space: nowrap }
+.call-count { margin: 0 auto 0 0; font-weight: 700; white-space: nowrap }

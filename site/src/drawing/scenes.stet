@@ -1,0 +1,22 @@
+// Where the park's leashes come to rest, at each point in a round.
+import ../rules/braid { Dog, lineup_after, passes_of }
+import ../rules/game { Game }
+import ./hedge
+import ./knots { Band, numbered }
+import ./leashes { Weave }
+import ./scenery { lanes }
+
+const inside_hedge = (hedge.top + hedge.bottom) / 2.0
+const lawn = Band { top: hedge.bottom + 8.0, bottom: 534.0, tallest_row: 62.0 }
+
+// The six straight lengths between the rail and the hedge.
+pub fn above_hedge() -> Weave {
+  Weave { lanes: lanes.between(lanes.top, inside_hedge), dogs: Dog.all.list(), knots: [] }
+}
+
+// The player's own calls. The tangle isn't drawn at all, so it can't show through.
+pub fn below_hedge(game: Game) -> Weave {
+  dogs = lineup_after(game.tangle).list()
+  calls = numbered(passes_of(game.braid()))[game.tangle.size..]
+  Weave { lanes: lanes.between(inside_hedge, lanes.bottom), knots: lawn.lay_out(dogs, calls), dogs }
+}

@@ -1,0 +1,58 @@
+// Reads the page's pictures back from their coordinates, as a person would by looking.
+import test_tabs { BrowserTab, css }
+import ./rules/braid { Dog }
+
+data Point { x: F64, y: F64 }
+
+fn number_in(text: Str) -> F64 { text.to_float() else panic("a coordinate is a number") }
+
+fn points_of(tab: BrowserTab, selector: Str) -> List<Point> {
+  path = tab.attribute(css(selector), "d") else panic("a path has points")
+  path.replace("M", "").words().list().map(pair => {
+    (x, y) = pair.cut(',')
+    Point { x: number_in(x), y: number_in(y else "") }
+  })
+}
+
+// The dogs' initials, from left to right.
+pub fn seating(tab: BrowserTab) -> Text {
+  places = Dog.all.map(dog => {
+    transform = tab.attribute(css(".dog[data-dog={dog.name}]"), "transform") else ""
+    (number_in(transform.replace("translate(", "").cut(' ').0), dog.initial)
+  })
+
+  places.sorted_by(place => place.0).map(place => place.1).join("")
+}
+
+// The crossings in a picture, such as "A/B C/A", from top to bottom and then from left to right.
+// The upper leash is the one that the bridge runs along, and the lower is the other one at its
+// middle.
+pub fn crossings_in(tab: BrowserTab, picture: Str) -> Text {
+  dogs = Dog.all.filter(dog => tab.count(css("{picture} .leash.dog-{dog.name}")) == 1)
+  leashes = dogs.map(dog => (dog, points_of(tab, "{picture} .leash.dog-{dog.name} .strap")))
+  var found = List<(F64, F64, Text)>()
+  for n in 0..tab.count(css("{picture} .bridge")) {
+    selector = "{picture} .bridge:nth-child({dogs.size + n + 1})"
+    bridge = points_of(tab, "{selector} .strap")
+    middle = bridge[bridge.size / 2]
+    over = leashes.first_where(leash => bridge.all(point => leash.1.has(point)))
+      else panic("a bridge is on a leash")
+    under = leashes.first_where(
+      leash => leash.0 != over.0 and leash.1.any(point => is_near(point, middle))
+    ) else panic("a bridge crosses a leash")
+    expect tab.count(css("{selector}.dog-{over.0.name}")) == 1
+    found.push((middle.y, middle.x, "{over.0.initial}/{under.0.initial}"))
+  }
+
+  found.sorted().map(crossing => crossing.2).join(" ")
+}
+
+fn is_near(a: Point, b: Point) -> Bool { (a.x - b.x).abs() < 0.2 and (a.y - b.y).abs() < 0.2 }
+
+// Presses the arrows for calls such as "A/B C/A".
+pub fn make_calls(tab: BrowserTab, calls: Str) {
+  for call in calls.words() {
+    (over, under) = (Dog.all[call[0] - 'A'], Dog.all[call[2] - 'A'])
+    tab.click("Call {over.title} over {under.title}")
+  }
+}
