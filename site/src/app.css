@@ -13,6 +13,8 @@ main {
 header { grid-area: header; display: grid; gap: 14px }
 h1 { margin: 0; font-size: clamp(1.4rem, 3vw, 2.3rem); font-weight: 700; line-height: 1.15 }
 
+.notes { grid-area: notes; display: grid; grid-template-columns: minmax(0, 1fr); align-content: start; gap: 18px }
+
 .board {
   grid-area: board;
   align-self: start;

@@ -1,6 +1,6 @@
 // The first tangle is D/C E/C A/B A/D F/C, which leaves the dogs sitting as BDAEFC.
 import test_tabs { css, open_tab, wait }
-import ./reading { crossings_in, make_calls, seating }
+import ./player { crossings_in, make_calls, seating }
 
 with test_tabs
 

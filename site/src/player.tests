@@ -1,4 +1,4 @@
-// Reads the page's pictures back from their coordinates, as a person would by looking.
+// Does what a player does: presses buttons, and reads the pictures back from their coordinates.
 import test_tabs { BrowserTab, css }
 import ./rules/braid { Dog }
 
@@ -54,5 +54,18 @@ pub fn make_calls(tab: BrowserTab, calls: Str) {
   for call in calls.words() {
     (over, under) = (Dog.all[call[0] - 'A'], Dog.all[call[2] - 'A'])
     tab.click("Call {over.title} over {under.title}")
+  }
+}
+
+// Picks dogs by their initials.
+pub fn pick(tab: BrowserTab, initials: Str) {
+  for initial in initials.bytes { tab.click(css(".pick", text: Dog.all[initial - 'A'].title)) }
+}
+
+// Peeks at each of some trios, such as "ABC ACF".
+pub fn peek_at(tab: BrowserTab, trios: Str) {
+  for trio in trios.words() {
+    pick(tab, trio)
+    tab.click("Peek")
   }
 }

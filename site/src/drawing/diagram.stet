@@ -1,0 +1,44 @@
+// A braid drawn on paper, with the rail's tags at the top and the dogs' faces at the bottom.
+import ../rules/braid { Dog, Pass }
+import ./dogs { Face }
+import ./knots { Band, numbered }
+import ./leashes { Lanes, Leashes, Weave }
+import ./scenery { Tag }
+
+const spacing = 50.0
+const height = 236.0
+const band = Band { top: 36.0, bottom: 188.0 }
+
+// `dogs` is their order on the rail.
+pub view Diagram(dogs: [Dog], passes: [Pass]) {
+  live width = spacing * F64(dogs.size + 1)
+  live lanes = Lanes {
+    middle: @width / 2.0,
+    top: 18.0,
+    bottom: 216.0,
+    top_spacing: spacing,
+    bottom_spacing: spacing,
+  }
+
+  live weave = Weave {
+    lanes: @lanes,
+    dogs: dogs.list(),
+    knots: band.lay_out(dogs, numbered(passes)),
+  }
+
+  <svg viewBox="0 0 {@width} {height}" role="img" aria-label={describe(dogs, passes)}>
+    <path class="rail" d="M24 {@lanes.top}H{@width - 24.0}"/>
+    <Leashes weave={@weave}/>
+    for dog in dogs key dog {
+      <Tag dog={dog} x={@weave.x_at(dog, @lanes.top)} y={@lanes.top}/>
+      <Face dog={dog} x={@weave.x_at(dog, @lanes.bottom)} y={@lanes.bottom} scale={0.6}/>
+    }
+  </svg>
+}
+
+fn describe(dogs: [Dog], passes: [Pass]) -> Text {
+  names = dogs.map(dog => dog.title).join(", ")
+  if passes.is_empty() { return "{names}: no crossings" }
+  story = passes.map(pass => "{pass.over.title} over {pass.under.title}").join(", then ")
+  "{names}, from the rail down: {story}"
+}

@@ -1,0 +1,34 @@
+.notebook { display: grid; grid-template-columns: minmax(0, 1fr); gap: 10px }
+header { display: flex; align-items: center; gap: 10px }
+h2 { margin: 0; font-size: 1.25rem; font-weight: 700; white-space: nowrap }
+.par { font-size: 13px }
+
+.views {
+  display: grid;
+  grid-template-columns: repeat(auto-fill, minmax(140px, 1fr));
+  gap: 12px;
+  margin: 0;
+  padding: 0;
+  list-style: none;
+}
+
+.view {
+  margin: 0;
+  padding-block: 8px;
+  border: 1px solid #ddd2b6;
+  border-radius: 14px;
+  background: var(--paper);
+  color: var(--ink);
+  box-shadow: 0 2px 4px rgb(60 40 10 / 0.1);
+}
+
+.picked { outline: 3px solid var(--primary-text) }
+.caption { margin: 0; font-size: 13px; text-align: center }
+
+@media (prefers-reduced-motion: no-preference) {
+  .view { animation: arrive 0.35s ease-out }
+}
+
+@keyframes arrive {
+  from { opacity: 0; scale: 0.8; rotate: -6deg }
+}
