@@ -13,6 +13,8 @@
   --font-heading: "Iowan Old Style", "Palatino Linotype", Palatino, Georgia, serif;
 }
 
+h1, h2 { font-family: var(--font-heading) }
+
 /* A leash's color, and the color of a letter that's written on it. */
 .dog-alfie { --leash: #dc3a35; --on-leash: #fff }
 .dog-biscuit { --leash: #58b8f5; --on-leash: var(--ink) }

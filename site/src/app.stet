@@ -1,9 +1,12 @@
 // Leashes Behind the Hedge: work out a hidden braid from views of three leashes at a time.
+import widgets/dialog
 import widgets/tooltips
 import ./controls
 import ./notebook { Notebook }
 import ./park { Park }
 import ./picker { Picker }
+import ./stage
+import ./verdict { Prize, Verdict }
 
 view Page() {
   <main>
@@ -11,14 +14,16 @@ view Page() {
       <h1>"Leashes Behind the Hedge"</h1>
     </header>
     <div class="notes">
-      <Picker/>
+      if stage.act == :hiding { <Picker/> } else { <Verdict/> }
       <Notebook/>
     </div>
     <section class="board" aria-label="The park">
       <Park/>
+      if stage.act == :celebrating { <Prize/> }
       <controls.Arrows/>
       <controls.Toolbar/>
     </section>
+    <dialog.ConfirmDialog/>
     <tooltips.Tooltips/>
   </main>
 }

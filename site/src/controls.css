@@ -29,5 +29,6 @@
 .arrows button:enabled:active { translate: 0 2px; box-shadow: none }
 
 .toolbar { display: flex; align-items: center; gap: 4px; min-height: 60px; padding: 8px 10px 8px 16px }
+.toolbar .primary { font-weight: 700 }
 .toolbar button { white-space: nowrap }
 .call-count { margin: 0 auto 0 0; font-weight: 700; white-space: nowrap }

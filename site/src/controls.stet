@@ -1,7 +1,9 @@
 // The buttons under the park.
 import icons { Icon }
+import widgets/dialog
 import ./round
 import ./rules/braid { jump_from }
+import ./stage
 
 // Each dog has an arrow for each neighbor that it can jump.
 pub view Arrows() {
@@ -20,23 +22,45 @@ view Arrow(lane: Int, is_rightward: Bool) {
   pass = crossing.pass(round.lineup)
   label = "Call {pass.over.title} over {pass.under.title}"
 
-  <button aria-label={label} data-tip={label} on.click={round.call(crossing)}>
+  <button
+    aria-label={label}
+    data-tip={label}
+    disabled={not stage.takes_calls}
+    on.click={round.call(crossing)}
+  >
     <Icon name={if is_rightward { icons.redo } else { icons.undo }}/>
   </button>
 }
 
 pub view Toolbar() {
-  <div class="toolbar">
+  live cannot_undo = not round.game.can_take_back()
+
+  <div class="toolbar" tabindex="-1">
     <p class="call-count">{round.game.calls.size.with_noun("call", "calls")}</p>
-    <button class="ghost" disabled={not round.game.can_take_back()} on.click={round.take_back()}>
-      "Undo"
-    </button>
-    <button
-      class="ghost"
-      disabled={not round.game.can_take_back()}
-      on.click={round.take_all_back()}
-    >
-      "Undo all"
-    </button>
+    if round.game.phase == :hidden {
+      <button class="ghost" disabled={@cannot_undo} on.click={round.take_back()}>"Undo"</button>
+      <button class="ghost" disabled={@cannot_undo} on.click={round.take_all_back()}>
+        "Undo all"
+      </button>
+      <button class="primary" on.click={drop_hedge()}>"Drop the hedge"</button>
+    } else if stage.act == :snagged {
+      <p>"Not free yet. Keep calling!"</p>
+    }
   </div>
+}
+
+// With fewer calls than crossings, the press was probably a slip.
+action drop_hedge() {
+  skip if running
+
+  (crossings, calls) = (round.game.tangle.size, round.game.calls.size)
+  made = calls.with_noun("call", "calls")
+  is_meant = calls >= crossings
+    or await dialog.confirm(
+      "Drop the hedge already?",
+      detail: "It hides {crossings} crossings, and you've made {made}. It won't go back up.",
+      accept: "Drop it",
+      decline: "Not yet",
+    )
+  if is_meant { round.drop_hedge() }
 }

@@ -1,7 +1,7 @@
 // The picture of the park.
 import math { pi }
 import ./drawing/dogs { SittingDog }
-import ./drawing/hedge { Hedge }
+import ./drawing/hedge { Flurry, Hedge }
 import ./drawing/knots { lane_at }
 import ./drawing/leashes { Leashes, Weave }
 import ./drawing/scenery
@@ -23,10 +23,11 @@ pub view Park() {
     aria-label="From left to right: {@names}"
   >
     <scenery.Backdrop/>
-    <Leashes weave={scenes.above_hedge()}/>
+    if stage.act == :hiding { <Leashes weave={scenes.above_hedge()}/> }
     <g class="braid"><Leashes weave={stage.weave}/></g>
     <scenery.Tags/>
-    <Hedge crossings={round.game.tangle.size}/>
+    <Hedge crossings={round.game.tangle.size} is_fallen={stage.act != :hiding}/>
+    if stage.act == :revealing { <Flurry/> }
     for dog in stage.weave.back_to_front() key dog { <DogOnLeash dog={dog}/> }
   </svg>
 }
@@ -40,7 +41,10 @@ view DogOnLeash(dog: Dog) {
     data-dog={dog.name}
     transform="translate({@x.to_fixed(1)} {(nose_y - @lift).to_fixed(1)})"
   >
-    <SittingDog dog={dog} is_happy={@lift > 1.0}/>
+    <SittingDog
+      dog={dog}
+      is_happy={@lift > 1.0 or round.picked.has(dog) or stage.act == :celebrating}
+    />
     if @lift <= 1.0 { <text class="name" y="99">{dog.title}</text> }
   </g>
 }

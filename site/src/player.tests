@@ -1,5 +1,5 @@
 // Does what a player does: presses buttons, and reads the pictures back from their coordinates.
-import test_tabs { BrowserTab, css }
+import test_tabs { BrowserTab, css, wait }
 import ./rules/braid { Dog }
 
 data Point { x: F64, y: F64 }
@@ -68,4 +68,11 @@ pub fn peek_at(tab: BrowserTab, trios: Str) {
     pick(tab, trio)
     tab.click("Peek")
   }
+}
+
+// Drops the hedge, and waits for the leashes to be pulled tight.
+pub fn drop_hedge(tab: BrowserTab) {
+  tab.set_frame_rate(10)
+  tab.click("Drop the hedge")
+  wait(10s)
 }

@@ -28,6 +28,11 @@ pub fn peek() {
 
 pub fn call(crossing: Crossing) { @game.call(crossing) }
 
+pub fn drop_hedge() {
+  @game.drop_hedge()
+  @picked = []
+}
+
 pub fn take_back() { @game.take_back() }
 
 pub fn take_all_back() { @game.take_all_back() }

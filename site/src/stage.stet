@@ -2,15 +2,53 @@
 import ./drawing/knots { Knot, blend, ease }
 import ./drawing/scenes
 import ./round
+import ./rules/slack { loose_pairs }
 
 const jump_ms = 420.0
+const pull_ms = 700.0
+const all_pairs_ms = 3000.0
+const hedge_fall = 1400ms
 
+pub type Act = hiding | revealing | snagged | celebrating
+
+pub var act = Act.hiding
 pub var weave = scenes.below_hedge(round.game)
+var pairs_lifted = 0
+
+// Calls wait during the reveal, or the buttons would give its ending away.
+pub live takes_calls = @act != :revealing and round.game.phase != :won
 
 task follow_round {
   restart on round.game
 
-  await glide_to(scenes.below_hedge(round.game).knots, jump_ms)
+  if round.game.phase == :hidden {
+    await glide_to(scenes.below_hedge(round.game).knots, jump_ms)
+  } else {
+    if @act == :hiding { await fell_hedge() }
+    await pull_tight()
+    @act = if round.game.phase == :won { :celebrating } else { :snagged }
+  }
+}
+
+fn fell_hedge() {
+  @act = :revealing
+  @weave = scenes.uncovered(round.game)
+  await sleep(hedge_fall)
+  await glide_to(scenes.pulled(round.game, []).knots, pull_ms)
+  await sleep(500ms)
+}
+
+fn pull_tight() {
+  pairs = loose_pairs(round.game.braid())
+  await glide_to(scenes.pulled(round.game, pairs[..@pairs_lifted]).knots, jump_ms)
+  while @pairs_lifted < pairs.size {
+    @pairs_lifted += 1
+    knots = scenes.pulled(round.game, pairs[..@pairs_lifted]).knots
+    await glide_to(knots, min(pull_ms, all_pairs_ms / F64(pairs.size)))
+  }
+
+  // A winning braid may have crossings left that only come free by sliding, so they go all at once.
+  if round.game.phase == :won { await glide_to([], pull_ms) }
 }
 
 // This starts from whatever is showing, so a glide can be interrupted by another at any moment.

@@ -6,6 +6,7 @@ pub const bottom = 272.0
 
 data Leaf { x: Int, y: Int, angle: Int, shade: Int }
 
+const leaf_shape = "M0 7Q-13 4-11-8Q0-5 0 7Q1-6 12-6Q12 5 0 7z"
 const leaves: List<Leaf> = scatter_leaves()
 
 // The leaves are on a jittered grid, which looks random but leaves no bald patches. They get darker
@@ -26,8 +27,8 @@ fn scatter_leaves() -> List<Leaf> {
   scattered
 }
 
-pub view Hedge(crossings: Int) {
-  <g class="hedge">
+pub view Hedge(crossings: Int, is_fallen: Bool) {
+  <g class="hedge" class.fallen={is_fallen}>
     <rect class="shade" y={bottom - 10.0} width="600" height="20"/>
     for n in 0..14 {
       <circle class="crown" cx={n * 47} cy={top + 22.0} r={30 + n * 7 % 3 * 3}/>
@@ -42,7 +43,7 @@ pub view Hedge(crossings: Int) {
       <path
         class="leaf-{leaf.shade}"
         transform="translate({leaf.x} {leaf.y}) rotate({leaf.angle})"
-        d="M0 7Q-13 4-11-8Q0-5 0 7Q1-6 12-6Q12 5 0 7z"
+        d={leaf_shape}
       />
     }
     <g class="sign" transform="translate(300 184) rotate(-2.5)">
@@ -51,5 +52,16 @@ pub view Hedge(crossings: Int) {
       <text class="count" y="-1">"{crossings} crossings"</text>
       <text y="20">"behind this hedge"</text>
     </g>
+  </g>
+}
+
+// The leaves that the hedge sheds as it falls.
+pub view Flurry() {
+  <g class="flurry">
+    for at, leaf in leaves if at % 3 == 0 key at {
+      <g transform="translate({leaf.x} {leaf.y})">
+        <path class="loose leaf-{leaf.shade}" d={leaf_shape}/>
+      </g>
+    }
   </g>
 }

@@ -27,3 +27,17 @@ pub fn undone_by(braid: [Crossing], lower: Int) -> Int? {
   nearest = try braid[..lower].find_last_where(other => (other.gap - crossing.gap).abs() < 2)
   if braid[nearest] == crossing.opposite() { nearest } else { none }
 }
+
+// The positions of the crossings that lift off when a braid is pulled tight, a pair at a time.
+pub fn loose_pairs(braid: [Crossing]) -> List<(Int, Int)> {
+  var kept = List<Int>(), pairs = List<(Int, Int)>()
+  for lower in 0..braid.size {
+    kept.push(lower)
+    if undone_by(kept.map(at => braid[at]), kept.size - 1) is some(upper) {
+      _ = kept.pop()
+      pairs.push((kept.remove(upper), lower))
+    }
+  }
+
+  pairs
+}

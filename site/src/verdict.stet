@@ -1,0 +1,55 @@
+// What the page says once the hedge is down.
+import ./drawing/diagram { Diagram }
+import ./round
+import ./rules/braid { Dog, passes_of }
+import ./stage { Act }
+
+table headline(act: Act) -> Str {
+  :hiding or :revealing => "Down comes the hedge…"
+  :snagged              => "Still tangled!"
+  :celebrating          => "Good dogs!"
+}
+
+table comment(act: Act) -> Str {
+  :hiding or :revealing => "Now the dogs pull, and any crossings that cancel lift off."
+  :snagged              => "Now that you can see what's left, keep calling. There's still a bone in it for you."
+  :celebrating          => "All six leashes hang straight again."
+}
+
+// This takes the picker's place.
+pub view Verdict() {
+  <div class="verdict">
+    <div role="status">
+      <h2>{headline(stage.act)}</h2>
+      <p>{comment(stage.act)}</p>
+    </div>
+    <figure>
+      <Diagram dogs={Dog.all} passes={passes_of(round.game.tangle)}/>
+      <figcaption>"What the hedge hid"</figcaption>
+    </figure>
+  </div>
+}
+
+// This hangs over the park, where there's no longer anything to cover up.
+pub view Prize() {
+  live bones = round.game.bones()
+  live feats = ["Untangled", "Sight unseen", "Unseen in {round.game.par} peeks or fewer"]
+
+  <div class="prize">
+    <h2>"You earned {@bones.with_noun("bone", "bones")}"</h2>
+    <ul>
+      for at, feat in @feats key at {
+        <li class.earned={at < @bones}><Bone/>{feat}</li>
+      }
+    </ul>
+  </div>
+}
+
+view Bone() {
+  <svg viewBox="-36 -26 72 52" aria-hidden="true">
+    <path
+      transform="rotate(-20)"
+      d="M-15-6H15a8 8 0 1 1 13 6 8 8 0 1 1-13 6H-15a8 8 0 1 1-13-6 8 8 0 1 1 13-6z"
+    />
+  </svg>
+}
