@@ -7,11 +7,13 @@ import ./park { Park }
 import ./picker { Picker }
 import ./stage
 import ./verdict { Prize, Verdict }
+import ./walks { Walks }
 
 view Page() {
   <main>
     <header>
       <h1>"Leashes Behind the Hedge"</h1>
+      <Walks/>
     </header>
     <div class="notes">
       if stage.act == :hiding { <Picker/> } else { <Verdict/> }

@@ -14,20 +14,31 @@ pub type Act = hiding | revealing | snagged | celebrating
 pub var act = Act.hiding
 pub var weave = scenes.below_hedge(round.game)
 var pairs_lifted = 0
+var opening_shown: Int? = none
 
 // Calls wait during the reveal, or the buttons would give its ending away.
 pub live takes_calls = @act != :revealing and round.game.phase != :won
 
 task follow_round {
-  restart on round.game
+  restart on round.game, round.times_opened
 
-  if round.game.phase == :hidden {
+  if @opening_shown != round.times_opened {
+    cut_to_round()
+  } else if round.game.phase == :hidden {
     await glide_to(scenes.below_hedge(round.game).knots, jump_ms)
   } else {
     if @act == :hiding { await fell_hedge() }
     await pull_tight()
     @act = if round.game.phase == :won { :celebrating } else { :snagged }
   }
+}
+
+// A round that has just been opened appears as it stands, with no animation.
+fn cut_to_round() {
+  @opening_shown = round.times_opened
+  @pairs_lifted = 0
+  @act = :hiding
+  @weave = scenes.below_hedge(round.game)
 }
 
 fn fell_hedge() {

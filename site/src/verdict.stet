@@ -42,6 +42,9 @@ pub view Prize() {
         <li class.earned={at < @bones}><Bone/>{feat}</li>
       }
     </ul>
+    if round.puzzle.step(1) is some(next) {
+      <button class="primary" autofocus on.click={round.open(next)}>"Next tangle"</button>
+    }
   </div>
 }
 

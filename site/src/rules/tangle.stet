@@ -12,7 +12,13 @@ pub table Walk | title: Str  | crossings: Size | par: Size {
   squirrel     | "Squirrel!" | 14              | 10
 }
 
-pub data Puzzle { walk: Walk, number: Int }
+pub type Number = Int where it >= 1
+pub data Puzzle { walk: Walk, number: Number }
+
+// The puzzle that's this many further along the same walk.
+pub fn Puzzle.step(self, distance: Int) -> Puzzle? {
+  Puzzle { walk: @walk, number: try Number.of(try @number.checked_add(distance)) }
+}
 
 pub fn Puzzle.tangle(self) -> List<Crossing> {
   claim result.size == @walk.crossings

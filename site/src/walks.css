@@ -1,0 +1,3 @@
+nav { display: flex; flex-wrap: wrap; align-items: center; gap: 6px 14px }
+.segmented { background: light-dark(#ebe2ca, #0f140f) }
+.stepper { display: flex; align-items: center; gap: 2px; white-space: nowrap }
