@@ -71,7 +71,7 @@ pub fn peek_at(tab: BrowserTab, trios: Str) {
 }
 
 // Drops the hedge, and waits for the leashes to be pulled tight.
-pub fn drop_hedge(tab: BrowserTab) {
+pub fn reveal_result(tab: BrowserTab) {
   tab.set_frame_rate(10)
   tab.click("Drop the hedge")
   wait(10s)

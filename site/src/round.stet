@@ -1,12 +1,16 @@
-// The round that's being played.
+// The round that's being played, which is saved after every move.
 import router
+import storage
 import ./rules/braid { Crossing, Dog, lineup_after }
-import ./rules/game { Game }
+import ./rules/diary { Diary }
 import ./rules/tangle { Number, Puzzle, Walk }
 import ./rules/trio { trio_of }
 
-pub var puzzle = linked_puzzle() else Puzzle { walk: :stroll, number: 1 }
-pub var game = Game(@puzzle.tangle(), @puzzle.walk.par)
+live saved = storage.slot("diary", Diary(), on.outside_change: catch_up())
+
+pub var puzzle = linked_puzzle() else @saved.value.place_in(@saved.value.latest_walk())
+pub var game = @saved.value.resume(@puzzle)
+pub live bones_from_other_rounds = @saved.value.bones_apart_from(@puzzle)
 
 // This goes up whenever the game is replaced, as opposed to played on.
 pub var times_opened = 0
@@ -33,13 +37,23 @@ task keep_address {
 
 pub fn open(chosen: Puzzle) {
   @puzzle = chosen
-  @game = Game(chosen.tangle(), chosen.walk.par)
+  @game = @saved.value.resume(chosen)
   @picked = []
   @times_opened += 1
 }
 
 pub fn go_on(walk: Walk) {
-  if walk != @puzzle.walk { open(Puzzle { walk, number: 1 }) }
+  if walk != @puzzle.walk { open(@saved.value.place_in(walk)) }
+}
+
+// Another tab may have played on in this very round.
+fn catch_up() {
+  if @saved.value.resume(@puzzle) != @game { open(@puzzle) }
+}
+
+fn save() {
+  (which, played) = (@puzzle, @game)
+  @saved.change(it => it.record(which, played))
 }
 
 pub fn toggle_pick(dog: Dog) {
@@ -51,15 +65,26 @@ pub fn peek() {
   trio = @picked_trio else return
   @game.peek(trio)
   @picked = []
+  save()
 }
 
-pub fn call(crossing: Crossing) { @game.call(crossing) }
+pub fn call(crossing: Crossing) {
+  @game.call(crossing)
+  save()
+}
 
 pub fn drop_hedge() {
   @game.drop_hedge()
   @picked = []
+  save()
 }
 
-pub fn take_back() { @game.take_back() }
+pub fn take_back() {
+  @game.take_back()
+  save()
+}
 
-pub fn take_all_back() { @game.take_all_back() }
+pub fn take_all_back() {
+  @game.take_all_back()
+  save()
+}

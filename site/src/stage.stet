@@ -2,6 +2,7 @@
 import ./drawing/knots { Knot, blend, ease }
 import ./drawing/scenes
 import ./round
+import ./rules/game { Phase }
 import ./rules/slack { loose_pairs }
 
 const jump_ms = 420.0
@@ -29,20 +30,34 @@ task follow_round {
   } else {
     if @act == :hiding { await fell_hedge() }
     await pull_tight()
-    @act = if round.game.phase == :won { :celebrating } else { :snagged }
+    @act = closing_act(round.game.phase)
   }
+}
+
+table closing_act(phase: Phase) -> Act {
+  :hidden  => :hiding
+  :exposed => :snagged
+  :won     => :celebrating
 }
 
 // A round that has just been opened appears as it stands, with no animation.
 fn cut_to_round() {
   @opening_shown = round.times_opened
-  @pairs_lifted = 0
-  @act = :hiding
-  @weave = scenes.below_hedge(round.game)
+  @act = closing_act(round.game.phase)
+  pairs = loose_pairs(round.game.braid())
+  @pairs_lifted = pairs.size
+  @weave = if @act == :hiding {
+    scenes.below_hedge(round.game)
+  } else {
+    scenes.pulled(round.game, pairs)
+  }
+
+  if @act == :celebrating { @weave.knots = [] }
 }
 
 fn fell_hedge() {
   @act = :revealing
+  @pairs_lifted = 0
   @weave = scenes.uncovered(round.game)
   await sleep(hedge_fall)
   await glide_to(scenes.pulled(round.game, []).knots, pull_ms)

@@ -32,15 +32,14 @@ figcaption { margin: 0; color: inherit; font-size: 13px; text-align: center }
 
 ul { display: grid; grid-template-columns: repeat(3, 1fr); gap: 6px; margin: 10px 0; padding: 0; list-style: none }
 li { margin: 0; color: #776b5e; font-size: 13px; line-height: 1.25 }
-li svg { display: block; width: 72px; margin: 0 auto 4px; fill: none; stroke: currentColor; stroke-width: 2; stroke-dasharray: 4 4 }
+li :global(.bone) { display: block; width: 72px; margin: 0 auto 4px }
 .earned { color: inherit; font-weight: 700 }
-.earned svg { fill: #ffdf8a; stroke-dasharray: none; stroke-linejoin: round }
 
 @media (prefers-reduced-motion: no-preference) {
-  .prize, .earned svg { animation: pop 0.5s cubic-bezier(0.3, 1.6, 0.6, 1) backwards }
-  .earned:nth-child(1) svg { animation-delay: 0.3s }
-  .earned:nth-child(2) svg { animation-delay: 0.55s }
-  .earned:nth-child(3) svg { animation-delay: 0.8s }
+  .prize, .earned :global(.bone) { animation: pop 0.5s cubic-bezier(0.3, 1.6, 0.6, 1) backwards }
+  .earned:nth-child(1) :global(.bone) { animation-delay: 0.3s }
+  .earned:nth-child(2) :global(.bone) { animation-delay: 0.55s }
+  .earned:nth-child(3) :global(.bone) { animation-delay: 0.8s }
 }
 
 @keyframes pop {

@@ -1,4 +1,5 @@
 // What the page says once the hedge is down.
+import ./drawing/bone { Bone }
 import ./drawing/diagram { Diagram }
 import ./round
 import ./rules/braid { Dog, passes_of }
@@ -39,20 +40,15 @@ pub view Prize() {
     <h2>"You earned {@bones.with_noun("bone", "bones")}"</h2>
     <ul>
       for at, feat in @feats key at {
-        <li class.earned={at < @bones}><Bone/>{feat}</li>
+        <li class.earned={at < @bones}>
+          <Bone is_earned={at < @bones}/> if at >= @bones {
+            <span class="sr-only">"Missed: "</span>
+          } {feat}
+        </li>
       }
     </ul>
     if round.puzzle.step(1) is some(next) {
       <button class="primary" autofocus on.click={round.open(next)}>"Next tangle"</button>
     }
   </div>
-}
-
-view Bone() {
-  <svg viewBox="-36 -26 72 52" aria-hidden="true">
-    <path
-      transform="rotate(-20)"
-      d="M-15-6H15a8 8 0 1 1 13 6 8 8 0 1 1-13 6H-15a8 8 0 1 1-13-6 8 8 0 1 1 13-6z"
-    />
-  </svg>
 }

@@ -1,13 +1,13 @@
 // The first tangle is D/C E/C A/B A/D F/C, which leaves the dogs sitting as BDAEFC.
 import test_tabs { css, open_tab, wait }
-import ./player { crossings_in, drop_hedge, make_calls, peek_at, seating }
+import ./player { crossings_in, reveal_result, make_calls, peek_at, seating }
 
 with test_tabs
 
 test "the right calls win, in any order that works" {
   tab = open_tab("/")
   make_calls(tab, each("F/C A/D A/B E/C D/C", "A/D A/B F/C E/C D/C", "B/D B/D F/C E/C A/D D/C A/B"))
-  drop_hedge(tab)
+  reveal_result(tab)
   expect tab.is_visible("Good dogs!") and tab.is_visible("You earned 3 bones")
   expect crossings_in(tab, ".braid") == "" and seating(tab) == "ABCDEF"
   expect crossings_in(tab, ".verdict") == "A/B D/C A/D E/C F/C"
@@ -17,7 +17,7 @@ test "the right calls win, in any order that works" {
 test "calls win even if a leash has to slide across a crossing before anything more lifts off" {
   tab = open_tab("/")
   make_calls(tab, "B/D A/B A/D B/D F/C E/C D/C")
-  drop_hedge(tab)
+  reveal_result(tab)
   expect tab.is_visible("You earned 3 bones") and crossings_in(tab, ".braid") == ""
 }
 
@@ -35,7 +35,7 @@ test "the falling hedge shows the tangle and the calls, and keeps the verdict fo
 test "sending the wrong dog over leaves a twist, which can be undone in the open for one bone" {
   tab = open_tab("/")
   make_calls(tab, "F/C A/D B/A E/C D/C")
-  drop_hedge(tab)
+  reveal_result(tab)
   expect tab.is_visible("Still tangled!") and seating(tab) == "ABCDEF"
   expect crossings_in(tab, ".braid") == "A/B B/A"
   make_calls(tab, "B/A")
@@ -51,7 +51,7 @@ test "a fifth peek costs the third bone" {
   tab = open_tab("/")
   peek_at(tab, peeks)
   make_calls(tab, "F/C A/D A/B E/C D/C")
-  drop_hedge(tab)
+  reveal_result(tab)
   expect tab.is_visible("You earned {bones} bones") and tab.count(css(".earned")) == bones
 }
 

@@ -1,5 +1,5 @@
 import test_tabs { css, open_tab, wait }
-import ./player { crossings_in, drop_hedge, make_calls, peek_at, pick, seating }
+import ./player { crossings_in, reveal_result, make_calls, peek_at, pick, seating }
 
 with test_tabs
 
@@ -22,7 +22,7 @@ test "a link opens its tangle, which can be played to the end" {
   peek_at(tab, "CDE")
   expect crossings_in(tab, ".view") == "C/D C/E E/C C/E"
   make_calls(tab, "A/D F/C D/A A/B C/E E/C C/E C/D")
-  drop_hedge(tab)
+  reveal_result(tab)
   tab.click("Next tangle")
   expect tab.address() == "/?walk=walkies&tangle=3" and tab.is_visible("No. 3")
 }

@@ -1,0 +1,67 @@
+// What's saved between visits: every round that the player has begun.
+import json { Json }
+import ./braid { Crossing }
+import ./game { Game }
+import ./tangle { Puzzle, Walk }
+import ./trio { Trio }
+
+// An entry has what the player did, and not the tangle, so the browser's storage gives nothing
+// away.
+data Entry {
+  puzzle: Puzzle,
+  peeks: List<Trio>,
+  unseen_calls: List<Crossing>,
+  // This is none while the hedge is up.
+  open_calls: List<Crossing>?,
+  bones: u8,
+}
+
+// The entry that was played last is at the end.
+pub type Diary { entries: List<Entry> = [] }
+
+pub Diary is Json
+
+pub fn Diary.new() -> Diary { Diary {} }
+
+pub fn Diary.record(edit self, puzzle: Puzzle, game: Game) {
+  unseen = game.calls.size - game.calls_in_the_open
+  @entries.retain(entry => entry.puzzle != puzzle)
+  @entries.push(Entry {
+    puzzle,
+    peeks: game.peeks,
+    unseen_calls: game.calls[..unseen].list(),
+    open_calls: if game.phase == :hidden { none } else { game.calls[unseen..].list() },
+    bones: u8(game.bones()),
+  })
+}
+
+// Plays a round again up to where it was left, so what comes back has kept all of the rules.
+pub fn Diary.resume(self, puzzle: Puzzle) -> Game {
+  var game = Game(puzzle.tangle(), puzzle.walk.par)
+  entry = @entries.first_where(entry => entry.puzzle == puzzle) else return game
+  for trio in entry.peeks { game.peek(trio) }
+  for crossing in entry.unseen_calls { game.call(crossing) }
+  if entry.open_calls is some(calls) {
+    game.drop_hedge()
+    for crossing in calls { game.call(crossing) }
+  }
+
+  game
+}
+
+pub fn Diary.latest_walk(self) -> Walk { @entries.last()?.puzzle.walk else :stroll }
+
+// The tangle that was played last on this walk, or if that's won, the next one that isn't.
+pub fn Diary.place_in(self, walk: Walk) -> Puzzle {
+  latest: read Entry? = @entries.last_where(entry => entry.puzzle.walk == walk)
+  var puzzle = latest?.puzzle else Puzzle { walk, number: 1 }
+  while @entries.any(entry => entry.puzzle == puzzle and entry.bones > 0) {
+    puzzle = puzzle.step(1) else break
+  }
+
+  puzzle
+}
+
+pub fn Diary.bones_apart_from(self, puzzle: Puzzle) -> Int {
+  @entries.sum(entry => if entry.puzzle == puzzle { 0 } else { Int(entry.bones) })
+}
