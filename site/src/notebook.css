@@ -1,6 +1,8 @@
 .notebook { display: grid; grid-template-columns: minmax(0, 1fr); gap: 10px }
-header { display: flex; align-items: center; gap: 10px }
+header { display: flex; flex-wrap: wrap; align-items: center; gap: 4px 10px }
 h2 { margin: 0; font-size: 1.25rem; font-weight: 700; white-space: nowrap }
+.found { color: var(--muted-foreground) }
+label { margin-left: auto; font-weight: 400 }
 .par { font-size: 13px }
 
 .views {
@@ -22,6 +24,8 @@ h2 { margin: 0; font-size: 1.25rem; font-weight: 700; white-space: nowrap }
   box-shadow: 0 2px 4px rgb(60 40 10 / 0.1);
 }
 
+.straight .caption { color: #236636; font-weight: 700 }
+.worse .caption { color: #a8480f; font-weight: 700 }
 .picked { outline: 3px solid var(--primary-text) }
 .caption { margin: 0; font-size: 13px; text-align: center }
 

@@ -1,10 +1,15 @@
 // The views that the player has had so far, with the newest first.
+import storage
 import ./drawing/diagram { Diagram }
 import ./round
-import ./rules/trio { Trio }
+import ./rules/progress { Progress, progress_of }
+import ./rules/trio { Trio, crossings_shown }
+
+live shows_ticks = storage.slot("shows_ticks", true)
 
 pub view Notebook() {
   live peeks = round.game.peeks
+  live found = crossings_shown(@peeks.map(trio => trio.view_of(round.game.tangle)))
 
   <section class="notebook" aria-label="Your peeks">
     <header>
@@ -12,6 +17,18 @@ pub view Notebook() {
       <span class="badge par" class.warning={@peeks.size > round.game.par}>
         "Par {round.game.par}"
       </span>
+      <span class="found" role="status">
+        "{@found} of {round.game.tangle.size} crossings found"
+      </span>
+      <label>
+        <input
+          type="checkbox"
+          role="switch"
+          checked={@shows_ticks.value}
+          on.change={@shows_ticks.set(checked)}
+        />
+        "Tick off my calls"
+      </label>
     </header>
     <ul class="views">
       for trio in @peeks.reversed() key trio { <View trio={trio}/> }
@@ -21,9 +38,29 @@ pub view Notebook() {
 
 view View(trio: Trio) {
   live passes = trio.view_of(round.game.tangle)
+  live progress: Progress? = if @shows_ticks.value {
+    progress_of(trio, round.game.tangle, round.game.calls)
+  } else {
+    none
+  }
 
-  <li class="view" class.picked={round.picked_trio == trio}>
-    <Diagram dogs={trio.dogs()} passes={@passes}/>
-    <p class="caption">{@passes.size.with_noun("crossing", "crossings")}</p>
+  <li
+    class="view"
+    class.picked={round.picked_trio == trio}
+    class.straight={@progress?.is_straight() == true}
+    class.worse={(@progress?.added else 0) > 0}
+  >
+    <Diagram dogs={trio.dogs()} passes={@passes} ticks={@progress?.undone else 0}/>
+    <p class="caption">{caption(@passes.size, @progress)}</p>
   </li>
+}
+
+fn caption(crossings: Int, ticked: Progress?) -> Text {
+  if ticked is some(progress) {
+    if progress.is_straight() { return "Hangs straight" }
+    if progress.added > 0 { return "{progress.undone} undone, {progress.added} added" }
+    if progress.undone > 0 { return "{progress.undone} of {crossings} undone" }
+  }
+
+  crossings.with_noun("crossing", "crossings")
 }

@@ -15,7 +15,7 @@ test "a peek draws the crossings of the three leashes that were picked" {
 test "views are listed newest first, and say in words what they draw" {
   tab = open_tab("/")
   peek_at(tab, "BEF ACD")
-  expect tab.texts(css(".caption")) == ["2 crossings", "0 crossings"]
+  expect tab.texts(css(".caption")) == ["2 crossings", "Hangs straight"]
   expect tab.attribute(css(".view:first-child svg"), "aria-label")
     == "Alfie, Coco, Dot, from the rail down: Dot over Coco, then Alfie over Dot"
 }
@@ -51,4 +51,34 @@ test "par turns to a warning only once it's passed" {
   expect tab.count(css(".par.warning")) == 0
   peek_at(tab, "DEF")
   expect tab.texts(css(".par.warning")) == ["Par 4"]
+}
+
+test "a crossing that shows in two views is only counted once" {
+  tab = open_tab("/")
+  peek_at(tab, "ABD ACD")
+  expect tab.is_visible("3 of 5 crossings found")
+}
+
+test "calls tick a view's crossings off from the dogs' end, and a wrong one is owned up to" {
+  tab = open_tab("/")
+  peek_at(tab, "ABD")
+  make_calls(tab, "A/D")
+  expect tab.texts(css(".caption")) == ["1 of 2 undone"]
+
+  // The two crossings are at heights 74 and 150.
+  expect tab.attribute(css(".view .tick"), "transform") == "translate(179.0 150.0)"
+  make_calls(tab, "B/A")
+  expect tab.texts(css(".caption")) == ["1 undone, 1 added"]
+  tab.click("Undo")
+  make_calls(tab, "A/B")
+  expect tab.texts(css(".caption")) == ["Hangs straight"] and tab.count(css(".view .tick")) == 2
+}
+
+test "the ticks can be turned off, and stay off" {
+  tab = open_tab("/")
+  peek_at(tab, "ABD")
+  make_calls(tab, "A/D")
+  tab.click("Tick off my calls")
+  tab.reload()
+  expect tab.texts(css(".caption")) == ["2 crossings"] and tab.count(css(".tick")) == 0
 }

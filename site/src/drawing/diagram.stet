@@ -9,8 +9,8 @@ const spacing = 50.0
 const height = 236.0
 const band = Band { top: 36.0, bottom: 188.0 }
 
-// `dogs` is their order on the rail.
-pub view Diagram(dogs: [Dog], passes: [Pass]) {
+// `dogs` is their order on the rail, and `ticks` is how many of the last passes to tick off.
+pub view Diagram(dogs: [Dog], passes: [Pass], ticks: Int = 0) {
   live width = spacing * F64(dogs.size + 1)
   live lanes = Lanes {
     middle: @width / 2.0,
@@ -29,6 +29,16 @@ pub view Diagram(dogs: [Dog], passes: [Pass]) {
   <svg viewBox="0 0 {@width} {height}" role="img" aria-label={describe(dogs, passes)}>
     <path class="rail" d="M24 {@lanes.top}H{@width - 24.0}"/>
     <Leashes weave={@weave}/>
+    for knot in @weave.knots[passes.size - ticks..] key knot.id {
+      <rect class="veil" y={knot.top} width={@width} height={knot.bottom - knot.top}/>
+      <g
+        class="tick"
+        transform="translate({(@width - 21.0).to_fixed(1)} {knot.y_at(0.5).to_fixed(1)})"
+      >
+        <circle r="9"/>
+        <path d="M-4 0l3 3 5-6"/>
+      </g>
+    }
     for dog in dogs key dog {
       <Tag dog={dog} x={@weave.x_at(dog, @lanes.top)} y={@lanes.top}/>
       <Face dog={dog} x={@weave.x_at(dog, @lanes.bottom)} y={@lanes.bottom} scale={0.6}/>

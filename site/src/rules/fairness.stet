@@ -1,7 +1,7 @@
 // Checks that a tangle's views tell the truth about it, and all of the truth.
-import ./braid { Crossing, Dog, Pass, all_crossings, lineup_after }
+import ./braid { Crossing, Pass, all_crossings, lineup_after }
 import ./judge { is_untangled }
-import ./trio { Trio, add_or_cancel, all_trios }
+import ./trio { Trio, add_or_cancel, all_trios, crossings_shown }
 
 // One view for each of all_trios.
 type Views = List<List<Pass>>
@@ -18,21 +18,9 @@ pub fn is_fair(tangle: [Crossing]) -> Bool {
 // Whether no amount of tugging could leave a view with fewer crossings. The test is from Sabalka,
 // "Geodesics in the braid group on three strands" (2003).
 fn is_taut(trio: Trio, passes: [Pass]) -> Bool {
-  braid = by_place(trio, passes)
+  braid = trio.as_braid(passes)
   (leftward, rightward) = (longest_zigzag(braid, true), longest_zigzag(braid, false))
   leftward == 0 or rightward == 0 or leftward + rightward <= 3
-}
-
-// A view as a braid of three lanes.
-fn by_place(trio: Trio, passes: [Pass]) -> List<Crossing> {
-  var lanes = trio.dogs(), braid = List<Crossing>()
-  for pass in passes {
-    (over, under) = (pass.over.lane_in(lanes), pass.under.lane_in(lanes))
-    braid.push(Crossing { gap: min(over, under), is_left_over: over < under })
-    lanes.swap(over, under)
-  }
-
-  braid
 }
 
 // The longest run of crossings that all turn the given way, and switch gaps each time.
@@ -45,21 +33,6 @@ fn longest_zigzag(braid: [Crossing], is_left_over: Bool) -> Int {
   }
 
   longest
-}
-
-// Adds up the crossings of each pair of leashes, as counted in the view that has the most of them.
-fn crossings_shown(views: Views) -> Int {
-  var most = [0; 36]
-  for passes in views {
-    var counts = [0; 36]
-    for pass in passes {
-      pair = 6 * min(Int(pass.over), Int(pass.under)) + max(Int(pass.over), Int(pass.under))
-      counts[pair] += 1
-      most[pair] = max(most[pair], counts[pair])
-    }
-  }
-
-  most.sum()
 }
 
 // Whether this many calls could clear every view and still leave the six leashes tangled.

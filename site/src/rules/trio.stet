@@ -41,6 +41,33 @@ pub fn Trio.view_of(self, braid: [Crossing]) -> List<Pass> {
   pull_tight(passes_of(braid).filter(pass => @sees(pass)))
 }
 
+// A view as a braid of three lanes.
+pub fn Trio.as_braid(self, passes: [Pass]) -> List<Crossing> {
+  var lanes = @dogs(), braid = List<Crossing>()
+  for pass in passes {
+    (over, under) = (pass.over.lane_in(lanes), pass.under.lane_in(lanes))
+    braid.push(Crossing { gap: min(over, under), is_left_over: over < under })
+    lanes.swap(over, under)
+  }
+
+  braid
+}
+
+// Adds up the crossings of each pair of leashes, as counted in the view that has the most of them.
+pub fn crossings_shown(views: [List<Pass>]) -> Int {
+  var most = [0; 36]
+  for passes in views {
+    var counts = [0; 36]
+    for pass in passes {
+      pair = 6 * min(Int(pass.over), Int(pass.under)) + max(Int(pass.over), Int(pass.under))
+      counts[pair] += 1
+      most[pair] = max(most[pair], counts[pair])
+    }
+  }
+
+  most.sum()
+}
+
 fn pull_tight(passes: [Pass]) -> List<Pass> {
   claim result == canceled(passes)
 
