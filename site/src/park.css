@@ -1,2 +1,12 @@
-.park { --ground: var(--lawn); display: block; width: 100%; height: auto; user-select: none }
+.park {
+  --ground: var(--lawn);
+  display: block;
+  width: 100%;
+  height: auto;
+  user-select: none;
+
+  /* A sideways swipe leads a dog, and any other still scrolls the page. */
+  touch-action: pan-y pinch-zoom;
+}
+
 .name { fill: var(--ink); font-size: 16px; font-weight: 700; text-anchor: middle }

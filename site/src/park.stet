@@ -6,6 +6,7 @@ import ./drawing/knots { lane_at }
 import ./drawing/leashes { Leashes, Weave }
 import ./drawing/scenery
 import ./drawing/scenes
+import ./leading { Handles }
 import ./round
 import ./rules/braid { Dog }
 import ./stage
@@ -29,6 +30,7 @@ pub view Park() {
     <Hedge crossings={round.game.tangle.size} is_fallen={stage.act != :hiding}/>
     if stage.act == :revealing { <Flurry/> }
     for dog in stage.weave.back_to_front() key dog { <DogOnLeash dog={dog}/> }
+    if stage.takes_calls { <Handles/> }
   </svg>
 }
 

@@ -57,6 +57,7 @@ fn save() {
 }
 
 pub fn toggle_pick(dog: Dog) {
+  if @game.phase != :hidden { return }
   if @picked.has(dog) { @picked.retain(other => other != dog) } else { @picked.push(dog) }
   if @picked.size > 3 { _ = @picked.remove(0) }
 }

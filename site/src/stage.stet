@@ -1,9 +1,11 @@
 // What the park shows at this moment. It follows the round, a little behind, and never changes it.
 import ./drawing/knots { Knot, blend, ease }
+import ./drawing/leashes { Weave }
 import ./drawing/scenes
 import ./round
-import ./rules/game { Phase }
+import ./rules/game { Game, Phase }
 import ./rules/slack { loose_pairs }
+import ./rules/braid { Crossing }
 
 const jump_ms = 420.0
 const pull_ms = 700.0
@@ -23,15 +25,35 @@ pub live takes_calls = @act != :revealing and round.game.phase != :won
 task follow_round {
   restart on round.game, round.times_opened
 
+  settle()
+}
+
+// Brings the park to rest where the round has got to.
+pub action settle() {
+  restart if running
+
   if @opening_shown != round.times_opened {
     cut_to_round()
   } else if round.game.phase == :hidden {
-    await glide_to(scenes.below_hedge(round.game).knots, jump_ms)
+    await glide_to(at_rest(round.game).knots, jump_ms)
   } else {
     if @act == :hiding { await fell_hedge() }
     await pull_tight()
     @act = closing_act(round.game.phase)
   }
+}
+
+// Shows a call that's partly made, while its dog is being dragged.
+pub fn try_out(call: Crossing?, fraction: F64) {
+  settle.stop()
+  var tried = copy round.game
+  if call is some(crossing) { tried.call(crossing) }
+  @weave.knots = blend(at_rest(round.game).knots, at_rest(tried).knots, fraction)
+}
+
+fn at_rest(game: Game) -> Weave {
+  if game.phase == :hidden { return scenes.below_hedge(game) }
+  scenes.pulled(game, loose_pairs(game.braid())[..@pairs_lifted])
 }
 
 table closing_act(phase: Phase) -> Act {
@@ -44,14 +66,8 @@ table closing_act(phase: Phase) -> Act {
 fn cut_to_round() {
   @opening_shown = round.times_opened
   @act = closing_act(round.game.phase)
-  pairs = loose_pairs(round.game.braid())
-  @pairs_lifted = pairs.size
-  @weave = if @act == :hiding {
-    scenes.below_hedge(round.game)
-  } else {
-    scenes.pulled(round.game, pairs)
-  }
-
+  @pairs_lifted = loose_pairs(round.game.braid()).size
+  @weave = at_rest(round.game)
   if @act == :celebrating { @weave.knots = [] }
 }
 
@@ -60,17 +76,16 @@ fn fell_hedge() {
   @pairs_lifted = 0
   @weave = scenes.uncovered(round.game)
   await sleep(hedge_fall)
-  await glide_to(scenes.pulled(round.game, []).knots, pull_ms)
+  await glide_to(at_rest(round.game).knots, pull_ms)
   await sleep(500ms)
 }
 
 fn pull_tight() {
-  pairs = loose_pairs(round.game.braid())
-  await glide_to(scenes.pulled(round.game, pairs[..@pairs_lifted]).knots, jump_ms)
-  while @pairs_lifted < pairs.size {
+  pair_count = loose_pairs(round.game.braid()).size
+  await glide_to(at_rest(round.game).knots, jump_ms)
+  while @pairs_lifted < pair_count {
     @pairs_lifted += 1
-    knots = scenes.pulled(round.game, pairs[..@pairs_lifted]).knots
-    await glide_to(knots, min(pull_ms, all_pairs_ms / F64(pairs.size)))
+    await glide_to(at_rest(round.game).knots, min(pull_ms, all_pairs_ms / F64(pair_count)))
   }
 
   // A winning braid may have crossings left that only come free by sliding, so they go all at once.

@@ -1,0 +1,2 @@
+.handle { fill: transparent; cursor: grab; -webkit-tap-highlight-color: transparent }
+.handle:active { cursor: grabbing }
