@@ -3,14 +3,17 @@ main {
   display: grid;
   grid-template:
     "board header" auto
-    "board notes" 1fr
+    "board notes" auto
+    "board guide" 1fr
     / clamp(420px, (100dvh - 154px) * 600 / 690, min(52vw, 760px)) minmax(0, 680px);
   justify-content: center;
   gap: 18px 36px;
   padding: 20px;
 }
 
-header { grid-area: header; display: grid; gap: 14px }
+header { grid-area: header; display: flex; flex-wrap: wrap; align-items: center; gap: 14px 0 }
+aside { grid-area: guide }
+hgroup { flex: 1 }
 h1 { margin: 0; font-size: clamp(1.4rem, 3vw, 2.3rem); font-weight: 700; line-height: 1.15 }
 
 .notes { grid-area: notes; display: grid; grid-template-columns: minmax(0, 1fr); align-content: start; gap: 18px }

@@ -2,17 +2,27 @@
 import widgets/dialog
 import widgets/tooltips
 import ./controls
+import ./guide { Guide }
+import ./help { Help, hear_key }
 import ./notebook { Notebook }
 import ./park { Park }
 import ./picker { Picker }
+import ./round
 import ./stage
 import ./verdict { Prize, Verdict }
 import ./walks { Walks }
 
 view Page() {
-  <main>
+  live is_new_here = round.bones_from_other_rounds == 0
+  live shows_guide = stage.act == :hiding and (@is_new_here or round.game.peeks.is_empty())
+
+  <main on.keydown={hear_key(event)}>
     <header>
-      <h1>"Leashes Behind the Hedge"</h1>
+      <hgroup>
+        <h1>"Leashes Behind the Hedge"</h1>
+        <p>"Six dogs have made one tangle. You can only see it three leashes at a time."</p>
+      </hgroup>
+      <Help/>
       <Walks/>
     </header>
     <div class="notes">
@@ -25,6 +35,7 @@ view Page() {
       <controls.Arrows/>
       <controls.Toolbar/>
     </section>
+    if @shows_guide { <aside aria-label="Guide"><Guide/></aside> }
     <dialog.ConfirmDialog/>
     <tooltips.Tooltips/>
   </main>

@@ -8,7 +8,7 @@ test "at first, the dogs show and the tangle doesn't" {
   tab = open_tab("/")
   expect seating(tab) == "BDAEFC"
   expect tab.texts(css(".sign .count")) == ["5 crossings"]
-  expect tab.count(css(".bridge")) == 0
+  expect tab.count(css(".bridge")) == tab.count(css(".guide .bridge"))
   expect tab.count(css(".arrows button")) == 10
 }
 

@@ -1,0 +1,59 @@
+// The keyboard's shortcuts, and the dialog that explains the game.
+import icons { Icon }
+import widgets/dialog
+import widgets/shortcuts { Command }
+import ./guide { Guide }
+import ./round
+import ./rules/braid { Dog }
+
+type Shortcut = pick(Dog) | peek | undo | help
+
+const commands: List<Command<Shortcut>> = Dog.all.map(pick_command) + [
+  Command { id: Shortcut.peek, label: "Peek", keys: "p" },
+  Command { id: Shortcut.undo, label: "Undo a call", keys: "mod+z" },
+  Command { id: Shortcut.help, label: "Show this help", keys: "?" },
+]
+
+var listener = shortcuts.Listener()
+var is_open = false
+
+fn pick_command(dog: Dog) -> Command<Shortcut> {
+  Command { id: :pick(dog), label: "Pick {dog.title}", keys: dog.initial.lower_ascii() }
+}
+
+pub fn hear_key(event: KeyEvent) {
+  shortcut = @listener.press(event, commands) else return
+  match shortcut {
+    :pick(dog) => round.toggle_pick(dog)
+    :peek => round.peek()
+    :undo => round.take_back()
+    :help => @is_open = true
+  }
+}
+
+pub view Help() {
+  <button
+    class="ghost icon"
+    aria-label="How to play"
+    data-tip="How to play"
+    on.click={@is_open = true}
+  >
+    <Icon name={icons.circle_question_mark}/>
+  </button>
+  if @is_open {
+    <dialog.Dialog class="help" aria-label="Help" on.close={@is_open = false}>
+      <h2 tabindex="-1" autofocus>"Six dogs, one tangle"</h2>
+      <Guide/>
+      <p>
+        "You get a bone for untangling the leashes, a second for doing it before the hedge drops, and a third for doing that with no more peeks than par."
+      </p>
+      <p>
+        "On longer walks, two leashes may cross in one view and not in another, because a third was holding them together. So now and then a good call adds a crossing to a view, and a later one takes it away."
+      </p>
+      <shortcuts.Sheet class="keys" commands={commands}/>
+      <footer>
+        <button class="primary" on.click={@is_open = false}>"Back to the dogs"</button>
+      </footer>
+    </dialog.Dialog>
+  }
+}

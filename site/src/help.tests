@@ -1,0 +1,40 @@
+import test_tabs { css, open_tab }
+import ./player { crossings_in, make_calls, peek_at, reveal_result }
+
+with test_tabs
+
+test "the guide's pictures show what their captions say" {
+  tab = open_tab("/")
+  expect crossings_in(tab, "figure:has(.good)") == "A/B A/B"
+  expect crossings_in(tab, "figure:has(.bad)") == "A/B B/A"
+}
+
+test "the guide stays through the first round, and after that makes way for the views" {
+  tab = open_tab("/")
+  peek_at(tab, "ABC")
+  expect tab.is_visible("Call the dogs back.")
+  make_calls(tab, "F/C A/D A/B E/C D/C")
+  reveal_result(tab)
+  tab.click("Next tangle")
+  peek_at(tab, "ABC")
+  expect not tab.is_visible("Call the dogs back.")
+  tab.click("How to play")
+  expect tab.is_visible("Call the dogs back.")
+}
+
+test "the keys pick, peek and undo" {
+  tab = open_tab("/")
+  make_calls(tab, "F/C")
+  for key in ["a", "p", "d", "b", "p", "ctrl+z"] { tab.press(key) }
+  expect crossings_in(tab, ".view") == "A/B A/D" and tab.is_visible("0 calls")
+}
+
+test "the keys do nothing behind the help, or once the hedge is down" {
+  tab = open_tab("/")
+  for key in ["?", "a", "escape"] { tab.press(key) }
+  expect tab.is_visible("Pick 3")
+  make_calls(tab, "F/C A/D A/B E/C C/D")
+  reveal_result(tab)
+  for key in ["a", "b", "c", "p", "ctrl+z"] { tab.press(key) }
+  expect tab.is_visible("0 peeks") and tab.is_visible("5 calls")
+}
