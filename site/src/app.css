@@ -11,10 +11,10 @@ main {
   padding: 20px;
 }
 
-header { grid-area: header; display: flex; flex-wrap: wrap; align-items: center; gap: 14px 0 }
+header { grid-area: header; display: flex; flex-wrap: wrap; align-items: center; gap: 2px 0 }
 aside { grid-area: guide }
-hgroup { flex: 1 }
-h1 { margin: 0; font-size: clamp(1.4rem, 3vw, 2.3rem); font-weight: 700; line-height: 1.15 }
+header p { width: 100%; margin: 0 0 12px }
+h1 { flex: 1; margin: 0; font-size: clamp(1.4rem, 2.8vw, 2.3rem); font-weight: 700; line-height: 1.15 }
 
 .notes { grid-area: notes; display: grid; grid-template-columns: minmax(0, 1fr); align-content: start; gap: 18px }
 
@@ -27,4 +27,16 @@ h1 { margin: 0; font-size: clamp(1.4rem, 3vw, 2.3rem); font-weight: 700; line-he
   border: 2px solid var(--ink);
   border-radius: 20px;
   background: var(--card);
+}
+
+/* On a narrow screen the views sit just above the park, so that both are in sight while calling. */
+@media (max-width: 900px) {
+  main {
+    grid-template: "header" "notes" "board" "guide" / minmax(0, 600px);
+    gap: 10px;
+    padding: 10px;
+  }
+
+  .notes { gap: 10px }
+  .board { position: relative; top: 0 }
 }

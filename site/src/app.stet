@@ -1,4 +1,5 @@
 // Leashes Behind the Hedge: work out a hidden braid from views of three leashes at a time.
+import site
 import widgets/dialog
 import widgets/tooltips
 import ./controls
@@ -9,8 +10,11 @@ import ./park { Park }
 import ./picker { Picker }
 import ./round
 import ./stage
-import ./verdict { Prize, Verdict }
+import ./verdict { Hoard, Prize, Verdict }
 import ./walks { Walks }
+
+// This lets the built page be served from any folder.
+const config = site.Config { base: "./" }
 
 view Page() {
   live is_new_here = round.bones_from_other_rounds == 0
@@ -18,11 +22,10 @@ view Page() {
 
   <main on.keydown={hear_key(event)}>
     <header>
-      <hgroup>
-        <h1>"Leashes Behind the Hedge"</h1>
-        <p>"Six dogs have made one tangle. You can only see it three leashes at a time."</p>
-      </hgroup>
+      <h1>"Leashes Behind the Hedge"</h1>
+      <Hoard/>
       <Help/>
+      <p class="muted">"Six dogs, one tangle, seen three leashes at a time."</p>
       <Walks/>
     </header>
     <div class="notes">

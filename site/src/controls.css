@@ -32,3 +32,9 @@
 .toolbar .primary { font-weight: 700 }
 .toolbar button { white-space: nowrap }
 .call-count { margin: 0 auto 0 0; font-weight: 700; white-space: nowrap }
+
+@media (max-width: 520px) {
+  .arrows div { gap: 1px; padding-inline: 2% }
+  .toolbar { gap: 0; padding-inline: 10px 8px; font-size: 14px }
+  .toolbar button { padding-inline: 7px; font-size: inherit }
+}

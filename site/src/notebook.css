@@ -15,6 +15,8 @@ label { margin-left: auto; font-weight: 400 }
 }
 
 .view {
+  display: grid;
+  align-content: space-between;
   margin: 0;
   padding-block: 8px;
   border: 1px solid #ddd2b6;
@@ -35,4 +37,11 @@ label { margin-left: auto; font-weight: 400 }
 
 @keyframes arrive {
   from { opacity: 0; scale: 0.8; rotate: -6deg }
+}
+
+@media (max-width: 900px) {
+  header, label { font-size: 13px }
+  .views { display: flex; gap: 6px; margin: -4px -10px; padding: 4px 10px; overflow-x: auto }
+  .view { flex: 0 0 112px }
+  .caption { font-size: 12px }
 }

@@ -11,6 +11,14 @@ pub view Notebook() {
   live peeks = round.game.peeks
   live found = crossings_shown(@peeks.map(trio => trio.view_of(round.game.tangle)))
 
+  // On a narrow screen the views are in a strip, which may have been scrolled away from the newest.
+  task show_newest {
+    restart on @peeks
+
+    await next_draw()
+    Window.scroll("views", 0, 0)
+  }
+
   <section class="notebook" aria-label="Your peeks">
     <header>
       <h2>{@peeks.size.with_noun("peek", "peeks")}</h2>
@@ -30,7 +38,7 @@ pub view Notebook() {
         "Tick off my calls"
       </label>
     </header>
-    <ul class="views">
+    <ul class="views" id="views">
       for trio in @peeks.reversed() key trio { <View trio={trio}/> }
     </ul>
   </section>

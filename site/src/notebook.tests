@@ -82,3 +82,10 @@ test "the ticks can be turned off, and stay off" {
   tab.reload()
   expect tab.texts(css(".caption")) == ["2 crossings"] and tab.count(css(".tick")) == 0
 }
+
+test "a busy view grows taller, and still draws every crossing" {
+  tab = open_tab("/?walk=squirrel&tangle=2")
+  peek_at(tab, "CDE")
+  expect crossings_in(tab, ".view") == "E/D E/C C/E D/E D/C"
+  expect tab.attribute(css(".view svg"), "viewBox") == "0 0 200 244"
+}

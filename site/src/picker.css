@@ -30,4 +30,11 @@ button {
 
 .pick :global(svg) { width: min(100%, 56px); height: auto }
 .peek { gap: 2px; padding: 0 }
+.peek:disabled { border: 2px dashed; background: none; color: var(--muted-foreground); opacity: 1 }
 .peek :global(svg) { width: 24px; height: 24px }
+
+@media (max-width: 520px) {
+  .picker { gap: 4px }
+  .pick { font-size: 11px }
+  .peek { font-size: 13px }
+}

@@ -35,6 +35,9 @@ li { margin: 0; color: #776b5e; font-size: 13px; line-height: 1.25 }
 li :global(.bone) { display: block; width: 72px; margin: 0 auto 4px }
 .earned { color: inherit; font-weight: 700 }
 
+.hoard { display: flex; align-items: center; gap: 4px; margin: 0 6px 0 0; font-weight: 700 }
+.hoard :global(.bone) { width: 36px }
+
 @media (prefers-reduced-motion: no-preference) {
   .prize, .earned :global(.bone) { animation: pop 0.5s cubic-bezier(0.3, 1.6, 0.6, 1) backwards }
   .earned:nth-child(1) :global(.bone) { animation-delay: 0.3s }

@@ -1,9 +1,12 @@
-// What the page says once the hedge is down.
+// What the page says once the hedge is down, and the bones that it hands out.
 import ./drawing/bone { Bone }
 import ./drawing/diagram { Diagram }
 import ./round
 import ./rules/braid { Dog, passes_of }
 import ./stage { Act }
+
+// What each of the three bones is for.
+const feats: List<Text> = ["Untangled…", "…sight unseen…", "…within par"]
 
 table headline(act: Act) -> Str {
   :hiding or :revealing => "Down comes the hedge…"
@@ -34,12 +37,11 @@ pub view Verdict() {
 // This hangs over the park, where there's no longer anything to cover up.
 pub view Prize() {
   live bones = round.game.bones()
-  live feats = ["Untangled", "Sight unseen", "Unseen in {round.game.par} peeks or fewer"]
 
   <div class="prize">
     <h2>"You earned {@bones.with_noun("bone", "bones")}"</h2>
     <ul>
-      for at, feat in @feats key at {
+      for at, feat in feats key at {
         <li class.earned={at < @bones}>
           <Bone is_earned={at < @bones}/> if at >= @bones {
             <span class="sr-only">"Missed: "</span>
@@ -51,4 +53,13 @@ pub view Prize() {
       <button class="primary" autofocus on.click={round.open(next)}>"Next tangle"</button>
     }
   </div>
+}
+
+// All the bones that the player has earned.
+pub view Hoard() {
+  // This round's bones are held back until the park has shown that it's won.
+  live new_bones = if stage.act == :celebrating { round.game.bones() } else { 0 }
+  live bones = round.bones_from_other_rounds + @new_bones
+
+  <p class="hoard"><Bone/>{@bones.with_noun("bone", "bones")}</p>
 }

@@ -43,7 +43,7 @@ test "sending the wrong dog over leaves a twist, which can be undone in the open
   expect crossings_in(tab, ".braid") == "A/B"
   make_calls(tab, "E/F E/F A/B")
   wait(3s)
-  expect tab.is_visible("You earned 1 bone") and tab.texts(css(".earned")) == ["Untangled"]
+  expect tab.is_visible("You earned 1 bone") and tab.texts(css(".earned")) == ["Untangled…"]
 }
 
 test "a fifth peek costs the third bone" {

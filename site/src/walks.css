@@ -1,5 +1,8 @@
-nav { display: flex; width: 100%; flex-wrap: wrap; align-items: center; gap: 6px 14px }
+nav { display: flex; width: 100%; flex-wrap: wrap; justify-content: space-between; gap: 6px 14px }
 .segmented { background: light-dark(#ebe2ca, #0f140f) }
 .stepper { display: flex; align-items: center; gap: 2px; white-space: nowrap }
-.hoard { display: flex; align-items: center; gap: 4px; margin: 0 0 0 auto; font-weight: 700 }
-.hoard :global(.bone) { width: 36px }
+
+@media (max-width: 520px) {
+  nav { column-gap: 0 }
+  .segmented button { padding-inline: 7px; font-size: 13px }
+}

@@ -1,15 +1,9 @@
 // Choosing how hard a tangle is, and which one to play.
 import icons { Icon }
-import ./drawing/bone { Bone }
 import ./round
 import ./rules/tangle { Puzzle, Walk }
-import ./stage
 
 pub view Walks() {
-  // This round's bones are held back until the park has shown that it's won.
-  live new_bones = if stage.act == :celebrating { round.game.bones() } else { 0 }
-  live bones = round.bones_from_other_rounds + @new_bones
-
   <nav aria-label="Tangles">
     <div class="segmented" role="group" aria-label="Difficulty">
       for walk in Walk.all key walk {
@@ -31,7 +25,6 @@ pub view Walks() {
         <Icon name={icons.chevron_right}/>
       </Step>
     </div>
-    <p class="hoard"><Bone/>{@bones.with_noun("bone", "bones")}</p>
   </nav>
 }
 

@@ -49,7 +49,9 @@ pub fn lane_at(dogs: [Dog], knots: [Knot], dog: Dog, y: F64) -> F64 {
   lane
 }
 
-fn Knot.step_at(self, y: F64) -> F64 { @way * @pull * ease((y - @top) / (@bottom - @top)) }
+fn Knot.step_at(self, y: F64) -> F64 { @way * @pull * ease((y - @top) / @height()) }
+
+pub fn Knot.height(self) -> F64 { @bottom - @top }
 
 pub fn Knot.y_at(self, fraction: F64) -> F64 { mix(@top, @bottom, fraction) }
 

@@ -1,4 +1,4 @@
 path { fill: none; stroke-linejoin: round }
-.clearing { stroke: var(--ground); stroke-width: 19 }
-.edge { stroke: var(--ink); stroke-width: 9.5 }
-.strap { stroke: var(--leash); stroke-width: 6; stroke-linecap: round }
+.clearing { stroke: var(--ground); stroke-width: calc(19 * var(--thickness)) }
+.edge { stroke: var(--ink); stroke-width: calc(9.5 * var(--thickness)) }
+.strap { stroke: var(--leash); stroke-width: calc(6 * var(--thickness)); stroke-linecap: round }

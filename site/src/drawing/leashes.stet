@@ -3,6 +3,7 @@ import ../rules/braid { Dog }
 import ./knots { Knot, lane_at, mix }
 
 const points_in_a_knot = 20
+const roomy_row = 32.0
 
 // Where the lanes run. They may spread out on their way down, which looks like perspective.
 pub data Lanes { middle: F64, top: F64, bottom: F64, top_spacing: F64, bottom_spacing: F64 }
@@ -59,7 +60,11 @@ fn heights_in(knot: Knot, margin: Int) -> List<F64> {
 }
 
 pub view Leashes(weave: Weave) {
-  <g class="leashes">
+  // Leashes get thinner as their knots are squeezed together, which keeps the gaps open.
+  live row_height = weave.knots.map(knot => knot.height()).min() else roomy_row
+  live thickness = (@row_height / roomy_row).clamp(0.35, 1.0)
+
+  <g class="leashes" style.--thickness="{@thickness}px">
     for dog in weave.back_to_front() key dog {
       <g class="leash dog-{dog.name}"><Strap path={weave.leash_path(dog)}/></g>
     }

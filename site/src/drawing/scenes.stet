@@ -8,8 +8,8 @@ import ./scenery { lanes }
 
 const inside_hedge = (hedge.top + hedge.bottom) / 2.0
 const hedge_bed = Band { top: hedge.top, bottom: hedge.bottom }
-const open_ground = Band { top: hedge.top, bottom: 534.0 }
-const lawn = Band { top: hedge.bottom + 8.0, bottom: 534.0, tallest_row: 62.0 }
+const open_ground = Band { top: hedge.top, bottom: 526.0 }
+const lawn = Band { top: hedge.bottom + 8.0, bottom: 526.0, tallest_row: 62.0 }
 
 // The six straight lengths between the rail and the hedge.
 pub fn above_hedge() -> Weave {

@@ -1,0 +1,36 @@
+import test_tabs { css, open_tab }
+import ./player { make_calls, peek_at, reveal_result }
+
+with test_tabs
+
+test "the page fits a phone from the first peek to the prize" {
+  tab = open_tab("/")
+  tab.resize(each(320, 390), 800)
+  peek_at(tab, "ABC ABD ABE ABF")
+  make_calls(tab, "F/C A/D A/B E/C D/C")
+  expect not tab.overflows_horizontally(css("html"))
+    and not tab.overflows_horizontally(css(".board"))
+
+  // The views and the arrows are on the screen together.
+  (views, board) = (tab.bounding_box(css(".views")), tab.bounding_box(css(".board")))
+  expect board.y + board.height - views.y < 740.0
+
+  reveal_result(tab)
+  expect tab.is_visible("Next tangle") and not tab.overflows_horizontally(css("html"))
+}
+
+test "on a phone, a new view is brought into sight" {
+  tab = open_tab("/")
+  tab.resize(390, 800)
+  peek_at(tab, "ABC ABD ABE ABF ACD")
+  tab.scroll_by(css(".views"), 300, 0)
+  peek_at(tab, "DEF")
+  expect tab.bounding_box(css(".view:first-child")).x >= 0.0
+}
+
+test "random presses and reloads never break the page" {
+  set_time_limit(120s)
+  tab = open_tab(each("/", "/?walk=zoomies&tangle=7"))
+  tab.set_frame_rate(10)
+  tab.run_random_steps(120)
+}
