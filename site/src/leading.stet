@@ -11,7 +11,8 @@ const point_of_no_return = 0.4
 // Where a press began, and how wide a lane is on the screen.
 data Grip { lane: Int, x: F64, lane_width: F64, has_moved: Bool = false }
 
-// An invisible handle over each dog. The handles stay put while the dogs move about.
+// An invisible handle over each dog. The handles stay put while the dogs move about. They're only
+// for a pointer, since the picker and the arrows do the same jobs for a keyboard.
 pub view Handles() {
   var grip = Grip { lane: 0, x: 0.0, lane_width: 1.0 }
 
@@ -55,6 +56,7 @@ pub view Handles() {
   for lane, dog in round.lineup key lane {
     <rect
       class="handle"
+      role="presentation"
       data-dog={dog.name}
       x={lanes.x_at(F64(lane) - 0.5, 6, lanes.bottom)}
       y="530"

@@ -16,7 +16,14 @@ pub type Act = hiding | revealing | snagged | celebrating
 
 pub var act = Act.hiding
 pub var weave = scenes.below_hedge(round.game)
+
+// This is false for a round that was already won when it was opened.
+pub var has_just_won = false
+
+// How many of the braid's loose pairs have been seen to lift off.
 var pairs_lifted = 0
+
+// What round.times_opened was when the park last started afresh.
 var opening_shown: Int? = none
 
 // Calls wait during the reveal, or the buttons would give its ending away.
@@ -40,6 +47,7 @@ pub action settle() {
     if @act == :hiding { await fell_hedge() }
     await pull_tight()
     @act = closing_act(round.game.phase)
+    @has_just_won = @act == :celebrating
   }
 }
 
@@ -65,6 +73,7 @@ table closing_act(phase: Phase) -> Act {
 // A round that has just been opened appears as it stands, with no animation.
 fn cut_to_round() {
   @opening_shown = round.times_opened
+  @has_just_won = false
   @act = closing_act(round.game.phase)
   @pairs_lifted = loose_pairs(round.game.braid()).size
   @weave = at_rest(round.game)

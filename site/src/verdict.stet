@@ -50,7 +50,9 @@ pub view Prize() {
       }
     </ul>
     if round.puzzle.step(1) is some(next) {
-      <button class="primary" autofocus on.click={round.open(next)}>"Next tangle"</button>
+      <button class="primary" autofocus={stage.has_just_won} on.click={round.open(next)}>
+        "Next tangle"
+      </button>
     }
   </div>
 }

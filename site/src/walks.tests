@@ -53,3 +53,13 @@ test "leaving in the middle of the reveal never shows the next tangle" {
 
   expect seating(tab) == "BCEAFD" and tab.count(css(".park .bridge, .fallen")) == 0
 }
+
+test "a win takes the focus to the next tangle, but stepping back to an old win doesn't" {
+  tab = open_tab("/?walk=stroll&tangle=2")
+  make_calls(tab, "D/F A/E C/A E/D B/A")
+  reveal_result(tab)
+  tab.press("enter")
+  expect tab.is_visible("No. 3")
+  tab.press_in("Tangle before", "enter")
+  expect tab.is_visible("Next tangle") and tab.is_focused("Tangle before")
+}

@@ -31,7 +31,7 @@ pub fn Game.peek(edit self, trio: Trio) {
 }
 
 pub fn Game.call(edit self, crossing: Crossing) {
-  claim @tangle == old @tangle
+  claim @tangle == old @tangle and (@phase == :hidden) == (old @phase == :hidden)
   claim if old @phase == :won {
     identical(self, old self)
   } else {
@@ -49,11 +49,15 @@ pub fn Game.call(edit self, crossing: Crossing) {
 pub fn Game.can_take_back(self) -> Bool { @phase == :hidden and not @calls.is_empty() }
 
 pub fn Game.take_back(edit self) {
+  claim identical(self, Game { ..old self, calls: @calls })
+
   if @can_take_back() { _ = @calls.pop() }
 }
 
 // The peeks stay, since what's been seen can't be unseen.
 pub fn Game.take_all_back(edit self) {
+  claim identical(self, Game { ..old self, calls: @calls })
+
   if @can_take_back() { @calls.clear() }
 }
 
@@ -71,6 +75,9 @@ fn verdict(braid: [Crossing]) -> Phase {
 // One bone is for untangling the leashes, a second for doing it unseen, and a third for doing that
 // within par.
 pub fn Game.bones(self) -> Int {
+  // No win goes unrewarded, however roundabout it was, and nothing else is rewarded.
+  claim 0 <= result <= 3 and (result > 0) == (@phase != :hidden and ends_at_rest(@tangle + @calls))
+
   if @phase != :won { return 0 }
   if @calls_in_the_open > 0 { return 1 }
   if @peeks.size > @par { 2 } else { 3 }
