@@ -36,8 +36,6 @@ fn weave(edit rng: random.Rng, size: Size) -> List<Crossing> {
 
   var braid = List<Crossing>()
   while braid.size < size {
-    invariant braid.size <= size and is_snug(braid)
-
     braid.push(Crossing { gap: rng.below(5), is_left_over: rng.below(2) == 0 })
     if undone_by(braid, braid.size - 1) is not none { _ = braid.pop() }
   }

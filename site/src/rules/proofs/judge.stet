@@ -63,6 +63,7 @@ proof fn loop_lifts_off(lanes: [Exact], a: Crossing) {
   require lanes.size == 6
   claim step(step(lanes, a), a.opposite()) == lanes
 
+  // Only the two lanes beside the gap change.
   crossing_back(lanes[a.gap], lanes[a.gap + 1], a.is_left_over)
 }
 
@@ -86,8 +87,10 @@ proof fn slide_changes_nothing(lanes: [Exact], from: [Crossing], to: [Crossing])
   if from.size == 3 {
     if a.gap < b.gap { leash_slides_across(lanes, a, b) } else { leash_slides_across(lanes, b, a) }
   } else if to.size == 0 {
+    // The two crossings are opposites.
     loop_lifts_off(lanes, a)
   } else {
+    // The two crossings share no leash.
     far_crossings_slip(lanes, a, b)
   }
 }
@@ -106,11 +109,19 @@ proof fn move_changes_nothing(move: Move) {
   if is_slide(move.from, move.to) {
     slide_changes_nothing(lanes, move.from, move.to)
   } else {
+    // The slide is made backward.
     slide_changes_nothing(lanes, move.to, move.from)
   }
 
+  // The old braid reaches the slide with the bands stretched as in `lanes`.
   stretches_in_turn(at_rest(), move.above, move.from)
+
+  // So does the new one.
   stretches_in_turn(at_rest(), move.above, move.to)
+
+  // The rest of the old braid goes on from where the slide leaves them.
   stretches_in_turn(at_rest(), move.above + move.from, move.below)
+
+  // So does the rest of the new one.
   stretches_in_turn(at_rest(), move.above + move.to, move.below)
 }
