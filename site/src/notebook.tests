@@ -1,6 +1,6 @@
 // The first tangle is D/C E/C A/B A/D F/C, which leaves the dogs sitting as BDAEFC.
 import test_tabs { css, open_tab }
-import ./player { crossings_in, make_calls, peek_at, pick }
+import ./player { crossings_in, make_calls, order_of, peek_at, pick }
 
 with test_tabs
 
@@ -10,6 +10,13 @@ test "a peek draws the crossings of the three leashes that were picked" {
   peek_at(tab, trio)
   expect tab.count(css(".view .leash")) == 3
   expect crossings_in(tab, ".view") == crossings
+}
+
+test "a view's tags are in the rail's order, and its faces in the order that they left the hedge" {
+  tab = open_tab("/")
+  peek_at(tab, "DCA")
+  expect order_of(tab, ".park .tag") == "ABCDEF"
+  expect order_of(tab, ".view .tag") == "ACD" and order_of(tab, ".view .pup") == "DAC"
 }
 
 test "views are listed newest first, and say in words what they draw" {

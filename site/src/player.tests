@@ -14,13 +14,21 @@ fn points_of(tab: BrowserTab, selector: Str) -> List<Point> {
   })
 }
 
+fn x_of(tab: BrowserTab, selector: Str) -> F64 {
+  transform = tab.attribute(css(selector), "transform") else ""
+  number_in(transform.replace("translate(", "").cut(' ').0)
+}
+
+// The initials of a picture's tags or faces, from left to right.
+pub fn order_of(tab: BrowserTab, parts: Str) -> Text {
+  dogs = Dog.all.filter(dog => tab.count(css("{parts}.dog-{dog.name}")) == 1)
+  places = dogs.map(dog => (x_of(tab, "{parts}.dog-{dog.name}"), dog.initial))
+  places.sorted().map(place => place.1).join("")
+}
+
 // The dogs' initials, from left to right.
 pub fn seating(tab: BrowserTab) -> Text {
-  places = Dog.all.map(dog => {
-    transform = tab.attribute(css(".dog[data-dog={dog.name}]"), "transform") else ""
-    (number_in(transform.replace("translate(", "").cut(' ').0), dog.initial)
-  })
-
+  places = Dog.all.map(dog => (x_of(tab, ".dog[data-dog={dog.name}]"), dog.initial))
   places.sorted_by(place => place.0).map(place => place.1).join("")
 }
 
@@ -41,6 +49,7 @@ pub fn crossings_in(tab: BrowserTab, picture: Str) -> Text {
       leash => leash.0 != over.0 and leash.1.any(point => is_near(point, middle))
     ) else panic("a bridge crosses a leash")
     expect tab.count(css("{selector}.dog-{over.0.name}")) == 1
+    expect points_of(tab, "{selector} .clearing").all(point => bridge.has(point))
     found.push((middle.y, middle.x, "{over.0.initial}/{under.0.initial}"))
   }
 

@@ -19,6 +19,15 @@ test "a round that's half played outlasts a visit to another walk, and a reload"
   expect crossings_in(tab, ".view") == "B/A C/A" and crossings_in(tab, ".braid") == "D/F"
 }
 
+test "a new visit goes on with the round that was played last" {
+  tab = open_tab("/")
+  peek_at(tab, "ABC")
+  tab.visit("/?walk=zoomies&tangle=4")
+  peek_at(tab, "ABC DEF")
+  tab.visit("/")
+  expect tab.address() == "/?walk=zoomies&tangle=4" and tab.is_visible("2 peeks")
+}
+
 test "a reload doesn't put the hedge back up" {
   tab = open_tab("/")
   make_calls(tab, "F/C A/D B/A E/C D/C")

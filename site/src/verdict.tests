@@ -67,3 +67,10 @@ test "dropping the hedge with too few calls asks first" {
   wait(5s)
   expect tab.is_visible("Still tangled!") and crossings_in(tab, ".braid") == "A/B D/C A/D E/C"
 }
+
+test "even one call too few asks first" {
+  tab = open_tab("/")
+  make_calls(tab, "F/C A/D A/B E/C")
+  tab.click("Drop the hedge")
+  expect tab.is_visible("Drop the hedge already?")
+}
