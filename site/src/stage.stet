@@ -3,9 +3,9 @@ import ./drawing/knots { Knot, blend, ease }
 import ./drawing/leashes { Weave }
 import ./drawing/scenes
 import ./round
+import ./rules/braid { Crossing }
 import ./rules/game { Game, Phase }
 import ./rules/slack { loose_pairs }
-import ./rules/braid { Crossing }
 
 const jump_ms = 420.0
 const pull_ms = 700.0
