@@ -76,3 +76,23 @@ test "the game can be played when storage is spoiled and full" {
   win_first_stroll(tab)
   expect tab.is_visible("You earned 3 bones")
 }
+
+// Players have text like this in their browsers, so it mustn't be rewritten to suit a change.
+const first_diary = `{"entries":[{"puzzle":{"walk":"stroll","number":1},"peeks":[],"unseen_calls":[`
+  + `{"gap":4,"is_left_over":true},{"gap":1,"is_left_over":false},{"gap":0,"is_left_over":false},`
+  + `{"gap":3,"is_left_over":true},{"gap":2,"is_left_over":true},{"gap":4,"is_left_over":true}],`
+  + `"open_calls":[{"gap":4,"is_left_over":false}],"bones":1},`
+  + `{"puzzle":{"walk":"squirrel","number":3},`
+  + `"peeks":[{"first":"alfie","second":"dot","third":"enzo"}],`
+  + `"unseen_calls":[{"gap":0,"is_left_over":true}],"bones":0}]}`
+
+test "rounds that the first version saved still open as they were left" {
+  tab = open_tab("/")
+  tab.store(:local, "diary", first_diary)
+  tab.visit("/")
+  expect tab.address() == "/?walk=squirrel&tangle=3" and tab.is_visible("1 peek")
+  expect crossings_in(tab, ".view") == "E/D D/E D/A A/E E/A"
+  expect crossings_in(tab, ".braid") == "D/B"
+  tab.visit("/?walk=stroll&tangle=1")
+  expect tab.is_visible("You earned 1 bone") and tab.is_visible("7 calls")
+}

@@ -27,6 +27,15 @@ test "a link opens its tangle, which can be played to the end" {
   expect tab.address() == "/?walk=walkies&tangle=3" and tab.is_visible("No. 3")
 }
 
+// The rules' tests run as native code, and the page runs as JavaScript.
+test "the page deals the same tangle as the rules do, for a number that no float can hold" {
+  tab = open_tab("/?walk=squirrel&tangle=9007199254740993")
+  make_calls(tab, "C/D E/D F/B D/E F/E E/B C/D B/F D/A A/D E/F C/B B/D D/C")
+  tab.visit("/")
+  reveal_result(tab)
+  expect tab.is_visible("No. 9007199254740993") and tab.is_visible("You earned 3 bones")
+}
+
 test "a link that makes no sense opens the first tangle" {
   tab = open_tab(each("/?walk=swim&tangle=2", "/?walk=zoomies&tangle=0", "/?walk=zoomies&tangle=x"))
   expect tab.address() == "/?walk=stroll&tangle=1"

@@ -26,3 +26,8 @@ pub fn retraced(braid: [Crossing]) -> List<Crossing> {
 pub fn trio_named(text: Str) -> Trio {
   trio_of(Dog.all.filter(dog => text.contains(dog.initial))) else panic("a trio has three initials")
 }
+
+// Writes a braid as braid_of reads it.
+pub fn written(braid: [Crossing]) -> Text {
+  braid.map(crossing => "{if crossing.is_left_over { "" } else { "-" }}{crossing.gap + 1}").join(" ")
+}
