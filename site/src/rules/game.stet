@@ -16,8 +16,40 @@ pub type Game {
 }
   // Once the hedge is down, the round is won exactly when the leashes are untangled.
   claim @phase == :hidden or (@phase == :won) == ends_at_rest(@tangle + @calls)
+  // No view is ever paid for twice.
+  claim every later in 0..@peeks.size {
+    every earlier in 0..later { @peeks[earlier] != @peeks[later] }
+  }
+  // A call only counts as made in the open if the hedge had dropped on leashes that were tangled.
+  claim 0 <= @calls_in_the_open <= @calls.size
+  claim if @calls_in_the_open > 0 {
+    @phase != :hidden and not ends_at_rest(@tangle + @calls[..@calls.size - @calls_in_the_open])
+  }
+  // Nothing changes the tangle or its par, or gives a peek back.
+  claim every method {
+    @tangle == old @tangle and @par == old @par and (old @peeks).is_prefix_of(@peeks)
+  }
+  // A hedge that's down stays down. From then on no peek or undo counts, and every call is counted
+  // as made in the open.
+  claim every method {
+    if old @phase != :hidden {
+      @phase != :hidden
+        and @peeks == old @peeks
+        and (old @calls).is_prefix_of(@calls)
+        and @calls_in_the_open - old @calls_in_the_open == @calls.size - old @calls.size
+    }
+  }
+  // Nothing spoils a win.
+  claim every method {
+    if old @phase == :won { identical(self, old self) }
+  }
 
-pub fn Game.new(take tangle: List<Crossing>, par: Size) -> Game { Game { tangle, par } }
+pub fn Game.new(take tangle: List<Crossing>, par: Size) -> Game {
+  claim result.tangle == tangle and result.par == par and result.phase == :hidden
+  claim result.peeks.is_empty() and result.calls.is_empty()
+
+  Game { tangle, par }
+}
 
 // Everything between the rail and the dogs.
 pub fn Game.braid(self) -> List<Crossing> { @tangle + @calls }
@@ -25,13 +57,17 @@ pub fn Game.braid(self) -> List<Crossing> { @tangle + @calls }
 // Looking at the same three leashes again costs nothing.
 pub fn Game.peek(edit self, trio: Trio) {
   claim identical(self, Game { ..old self, peeks: @peeks })
-  claim if old @peeks.has(trio) { @peeks == old @peeks }
+  claim if old @phase == :hidden and not old @peeks.has(trio) {
+    @peeks == old @peeks + [trio]
+  } else {
+    @peeks == old @peeks
+  }
 
   if @phase == :hidden and not @peeks.has(trio) { @peeks.push(trio) }
 }
 
 pub fn Game.call(edit self, crossing: Crossing) {
-  claim @tangle == old @tangle and (@phase == :hidden) == (old @phase == :hidden)
+  claim @peeks == old @peeks and (@phase == :hidden) == (old @phase == :hidden)
   claim if old @phase == :won {
     identical(self, old self)
   } else {
@@ -50,6 +86,7 @@ pub fn Game.can_take_back(self) -> Bool { @phase == :hidden and not @calls.is_em
 
 pub fn Game.take_back(edit self) {
   claim identical(self, Game { ..old self, calls: @calls })
+  claim if @phase == :hidden { @calls == (old @calls)[..max(old @calls.size - 1, 0)] }
 
   if @can_take_back() { _ = @calls.pop() }
 }
@@ -57,6 +94,7 @@ pub fn Game.take_back(edit self) {
 // The peeks stay, since what's been seen can't be unseen.
 pub fn Game.take_all_back(edit self) {
   claim identical(self, Game { ..old self, calls: @calls })
+  claim if @phase == :hidden { @calls.is_empty() }
 
   if @can_take_back() { @calls.clear() }
 }
@@ -77,6 +115,11 @@ fn verdict(braid: [Crossing]) -> Phase {
 pub fn Game.bones(self) -> Int {
   // No win goes unrewarded, however roundabout it was, and nothing else is rewarded.
   claim 0 <= result <= 3 and (result > 0) == (@phase != :hidden and ends_at_rest(@tangle + @calls))
+
+  // A second bone takes calls that had already untangled the leashes when the hedge dropped.
+  spec unseen_calls = @calls[..@calls.size - @calls_in_the_open]
+  claim (result >= 2) == (@phase != :hidden and ends_at_rest(@tangle + unseen_calls))
+  claim (result == 3) == (result >= 2 and @peeks.size <= @par)
 
   if @phase != :won { return 0 }
   if @calls_in_the_open > 0 { return 1 }
