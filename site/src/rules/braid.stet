@@ -34,6 +34,8 @@ pub data Pass { over: Dog, under: Dog }
 
 // The crossing that undoes this one.
 pub fn Crossing.opposite(self) -> Crossing {
+  claim result.gap == @gap and result.is_left_over != @is_left_over
+
   Crossing { gap: @gap, is_left_over: not @is_left_over }
 }
 
@@ -44,6 +46,17 @@ pub fn Crossing.pass(self, lineup: Lineup) -> Pass {
 
 // Sends the dog in this lane over its neighbor. It's none if there's nobody on that side.
 pub fn jump_from(lane: Int, is_rightward: Bool) -> Crossing? {
+  spec landing = if is_rightward { lane + 1 } else { lane - 1 }
+  claim (result is none) == not (0 <= lane < 6 and 0 <= landing < 6)
+
+  // It's the dog that was called whose leash goes on top, and it lands where it was sent.
+  claim every lineup: Lineup {
+    if result is some(call) {
+      call.pass(lineup) == Pass { over: lineup[lane], under: lineup[landing] }
+        and call.swapped(lineup)[landing] == lineup[lane]
+    }
+  }
+
   Crossing {
     gap: try Gap.of(if is_rightward { lane } else { lane - 1 }),
     is_left_over: is_rightward,
@@ -59,6 +72,9 @@ pub fn Crossing.swapped(self, lineup: Lineup) -> Lineup {
 
 pub fn lineup_after(braid: [Crossing]) -> Lineup {
   claim result == traced_lineup(braid)
+
+  // No dog is ever lost.
+  claim every dog: Dog { result.has(dog) }
 
   var lineup = rail_order
   for crossing in braid { lineup = crossing.swapped(lineup) }
@@ -80,15 +96,50 @@ pub fn passes_of(braid: [Crossing]) -> List<Pass> {
   passes
 }
 
+// Whose leash is in this lane below a braid, found by following it back up to the rail. This and
+// the definitions below call none of the code above, so a slip there can't change them too.
+pub spec fn traced_dog(braid: [Crossing], lane: Int) -> Dog {
+  require 0 <= lane < 6
+
+  last = braid.last() else return Dog.all[lane]
+  lane_above = if lane == last.gap {
+    lane + 1
+  } else if lane == last.gap + 1 {
+    lane - 1
+  } else {
+    lane
+  }
+
+  traced_dog(braid[..braid.size - 1], lane_above)
+}
+
 pub spec fn traced_lineup(braid: [Crossing]) -> Lineup {
-  last = braid.last() else return rail_order
-  last.swapped(traced_lineup(braid[..braid.size - 1]))
+  [
+    traced_dog(braid, 0), traced_dog(braid, 1), traced_dog(braid, 2),
+    traced_dog(braid, 3), traced_dog(braid, 4), traced_dog(braid, 5),
+  ]
+}
+
+// Who goes over whom at a crossing that has this braid above it.
+pub spec fn traced_pass(above: [Crossing], crossing: Crossing) -> Pass {
+  Pass {
+    over: traced_dog(above, if crossing.is_left_over { crossing.gap } else { crossing.gap + 1 }),
+    under: traced_dog(above, if crossing.is_left_over { crossing.gap + 1 } else { crossing.gap }),
+  }
 }
 
 pub spec fn traced_passes(braid: [Crossing]) -> [Pass] {
+  claim result.size == braid.size
+
   last = braid.last() else return []
   earlier = braid[..braid.size - 1]
-  traced_passes(earlier) + [last.pass(traced_lineup(earlier))]
+  traced_passes(earlier) + [traced_pass(earlier, last)]
+}
+
+pub proof fn no_dog_is_in_two_lanes(braid: [Crossing]) {
+  claim every right in 0..6 {
+    every left in 0..right { traced_dog(braid, left) != traced_dog(braid, right) }
+  }
 }
 
 // A leash that goes over another and straight back over it lifts off. So two crossings in a row

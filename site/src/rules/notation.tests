@@ -29,5 +29,7 @@ pub fn trio_named(text: Str) -> Trio {
 
 // Writes a braid as braid_of reads it.
 pub fn written(braid: [Crossing]) -> Text {
-  braid.map(crossing => "{if crossing.is_left_over { "" } else { "-" }}{crossing.gap + 1}").join(" ")
+  braid
+    .map(crossing => "{if crossing.is_left_over { "" } else { "-" }}{crossing.gap + 1}")
+    .join(" ")
 }

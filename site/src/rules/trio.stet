@@ -19,6 +19,10 @@ fn list_trios() -> List<Trio> {
 
 // Returns none unless exactly three dogs are named. They may be in any order.
 pub fn trio_of(dogs: [Dog]) -> Trio? {
+  claim every trio: Trio {
+    (result == trio) == every dog: Dog { dogs.has(dog) == trio.has(dog) }
+  }
+
   [first, second, third] = Dog.all.filter(dog => dogs.has(dog)) else return none
   Trio { first, second, third }
 }
@@ -27,7 +31,11 @@ pub fn Trio.dogs(self) -> List<Dog> { [@first, @second, @third] }
 
 pub fn Trio.has(self, dog: Dog) -> Bool { dog == @first or dog == @second or dog == @third }
 
-pub fn Trio.sees(self, pass: Pass) -> Bool { @has(pass.over) and @has(pass.under) }
+pub fn Trio.sees(self, pass: Pass) -> Bool {
+  claim result == every dog in [pass.over, pass.under] { [@first, @second, @third].has(dog) }
+
+  @has(pass.over) and @has(pass.under)
+}
 
 // The crossings of these three leashes with each other, pulled tight.
 pub fn Trio.view_of(self, braid: [Crossing]) -> List<Pass> {
