@@ -25,3 +25,30 @@ pub spec fn straightens(moves: [Move], braid: [Crossing]) -> Bool {
     and (is_slide(move.from, move.to) or is_slide(move.to, move.from))
     and straightens(moves[1..], move.above + move.to + move.below)
 }
+
+// This lets `any` go over lists of moves of any length.
+pub spec data Moves { list: [Move] }
+
+pub spec fn can_be_straightened(braid: [Crossing]) -> Bool {
+  opaque
+  any moves: Moves { straightens(moves.list, braid) }
+}
+
+pub proof fn is_straightened_by(moves: Moves, braid: [Crossing]) {
+  require straightens(moves.list, braid)
+  claim can_be_straightened(braid)
+}
+
+pub proof fn one_more_move(move: Move) {
+  require is_slide(move.from, move.to) or is_slide(move.to, move.from)
+
+  spec (before, after) = (move.above + move.from + move.below, move.above + move.to + move.below)
+  claim if can_be_straightened(after) { can_be_straightened(before) }
+
+  prove every rest: Moves {
+    if straightens(rest.list, after) { can_be_straightened(before) }
+  } by {
+    prove ([move] + rest.list)[1..] == rest.list
+    is_straightened_by(Moves { list: [move] + rest.list }, before)
+  }
+}
