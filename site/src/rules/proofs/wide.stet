@@ -233,3 +233,37 @@ pub proof fn slips_past(crossing: WideCrossing, braid: [WideCrossing]) {
     work([crossing] + braid).reach(braid + [crossing])
   }
 }
+
+pub proof fn undoing_twice(braid: [WideCrossing]) {
+  claim undone(undone(braid)) == braid and alike(braid + undone(braid), [])
+
+  prove undone(undone(braid)) == braid
+
+  retracing_undoes(undone(braid))
+}
+
+pub proof fn cancel_above(above: [WideCrossing], a: [WideCrossing], b: [WideCrossing]) {
+  require alike(above + a, above + b)
+  claim alike(a, b)
+
+  back = undone(above)
+  retracing_undoes(above)
+  work(a)
+    .change([], [], back + above, a)
+    .change(back, above + a, above + b, [])
+    .change([], back + above, [], b)
+    .reach(b)
+}
+
+pub proof fn cancel_below(a: [WideCrossing], b: [WideCrossing], below: [WideCrossing]) {
+  require alike(a + below, b + below)
+  claim alike(a, b)
+
+  back = undone(below)
+  undoing_twice(below)
+  work(a)
+    .change(a, [], below + back, [])
+    .change([], a + below, b + below, back)
+    .change(b, below + back, [], [])
+    .reach(b)
+}
