@@ -1,6 +1,7 @@
 // One round: peeks and calls while the hedge is up, and then the verdict.
 import ./braid { Crossing }
-import ./judge { ends_at_rest, is_untangled }
+import ./judge { is_untangled }
+import ./moves { can_be_straightened }
 import ./trio { Trio }
 
 // If the hedge drops on leashes that are still tangled, the player may finish in the open.
@@ -15,7 +16,7 @@ pub type Game {
   pub readonly calls_in_the_open: Int = 0,
 }
   // Once the hedge is down, the round is won exactly when the leashes are untangled.
-  claim @phase == :hidden or (@phase == :won) == ends_at_rest(@tangle + @calls)
+  claim @phase == :hidden or (@phase == :won) == can_be_straightened(@tangle + @calls)
   // No view is ever paid for twice.
   claim every later in 0..@peeks.size {
     every earlier in 0..later { @peeks[earlier] != @peeks[later] }
@@ -23,7 +24,8 @@ pub type Game {
   // A call only counts as made in the open if the hedge had dropped on leashes that were tangled.
   claim 0 <= @calls_in_the_open <= @calls.size
   claim if @calls_in_the_open > 0 {
-    @phase != :hidden and not ends_at_rest(@tangle + @calls[..@calls.size - @calls_in_the_open])
+    @phase != :hidden
+      and not can_be_straightened(@tangle + @calls[..@calls.size - @calls_in_the_open])
   }
   // Nothing changes the tangle or its par, or gives a peek back.
   claim every method {
@@ -100,7 +102,7 @@ pub fn Game.take_all_back(edit self) {
 }
 
 pub fn Game.drop_hedge(edit self) {
-  claim @phase == if ends_at_rest(@tangle + @calls) { Phase.won } else { Phase.exposed }
+  claim @phase == if can_be_straightened(@tangle + @calls) { Phase.won } else { Phase.exposed }
   claim identical(self, Game { ..old self, phase: @phase })
 
   @phase = verdict(@tangle + @calls)
@@ -114,11 +116,12 @@ fn verdict(braid: [Crossing]) -> Phase {
 // within par.
 pub fn Game.bones(self) -> Int {
   // No win goes unrewarded, however roundabout it was, and nothing else is rewarded.
-  claim 0 <= result <= 3 and (result > 0) == (@phase != :hidden and ends_at_rest(@tangle + @calls))
+  claim 0 <= result <= 3
+    and (result > 0) == (@phase != :hidden and can_be_straightened(@tangle + @calls))
 
   // A second bone takes calls that had already untangled the leashes when the hedge dropped.
   spec unseen_calls = @calls[..@calls.size - @calls_in_the_open]
-  claim (result >= 2) == (@phase != :hidden and ends_at_rest(@tangle + unseen_calls))
+  claim (result >= 2) == (@phase != :hidden and can_be_straightened(@tangle + unseen_calls))
   claim (result == 3) == (result >= 2 and @peeks.size <= @par)
 
   if @phase != :won { return 0 }

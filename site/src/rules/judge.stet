@@ -7,14 +7,21 @@
 // calls.
 import big { Integer }
 import ./braid { Crossing }
-import ./moves { Move, is_slide, straightens }
+import ./moves { Move, Moves, can_be_straightened, is_slide, straightens }
+import ./proofs/cutting { spare_leashes_never_help }
+import ./proofs/leaning { every_braid_can_lean, is_straight_or_leans, leans }
+import ./proofs/wide {
+  Route, WideBraid, WideCrossing, alike, is_wide_slide, leads, spell_out, widened,
+}
 
 part proofs/judge
+part proofs/losing
 
 data Stretch { x: Integer, y: Integer }
 
 pub fn is_untangled(braid: [Crossing]) -> Bool {
   claim result == ends_at_rest(braid)
+  claim result == can_be_straightened(braid) by { rest_means_untangled(braid) }
 
   var lanes = List.filled(6, Stretch { x: Integer.from_int(0), y: Integer.from_int(1) })
   for at, crossing in braid {
@@ -36,6 +43,27 @@ pub proof fn every_real_untangling_counts(moves: [Move], braid: [Crossing]) {
   if moves.first() is some(move) {
     move_changes_nothing(move)
     every_real_untangling_counts(moves[1..], move.above + move.to + move.below)
+  }
+}
+
+// Nothing else is. Any braid can be worked until it's straight or it leans, and one that leans
+// stretches a band.
+pub proof fn only_a_real_untangling_counts(braid: [Crossing]) {
+  require ends_at_rest(braid)
+  claim can_be_straightened(braid)
+
+  what_rests_comes_straight(braid)
+  spare_leashes_never_help(braid)
+}
+
+pub proof fn rest_means_untangled(braid: [Crossing]) {
+  claim ends_at_rest(braid) == can_be_straightened(braid)
+
+  if ends_at_rest(braid) { only_a_real_untangling_counts(braid) }
+  prove every moves: Moves {
+    if straightens(moves.list, braid) { ends_at_rest(braid) }
+  } by {
+    every_real_untangling_counts(moves.list, braid)
   }
 }
 

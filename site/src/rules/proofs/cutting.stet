@@ -2,7 +2,7 @@
 // leashes never help.
 import ../braid { Crossing, Dog }
 import ../moves { Move, Moves, can_be_straightened, is_slide, is_straightened_by, one_more_move }
-import ./wide { Route, WideCrossing, alike, is_wide_slide, leads, widened }
+import ./wide { Route, WideCrossing, alike, is_wide_slide, leads, spell_out, widened }
 
 // How many of these dogs' leashes are to the left of a lane, below a braid.
 pub spec fn kept_before(dogs: [Dog], braid: [WideCrossing], lane: Int) -> Int {
@@ -140,8 +140,8 @@ proof fn cut_slide(
     slide_is_kept_or_vanishes(dogs, above, a, b)
     top = kept(dogs, above)
     (from, to) = (kept_side(dogs, above, a), kept_side(dogs, above, b))
-    spell_out(dogs, above, a)
-    if b.size > 0 { spell_out(dogs, above, b) }
+    side_is_kept(dogs, above, a)
+    side_is_kept(dogs, above, b)
     if from != to {
       one_more_move(Move { above: top, from, to, below: rest })
       one_more_move(Move { above: top, from: to, to: from, below: rest })
@@ -155,19 +155,11 @@ proof fn one_more(dogs: [Dog], earlier: [WideCrossing], last: WideCrossing, brai
   claim kept(dogs, braid) == kept(dogs, earlier) + kept_crossing(dogs, earlier, last)
 }
 
-proof fn spell_out(dogs: [Dog], above: [WideCrossing], stretch: [WideCrossing]) {
-  require 2 <= stretch.size <= 3
+proof fn side_is_kept(dogs: [Dog], above: [WideCrossing], side: [WideCrossing]) {
+  require side.size == 0 or 2 <= side.size <= 3
+  claim kept(dogs, above + side) == kept(dogs, above) + kept_side(dogs, above, side)
 
-  spec (one, two, all) = (above + [stretch[0]], above + [stretch[0], stretch[1]], above + stretch)
-  claim one.last() == stretch[0] and one[..one.size - 1] == above
-  claim two.last() == stretch[1] and two[..two.size - 1] == one
-  claim if stretch.size == 2 {
-    all == two
-  } else {
-    all.last() == stretch[2] and all[..all.size - 1] == two
-  }
-
-  claim kept(dogs, all) == kept(dogs, above) + kept_side(dogs, above, stretch)
+  if side.size > 0 { spell_out(above, side) }
 }
 
 proof fn slide_moves_no_leash(
@@ -189,8 +181,8 @@ proof fn slide_moves_no_leash(
     one_more(dogs, above + a + earlier, last, above + a + below)
     one_more(dogs, above + b + earlier, last, above + b + below)
   } else {
-    spell_out(dogs, above, a)
-    if b.size > 0 { spell_out(dogs, above, b) }
+    spell_out(above, a)
+    if b.size > 0 { spell_out(above, b) }
   }
 }
 
@@ -216,7 +208,7 @@ proof fn slide_is_kept_or_vanishes(
   spec (from, to) = (kept_side(dogs, above, a), kept_side(dogs, above, b))
   claim from == to or is_slide(from, to)
 
-  spell_out(dogs, above, a)
+  spell_out(above, a)
   if a.size == 3 {
     if a[0].gap < a[1].gap {
       three_leashes(dogs, above, a[0], a[1])
@@ -224,7 +216,7 @@ proof fn slide_is_kept_or_vanishes(
       three_leashes(dogs, above, a[1], a[0])
     }
   } else if b.size > 0 {
-    spell_out(dogs, above, b)
+    spell_out(above, b)
     order_is_kept(dogs, above, min(a[0].gap, a[1].gap) + 2, max(a[0].gap, a[1].gap))
     prove kept_crossing(dogs, above + [a[0]], a[1]) == kept_crossing(dogs, above, a[1])
     prove kept_crossing(dogs, above + [a[1]], a[0]) == kept_crossing(dogs, above, a[0])
@@ -237,8 +229,8 @@ proof fn three_leashes(dogs: [Dog], above: [WideCrossing], a: WideCrossing, b: W
   spec (from, to) = (kept_side(dogs, above, [a, b, a]), kept_side(dogs, above, [b, a, b]))
   claim from == to or (is_slide(from, to) and is_slide(to, from))
 
-  spell_out(dogs, above, [a, b, a])
-  spell_out(dogs, above, [b, a, b])
+  spell_out(above, [a, b, a])
+  spell_out(above, [b, a, b])
   a_lane_holds_one_leash(dogs, above, a.gap)
   a_lane_holds_one_leash(dogs, above, a.gap + 1)
   a_lane_holds_one_leash(dogs, above, a.gap + 2)

@@ -267,3 +267,17 @@ pub proof fn cancel_below(a: [WideCrossing], b: [WideCrossing], below: [WideCros
     .change(b, below + back, [], [])
     .reach(b)
 }
+
+// Takes one side of a slide off the end of a braid, a crossing at a time.
+pub proof fn spell_out(above: [WideCrossing], stretch: [WideCrossing]) {
+  require 2 <= stretch.size <= 3
+
+  spec (one, two, all) = (above + [stretch[0]], above + [stretch[0], stretch[1]], above + stretch)
+  claim one.last() == stretch[0] and one[..one.size - 1] == above
+  claim two.last() == stretch[1] and two[..two.size - 1] == one
+  claim if stretch.size == 2 {
+    all == two
+  } else {
+    all.last() == stretch[2] and all[..all.size - 1] == two
+  }
+}
