@@ -1,7 +1,8 @@
 // One round: peeks and calls while the hedge is up, and then the verdict.
-import ./braid { Crossing }
+import ./braid { Crossing, rail_order, traced_lineup }
 import ./judge { is_untangled }
 import ./moves { can_be_straightened }
+import ./outcomes { a_win_brings_every_dog_home }
 import ./trio { Trio }
 
 // If the hedge drops on leashes that are still tangled, the player may finish in the open.
@@ -118,6 +119,9 @@ pub fn Game.bones(self) -> Int {
   // No win goes unrewarded, however roundabout it was, and nothing else is rewarded.
   claim 0 <= result <= 3
     and (result > 0) == (@phase != :hidden and can_be_straightened(@tangle + @calls))
+  claim if result > 0 { traced_lineup(@tangle + @calls) == rail_order } by {
+    a_win_brings_every_dog_home(@tangle + @calls)
+  }
 
   // A second bone takes calls that had already untangled the leashes when the hedge dropped.
   spec unseen_calls = @calls[..@calls.size - @calls_in_the_open]

@@ -2,6 +2,8 @@
 import random
 import ./braid { Crossing }
 import ./fairness { is_fair }
+import ./judge { is_untangled }
+import ./moves { can_be_straightened }
 import ./slack { is_snug, undone_by }
 
 // `par` is how many peeks a player may take and still earn every bone.
@@ -24,10 +26,13 @@ pub fn Puzzle.tangle(self) -> List<Crossing> {
   claim result.size == @walk.crossings
   claim is_snug(result)
 
+  // Nobody wins by dropping the hedge straight away.
+  claim not can_be_straightened(result)
+
   var rng = random.stream(@number, Int(@walk))
   loop {
     braid = weave(edit rng, @walk.crossings)
-    if ties_in_every_leash(braid) and is_fair(braid) { return braid }
+    if ties_in_every_leash(braid) and is_fair(braid) and not is_untangled(braid) { return braid }
   }
 }
 

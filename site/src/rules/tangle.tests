@@ -1,7 +1,6 @@
 import codec
 import sha256
 import ./braid { passes_of }
-import ./judge { is_untangled }
 import ./notation { braid_of, written }
 
 test "a tangle is fair, needs untangling, and has all six dogs in it" {
