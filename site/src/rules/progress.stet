@@ -1,15 +1,37 @@
 // How far the calls have got with one view. It says nothing that the player couldn't work out from
 // that view and a pencil.
-import ./braid { Crossing }
+import ./braid { Crossing, Dog, traced_dog, traced_pass }
 import ./judge { is_untangled }
+import ./moves { Move, Moves, can_be_straightened, is_straightened_by, one_more_move }
+import ./proofs/cutting { kept, kept_before, what_is_kept_comes_straight }
+import ./proofs/wide { moves_work_among_spare_leashes, widened }
 import ./trio { Trio }
+
+part proofs/progress
 
 // `undone` counts the view's crossings that have gone, from the dogs' end. `added` counts those
 // that the calls have made and that cancel nothing.
 pub data Progress { crossings: Int, undone: Int, added: Int }
 
 pub fn progress_of(trio: Trio, tangle: [Crossing], calls: [Crossing]) -> Progress {
+  spec shown = trio.seen(tangle)
+  spec called = trio.seen(tangle + calls)
+  claim result.crossings == shown.size and 0 <= result.undone <= shown.size and result.added >= 0
+  claim result.is_straight() == can_be_straightened(cut_out(trio, tangle + calls))
+  claim if result.is_straight() { result.undone == shown.size and result.added == 0 }
+
+  // Otherwise the leashes now have the crossings that aren't ticked, and then the added ones. No
+  // crossing is ticked off and then added back.
+  claim if not result.is_straight() {
+    unticked = shown.size - result.undone
+    called.size == unticked + result.added
+      and called[..unticked] == shown[..unticked]
+      and (result.undone == 0 or called.get(unticked) != shown[unticked])
+  }
+
   (found, now) = (trio.view_of(tangle), trio.view_of(tangle + calls))
+  proof a_view_hangs_as_its_leashes_do(trio, tangle + calls, [])
+  proof is_straightened_by(Moves { list: [] }, [])
 
   // Leashes can also come free by sliding, with no two crossings canceling directly.
   if is_untangled(trio.as_braid(now)) {
@@ -22,3 +44,32 @@ pub fn progress_of(trio: Trio, tangle: [Crossing], calls: [Crossing]) -> Progres
 }
 
 pub fn Progress.is_straight(self) -> Bool { @undone == @crossings and @added == 0 }
+
+// The braid that three leashes make when the others vanish and the lanes close up. Nothing is
+// pulled tight.
+pub spec fn cut_out(trio: Trio, braid: [Crossing]) -> [Crossing] {
+  last = braid.last() else return []
+  earlier = braid[..braid.size - 1]
+  if trio.has(traced_dog(earlier, last.gap)) and trio.has(traced_dog(earlier, last.gap + 1)) {
+    cut_out(trio, earlier) + [Crossing { ..last, gap: leashes_left_of(trio, earlier, last.gap) }]
+  } else {
+    cut_out(trio, earlier)
+  }
+}
+
+spec fn leashes_left_of(trio: Trio, braid: [Crossing], lane: Int) -> Int {
+  require 0 <= lane <= 6
+  claim 0 <= result <= lane
+
+  [0, 1, 2, 3, 4, 5].count(other => other < lane and trio.has(traced_dog(braid, other)))
+}
+
+// So a player who can see a view that doesn't hang straight is right not to drop the hedge.
+pub proof fn winning_calls_leave_every_view_straight(trio: Trio, braid: [Crossing]) {
+  require can_be_straightened(braid)
+  claim can_be_straightened(cut_out(trio, braid))
+
+  moves_work_among_spare_leashes(braid)
+  what_is_kept_comes_straight([trio.first, trio.second, trio.third], widened(braid))
+  cut_out_is_what_is_kept(trio, braid)
+}

@@ -1,5 +1,5 @@
 // What three leashes look like when the other three vanish.
-import ./braid { Crossing, Dog, Pass, passes_of, traced_passes }
+import ./braid { Crossing, Dog, Pass, passes_of, traced_dog, traced_pass, traced_passes }
 
 // Three different dogs, in the order of the rail.
 pub data Trio { first: Dog, second: Dog, third: Dog } where Int(first) < Int(second) < Int(third)
@@ -40,6 +40,7 @@ pub fn Trio.sees(self, pass: Pass) -> Bool {
 // The crossings of these three leashes with each other, pulled tight.
 pub fn Trio.view_of(self, braid: [Crossing]) -> List<Pass> {
   claim result == canceled(traced_passes(braid).filter(pass => @sees(pass)))
+  claim result == @seen(braid) by { seen_is_the_view(self, braid) }
 
   // A view never makes a crossing up, turns one over, or gives away a fourth leash.
   claim every pass in result {
@@ -49,16 +50,59 @@ pub fn Trio.view_of(self, braid: [Crossing]) -> List<Pass> {
   pull_tight(passes_of(braid).filter(pass => @sees(pass)))
 }
 
+// The same view, built up a crossing at a time.
+pub spec fn Trio.seen(self, braid: [Crossing]) -> [Pass] {
+  last = braid.last() else return []
+  earlier = braid[..braid.size - 1]
+  @seen_after(@seen(earlier), traced_pass(earlier, last))
+}
+
+pub spec fn Trio.seen_after(self, passes: [Pass], pass: Pass) -> [Pass] {
+  if not @sees(pass) { return passes }
+  if passes.last() == pass { passes[..passes.size - 1] } else { passes + [pass] }
+}
+
+proof fn seen_is_the_view(trio: Trio, braid: [Crossing]) {
+  claim trio.seen(braid) == canceled(traced_passes(braid).filter(pass => trio.sees(pass)))
+
+  if braid.size > 0 { seen_is_the_view(trio, braid[..braid.size - 1]) }
+}
+
 // A view as a braid of three lanes.
 pub fn Trio.as_braid(self, passes: [Pass]) -> List<Crossing> {
+  claim result == @traced_braid(passes)
+
   var lanes = @dogs(), braid = List<Crossing>()
-  for pass in passes {
+  for at, pass in passes {
+    invariant braid == @traced_braid(passes[..at]) and lanes.size == 3
+    invariant every lane, dog in lanes { @traced_lane(passes[..at], dog) == lane }
+
     (over, under) = (pass.over.lane_in(lanes), pass.under.lane_in(lanes))
     braid.push(Crossing { gap: min(over, under), is_left_over: over < under })
     lanes.swap(over, under)
   }
 
   braid
+}
+
+// Which of a view's three lanes a dog is in, after these passes.
+pub spec fn Trio.traced_lane(self, passes: [Pass], dog: Dog) -> Int {
+  claim 0 <= result < 3
+
+  last = passes.last() else return if dog == @first { 0 } else if dog == @second { 1 } else { 2 }
+  former = if dog == last.over { last.under } else if dog == last.under { last.over } else { dog }
+  @traced_lane(passes[..passes.size - 1], former)
+}
+
+pub spec fn Trio.traced_crossing(self, above: [Pass], pass: Pass) -> Crossing {
+  (over, under) = (@traced_lane(above, pass.over), @traced_lane(above, pass.under))
+  Crossing { gap: min(over, under), is_left_over: over < under }
+}
+
+pub spec fn Trio.traced_braid(self, passes: [Pass]) -> [Crossing] {
+  last = passes.last() else return []
+  earlier = passes[..passes.size - 1]
+  @traced_braid(earlier) + [@traced_crossing(earlier, last)]
 }
 
 // Adds up the crossings of each pair of leashes, as counted in the view that has the most of them.

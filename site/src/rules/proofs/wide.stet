@@ -1,6 +1,7 @@
 // Braids of any number of leashes. The proof that only a real untangling wins has to borrow spare
 // leashes to the right of the six.
 import ../braid { Crossing }
+import ../moves { Move, Moves, can_be_straightened, is_slide, straightens }
 
 pub spec data WideCrossing { gap: Int, is_left_over: Bool } where gap >= 0
 
@@ -279,5 +280,32 @@ pub proof fn spell_out(above: [WideCrossing], stretch: [WideCrossing]) {
     all == two
   } else {
     all.last() == stretch[2] and all[..all.size - 1] == two
+  }
+}
+
+pub proof fn moves_work_among_spare_leashes(braid: [Crossing]) {
+  require can_be_straightened(braid)
+  claim alike(widened(braid), [])
+
+  prove every moves: Moves {
+    if straightens(moves.list, braid) { alike(widened(braid), []) }
+  } by {
+    widen_moves(moves.list, braid)
+  }
+}
+
+proof fn widen_moves(moves: [Move], braid: [Crossing]) {
+  require straightens(moves, braid)
+  claim alike(widened(braid), [])
+
+  if moves.first() is some(move) {
+    (from, to, after) = (widened(move.from), widened(move.to), move.above + move.to + move.below)
+    widen_moves(moves[1..], after)
+    if is_slide(move.from, move.to) { by_sliding(from, to) } else { by_sliding(to, from) }
+    work(widened(braid))
+      .change(widened(move.above), from, to, widened(move.below))
+      .reach(widened(after))
+  } else {
+    work(widened(braid)).reach([])
   }
 }
