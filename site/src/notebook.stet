@@ -2,14 +2,15 @@
 import storage
 import ./drawing/diagram { Diagram }
 import ./round
+import ./rules/found { crossings_found }
 import ./rules/progress { Progress, progress_of }
-import ./rules/trio { Trio, crossings_shown }
+import ./rules/trio { Trio }
 
 live shows_ticks = storage.slot("shows_ticks", true)
 
 pub view Notebook() {
   live peeks = round.game.peeks
-  live found = crossings_shown(@peeks.map(trio => trio.view_of(round.game.tangle)))
+  live found = crossings_found(round.game.tangle, @peeks)
 
   // On a narrow screen the views are in a strip, which may have been scrolled away from the newest.
   task show_newest {

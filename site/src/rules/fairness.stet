@@ -1,7 +1,8 @@
 // Checks that a tangle's views tell the truth about it, and all of the truth.
 import ./braid { Crossing, Pass, all_crossings, lineup_after }
+import ./found { crossings_shown }
 import ./judge { is_untangled }
-import ./trio { Trio, add_or_cancel, all_trios, crossings_shown }
+import ./trio { Trio, add_or_cancel, all_trios }
 
 // One view for each of all_trios.
 type Views = List<List<Pass>>

@@ -105,21 +105,6 @@ pub spec fn Trio.traced_braid(self, passes: [Pass]) -> [Crossing] {
   @traced_braid(earlier) + [@traced_crossing(earlier, last)]
 }
 
-// Adds up the crossings of each pair of leashes, as counted in the view that has the most of them.
-pub fn crossings_shown(views: [List<Pass>]) -> Int {
-  var most = [0; 36]
-  for passes in views {
-    var counts = [0; 36]
-    for pass in passes {
-      pair = 6 * min(Int(pass.over), Int(pass.under)) + max(Int(pass.over), Int(pass.under))
-      counts[pair] += 1
-      most[pair] = max(most[pair], counts[pair])
-    }
-  }
-
-  most.sum()
-}
-
 fn pull_tight(passes: [Pass]) -> List<Pass> {
   claim result == canceled(passes)
 
