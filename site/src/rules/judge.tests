@@ -1,5 +1,6 @@
 import ./braid { all_crossings, lineup_after, rail_order }
 import ./notation { braid_of, retraced }
+import ./pencil { is_untangled_by_artin }
 import ./trio { all_trios }
 
 expect is_untangled([])
@@ -26,31 +27,6 @@ test "a plait whose coordinates outgrow 128 bits can still be undone" {
   plait = braid_of("1 -2 ".repeat(150))
   expect is_untangled(plait + retraced(plait))
   expect not is_untangled(plait + braid_of("3 3") + retraced(plait))
-}
-
-// Artin's own test follows a loop around each leash, as a word in a free group. It has nothing in
-// common with the coordinates, but its words grow too fast for the page to use it.
-fn is_untangled_by_artin(braid: [Crossing]) -> Bool {
-  start: List<List<Int>> = [[1], [2], [3], [4], [5], [6]]
-  var loops = copy start
-  for crossing in braid {
-    (a, b) = (copy loops[crossing.gap], copy loops[crossing.gap + 1])
-    loops[crossing.gap] = if crossing.is_left_over { reduced(a + b + inverse(a)) } else { b }
-    loops[crossing.gap + 1] = if crossing.is_left_over { a } else { reduced(inverse(b) + a + b) }
-  }
-
-  loops == start
-}
-
-fn inverse(word: [Int]) -> List<Int> { word.reversed().map(letter => -letter) }
-
-fn reduced(word: [Int]) -> List<Int> {
-  var kept = List<Int>()
-  for letter in word {
-    if kept.last() == -letter { _ = kept.pop() } else { kept.push(letter) }
-  }
-
-  kept
 }
 
 test "the judge agrees with Artin on every braid of four crossings" {

@@ -1,4 +1,5 @@
 import ./notation { braid_of, initials, spelled, trio_named }
+import ./pencil { slow_view }
 
 expect all_trios.size == 20 and Set.of(all_trios).size == 20
 expect trio_of([:fig, :alfie, :dot]) == Trio { first: :alfie, second: :dot, third: :fig }
@@ -21,32 +22,6 @@ test "a loop lifts off once the leash that held it has vanished" {
 }
 
 test "one pair that cancels can free another" { expect seen("ABC", "1 2 3 3 -2 -1") == "" }
-
-// This model works by places and not by names. It cuts three leashes out, closes up their lanes,
-// and strikes out opposite neighbors until there are none.
-fn slow_view(trio: Trio, braid: [Crossing]) -> List<Pass> {
-  var is_kept = Dog.all.map(dog => trio.dogs().has(dog)), narrow = List<Crossing>()
-  for crossing in braid {
-    if is_kept[crossing.gap] and is_kept[crossing.gap + 1] {
-      narrow.push(Crossing { ..crossing, gap: is_kept[..crossing.gap].count(kept => kept) })
-    }
-
-    is_kept.swap(crossing.gap, crossing.gap + 1)
-  }
-
-  var at = 1
-  while at < narrow.size {
-    if narrow[at] == narrow[at - 1].opposite() {
-      narrow.remove_range(at - 1, at + 1)
-      at = 0
-    }
-
-    at += 1
-  }
-
-  dogs = trio.dogs()
-  passes_of(narrow).map(pass => Pass { over: dogs[Int(pass.over)], under: dogs[Int(pass.under)] })
-}
 
 test "every view matches a model that cuts the other leashes out" (braid: List<Crossing>) {
   for trio in all_trios { expect trio.view_of(braid) == slow_view(trio, braid) }

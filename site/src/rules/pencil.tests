@@ -1,0 +1,91 @@
+// Slow, plain ways to work things out, as a player might with a pencil. Tests compare the rules
+// with these, so they use the rules' types and none of their functions.
+import ./braid { Crossing, Dog, Pass }
+import ./trio { Trio }
+
+// This model works by places and not by names. It cuts three leashes out, closes up their lanes,
+// and strikes out opposite neighbors until there are none.
+pub fn narrowed(trio: Trio, braid: [Crossing]) -> List<Crossing> {
+  var is_kept = Dog.all.map(dog => [trio.first, trio.second, trio.third].has(dog))
+  var narrow = List<Crossing>()
+  for crossing in braid {
+    if is_kept[crossing.gap] and is_kept[crossing.gap + 1] {
+      narrow.push(Crossing { ..crossing, gap: is_kept[..crossing.gap].count(kept => kept) })
+    }
+
+    is_kept.swap(crossing.gap, crossing.gap + 1)
+  }
+
+  var at = 1
+  while at < narrow.size {
+    (upper, lower) = (narrow[at - 1], narrow[at])
+    if upper.gap == lower.gap and upper.is_left_over != lower.is_left_over {
+      narrow.remove_range(at - 1, at + 1)
+      at = 0
+    }
+
+    at += 1
+  }
+
+  narrow
+}
+
+pub fn slow_view(trio: Trio, braid: [Crossing]) -> List<Pass> {
+  var dogs = [trio.first, trio.second, trio.third], passes = List<Pass>()
+  for crossing in narrowed(trio, braid) {
+    (left, right) = (dogs[crossing.gap], dogs[crossing.gap + 1])
+    (over, under) = if crossing.is_left_over { (left, right) } else { (right, left) }
+    passes.push(Pass { over, under })
+    dogs.swap(crossing.gap, crossing.gap + 1)
+  }
+
+  passes
+}
+
+// Returns how many crossings a view has, how many of them the calls undo, and how many they add.
+pub fn slow_ticks(trio: Trio, tangle: [Crossing], calls: [Crossing]) -> (Int, Int, Int) {
+  (shown, now) = (narrowed(trio, tangle), narrowed(trio, tangle + calls))
+  if is_untangled_by_artin(now) { return (shown.size, shown.size, 0) }
+  var undone = 0
+  while not now.starts_with(shown[..shown.size - undone]) { undone += 1 }
+  (shown.size, undone, now.size - (shown.size - undone))
+}
+
+// Names each crossing in the views, as in "the second between Alfie and Dot", and counts the names.
+pub fn slow_count(trios: [Trio], braid: [Crossing]) -> Int {
+  var names = Set<(List<Dog>, Int)>()
+  for trio in trios {
+    pairs = slow_view(trio, braid)
+      .map(pass => Dog.all.filter(dog => dog == pass.over or dog == pass.under))
+    for at, pair in pairs {
+      _ = names.add((pair, pairs[..at].count(other => other == pair)))
+    }
+  }
+
+  names.size
+}
+
+// Artin's own test follows a loop around each leash, as a word in a free group. It has nothing in
+// common with the coordinates, but its words grow too fast for the page to use it.
+pub fn is_untangled_by_artin(braid: [Crossing]) -> Bool {
+  start: List<List<Int>> = [[1], [2], [3], [4], [5], [6]]
+  var loops = copy start
+  for crossing in braid {
+    (a, b) = (copy loops[crossing.gap], copy loops[crossing.gap + 1])
+    loops[crossing.gap] = if crossing.is_left_over { reduced(a + b + inverse(a)) } else { b }
+    loops[crossing.gap + 1] = if crossing.is_left_over { a } else { reduced(inverse(b) + a + b) }
+  }
+
+  loops == start
+}
+
+fn inverse(word: [Int]) -> List<Int> { word.reversed().map(letter => -letter) }
+
+fn reduced(word: [Int]) -> List<Int> {
+  var kept = List<Int>()
+  for letter in word {
+    if kept.last() == -letter { _ = kept.pop() } else { kept.push(letter) }
+  }
+
+  kept
+}
