@@ -1,18 +1,47 @@
 // Checks that a tangle's views tell the truth about it, and all of the truth.
-import ./braid { Crossing, Pass, all_crossings, lineup_after }
-import ./found { crossings_shown }
+import ./braid {
+  Crossing, Pass, all_crossings, lineup_after, no_dog_is_in_two_lanes, traced_dog, traced_lineup,
+  traced_pass,
+}
+import ./found {
+  crossings_of, crossings_shown, found_by, most_seen_by, pair_of, views_show_what_is_found,
+}
 import ./judge { is_untangled }
+import ./moves { Move, can_be_straightened, one_more_move }
+import ./outcomes { a_slide_moves_no_dog, same_from_there_on }
 import ./trio { Trio, add_or_cancel, all_trios }
+
+part proofs/fairness
 
 // One view for each of all_trios.
 type Views = List<List<Pass>>
 
+// Every view is clear, and yet the six leashes are tangled.
+pub spec fn misleads(braid: [Crossing]) -> Bool {
+  opaque
+  (every trio: Trio { trio.seen(braid).size == 0 }) and not can_be_straightened(braid)
+}
+
+// This lets `every` go over lists of calls of any length.
+pub spec data Calls { list: [Crossing] }
+
+// Calls that clear every view win, if there are no more of them than the tangle has crossings.
+pub spec fn views_are_enough(tangle: [Crossing]) -> Bool {
+  every calls: Calls {
+    if calls.list.size <= tangle.size { not misleads(tangle + calls.list) }
+  }
+}
+
 pub fn is_fair(tangle: [Crossing]) -> Bool {
+  claim if result { found_by(all_trios, tangle) == tangle.size }
+  claim if result { views_are_enough(tangle) } by { one_order_is_enough(tangle) }
+
   views = all_trios.map(trio => trio.view_of(tangle))
   for at, trio in all_trios {
     if not is_taut(trio, views[at]) { return false }
   }
 
+  proof views_show_what_is_found(views, all_trios, tangle)
   crossings_shown(views) == tangle.size and not can_mislead(tangle, views, tangle.size, 0)
 }
 
@@ -38,6 +67,11 @@ fn longest_zigzag(braid: [Crossing], is_left_over: Bool) -> Int {
 
 // Whether this many calls could clear every view and still leave the six leashes tangled.
 fn can_mislead(braid: [Crossing], views: Views, calls_left: Int, last_gap: Int) -> Bool {
+  proved require are_views_of(views, braid)
+  claim if not result { none_mislead(braid, calls_left, last_gap) }
+
+  proof views_show_what_is_found(views, all_trios, braid)
+  proof how_to_search(braid, calls_left, last_gap)
   if crossings_shown(views) > calls_left { return false }
   if calls_left == 0 { return not is_untangled(braid) }
 
@@ -50,6 +84,10 @@ fn can_mislead(braid: [Crossing], views: Views, calls_left: Int, last_gap: Int) 
 }
 
 fn after_pass(take views: Views, pass: Pass) -> Views {
+  proved require views.size == all_trios.size
+  claim result.size == all_trios.size
+  claim every at, trio in all_trios { result[at] == trio.seen_after((old views)[at], pass) }
+
   for at, trio in all_trios {
     if trio.sees(pass) { add_or_cancel(edit views[at], pass) }
   }

@@ -1,10 +1,12 @@
 // Makes the tangles. A walk and a number give everyone the same one, so it can be shared by a link.
 import random
 import ./braid { Crossing }
-import ./fairness { is_fair }
+import ./fairness { is_fair, views_are_enough }
+import ./found { found_by }
 import ./judge { is_untangled }
 import ./moves { can_be_straightened }
 import ./slack { is_snug, undone_by }
+import ./trio { all_trios }
 
 // `par` is how many peeks a player may take and still earn every bone.
 pub table Walk | title: Str  | crossings: Size | par: Size {
@@ -25,6 +27,7 @@ pub fn Puzzle.step(self, distance: Int) -> Puzzle? {
 pub fn Puzzle.tangle(self) -> List<Crossing> {
   claim result.size == @walk.crossings
   claim is_snug(result)
+  claim views_are_enough(result) and found_by(all_trios, result) == result.size
 
   // Nobody wins by dropping the hedge straight away.
   claim not can_be_straightened(result)

@@ -1,0 +1,204 @@
+// The search for misleading calls takes two shortcuts, and neither can miss any.
+part of fairness
+
+spec fn are_views_of(views: [List<Pass>], braid: [Crossing]) -> Bool {
+  views.size == all_trios.size and every at, trio in all_trios { views[at] == trio.seen(braid) }
+}
+
+// No call is more than one gap to the left of the one before it.
+spec fn is_in_order(last_gap: Int, calls: [Crossing]) -> Bool {
+  (calls.size == 0 or calls[0].gap >= last_gap - 1)
+    and every at in 1..calls.size { calls[at].gap >= calls[at - 1].gap - 1 }
+}
+
+spec fn none_mislead(braid: [Crossing], size: Int, last_gap: Int) -> Bool {
+  opaque
+  every calls: Calls {
+    if calls.list.size == size and is_in_order(last_gap, calls.list) {
+      not misleads(braid + calls.list)
+    }
+  }
+}
+
+proof fn not_these_calls(braid: [Crossing], last_gap: Int, calls: Calls) {
+  require none_mislead(braid, calls.list.size, last_gap), is_in_order(last_gap, calls.list)
+  claim not misleads(braid + calls.list)
+}
+
+// These are the three ways in which the search says no.
+proof fn how_to_search(braid: [Crossing], size: Int, last_gap: Int) {
+  spec is_too_short = found_by(all_trios, braid) > size
+  spec is_won = size == 0 and can_be_straightened(braid)
+  spec is_searched = size > 0 and every call in all_crossings {
+    if call.gap >= last_gap - 1 { none_mislead(braid + [call], size - 1, call.gap) }
+  }
+
+  claim if is_too_short or is_won or is_searched { none_mislead(braid, size, last_gap) }
+
+  if not (is_too_short or is_won or is_searched) { return }
+  prove every calls: Calls {
+    if calls.list.size == size and is_in_order(last_gap, calls.list) {
+      not misleads(braid + calls.list)
+    }
+  } by {
+    if is_too_short {
+      clearing_takes_a_call_for_each_crossing(braid, calls.list)
+    } else if is_won {
+      prove braid + calls.list == braid
+    } else {
+      (first, rest) = (calls.list[0], calls.list[1..])
+      prove all_crossings[2 * first.gap + Int(not first.is_left_over)] == first
+      not_these_calls(braid + [first], first.gap, Calls { list: rest })
+      prove braid + [first] + rest == braid + calls.list
+    }
+  }
+}
+
+proof fn clearing_takes_a_call_for_each_crossing(braid: [Crossing], calls: [Crossing]) {
+  decreases calls.size
+  claim if misleads(braid + calls) { found_by(all_trios, braid) <= calls.size }
+
+  if calls.first() is some(first) {
+    clearing_takes_a_call_for_each_crossing(braid + [first], calls[1..])
+    prove braid + [first] + calls[1..] == braid + calls
+    a_call_clears_one_crossing(all_trios, braid, first, 36)
+  } else if misleads(braid + calls) {
+    prove braid + calls == braid
+    clear_views_show_nothing(all_trios, braid)
+  }
+}
+
+proof fn clear_views_show_nothing(trios: [Trio], braid: [Crossing]) {
+  require misleads(braid)
+  claim found_by(trios, braid) == 0
+
+  prove every pair in 0..36 { most_seen_by(trios, braid, pair) == 0 }
+}
+
+proof fn a_call_clears_one_crossing(trios: [Trio], braid: [Crossing], call: Crossing, pairs: Int) {
+  require 0 <= pairs <= 36
+
+  spec own = pair_of(traced_pass(braid, call))
+  claim range_list(0, pairs).sum(pair => most_seen_by(trios, braid, pair))
+    <= range_list(0, pairs).sum(pair => most_seen_by(trios, braid + [call], pair))
+      + Int(own < pairs)
+
+  if pairs > 0 {
+    last = pairs - 1
+    a_call_clears_one_crossing(trios, braid, call, last)
+    prove every trio in trios {
+      crossings_of(last, trio.seen(braid))
+        <= crossings_of(last, trio.seen(braid + [call])) + Int(own == last)
+    }
+
+    prove most_seen_by(trios, braid, last)
+      <= most_seen_by(trios, braid + [call], last) + Int(own == last)
+  }
+}
+
+proof fn one_order_is_enough(tangle: [Crossing]) {
+  require found_by(all_trios, tangle) == tangle.size, none_mislead(tangle, tangle.size, 0)
+  claim views_are_enough(tangle)
+
+  prove every calls: Calls {
+    if calls.list.size <= tangle.size { not misleads(tangle + calls.list) }
+  } by {
+    clearing_takes_a_call_for_each_crossing(tangle, calls.list)
+    if calls.list.size == tangle.size {
+      not_these_calls(tangle, 0, Calls { list: ordered(tangle, calls.list, []) })
+    }
+  }
+}
+
+// Sorts calls by letting those that share no leash slip past each other.
+spec fn ordered(above: [Crossing], calls: [Crossing], below: [Crossing]) -> [Crossing] {
+  decreases calls.size
+  claim result.size == calls.size and is_in_order(0, result)
+  claim misleads(above + result + below) == misleads(above + calls + below)
+
+  last = calls.last() else return calls
+  earlier = calls[..calls.size - 1]
+  sorted = ordered(above, earlier, [last] + below)
+  prove above + calls + below == above + earlier + ([last] + below)
+  inserted(above, sorted, last, below)
+}
+
+spec fn inserted(
+  above: [Crossing],
+  sorted: [Crossing],
+  call: Crossing,
+  below: [Crossing],
+) -> [Crossing] {
+  require is_in_order(0, sorted)
+  decreases sorted.size
+  claim result.size == sorted.size + 1 and is_in_order(0, result)
+  claim result.last() == call or result.last() == sorted.last()
+  claim misleads(above + result + below) == misleads(above + sorted + ([call] + below))
+
+  if sorted.last() is some(last) and call.gap < last.gap - 1 {
+    earlier = sorted[..sorted.size - 1]
+    start = inserted(above, earlier, call, [last] + below)
+    proof slipping_past_shows_nowhere(above + earlier, last, call, below)
+    prove above + sorted + ([call] + below) == above + earlier + [last, call] + below
+    prove above + earlier + ([call] + ([last] + below)) == above + earlier + [call, last] + below
+    prove above + (start + [last]) + below == above + start + ([last] + below)
+    return start + [last]
+  }
+
+  prove above + (sorted + [call]) + below == above + sorted + ([call] + below)
+  sorted + [call]
+}
+
+proof fn slipping_past_shows_nowhere(
+  above: [Crossing],
+  a: Crossing,
+  b: Crossing,
+  below: [Crossing],
+) {
+  require b.gap < a.gap - 1
+  claim misleads(above + [a, b] + below) == misleads(above + [b, a] + below)
+
+  one_more_move(Move { above, from: [a, b], to: [b, a], below })
+  one_more_move(Move { above, from: [b, a], to: [a, b], below })
+  a_slide_moves_no_dog(above, [a, b], [b, a])
+  prove every trio: Trio {
+    trio.seen(above + [a, b] + below) == trio.seen(above + [b, a] + below)
+  } by {
+    no_view_has_four_leashes(trio, above, a, b)
+    same_view_from_there_on(trio, above + [a, b], above + [b, a], below)
+  }
+}
+
+proof fn no_view_has_four_leashes(trio: Trio, above: [Crossing], a: Crossing, b: Crossing) {
+  require b.gap < a.gap - 1
+  claim trio.seen(above + [a, b]) == trio.seen(above + [b, a])
+
+  no_dog_is_in_two_lanes(above)
+  prove not (trio.sees(traced_pass(above, a)) and trio.sees(traced_pass(above, b)))
+  prove traced_pass(above + [a], b) == traced_pass(above, b)
+  prove traced_pass(above + [b], a) == traced_pass(above, a)
+  prove (above + [a, b])[..above.size + 1] == above + [a]
+  prove (above + [b, a])[..above.size + 1] == above + [b]
+}
+
+proof fn same_view_from_there_on(
+  trio: Trio,
+  one: [Crossing],
+  other: [Crossing],
+  below: [Crossing],
+) {
+  require traced_lineup(one) == traced_lineup(other), trio.seen(one) == trio.seen(other)
+  claim trio.seen(one + below) == trio.seen(other + below)
+
+  if below.last() is some(last) {
+    earlier = below[..below.size - 1]
+    same_view_from_there_on(trio, one, other, earlier)
+    same_from_there_on(one, other, earlier)
+    prove traced_pass(one + earlier, last) == traced_pass(other + earlier, last) by {
+      cases last.gap
+    }
+
+    prove (one + below)[..one.size + earlier.size] == one + earlier
+    prove (other + below)[..other.size + earlier.size] == other + earlier
+  }
+}
