@@ -1,17 +1,19 @@
 // Checks that a tangle's views tell the truth about it, and all of the truth.
 import ./braid {
-  Crossing, Pass, all_crossings, lineup_after, no_dog_is_in_two_lanes, traced_dog, traced_lineup,
-  traced_pass,
+  Crossing, Dog, Pass, all_crossings, lineup_after, no_dog_is_in_two_lanes, traced_dog,
+  traced_lineup, traced_pass,
 }
 import ./found {
   crossings_of, crossings_shown, found_by, most_seen_by, pair_of, views_show_what_is_found,
 }
 import ./judge { is_untangled }
 import ./moves { Move, can_be_straightened, one_more_move }
-import ./outcomes { a_slide_moves_no_dog, same_from_there_on }
+import ./outcomes { a_slide_moves_no_dog, same_from_there_on, way_back }
+import ./progress { left_stays_left }
 import ./trio { Trio, add_or_cancel, all_trios }
 
 part proofs/fairness
+part proofs/guessing
 
 // One view for each of all_trios.
 type Views = List<List<Pass>>
@@ -30,6 +32,22 @@ pub spec fn views_are_enough(tangle: [Crossing]) -> Bool {
   every calls: Calls {
     if calls.list.size <= tangle.size { not misleads(tangle + calls.list) }
   }
+}
+
+// So a player who pieces together any braid that fits all twenty views can win by undoing it.
+pub proof fn any_braid_that_fits_will_do(tangle: [Crossing], guess: [Crossing]) {
+  require views_are_enough(tangle), guess.size <= tangle.size
+  require every trio: Trio { trio.seen(guess) == trio.seen(tangle) }
+  claim can_be_straightened(tangle + way_back(guess))
+
+  calls = Calls { list: way_back(guess) }
+  views_fix_the_lineup(tangle, guess, 6)
+  prove every trio: Trio { trio.seen(tangle + calls.list).size == 0 } by {
+    same_view_from_there_on(trio, tangle, guess, calls.list)
+    going_back_clears_a_view(trio, guess)
+  }
+
+  enough_for(tangle, calls)
 }
 
 pub fn is_fair(tangle: [Crossing]) -> Bool {

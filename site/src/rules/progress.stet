@@ -73,3 +73,16 @@ pub proof fn winning_calls_leave_every_view_straight(trio: Trio, braid: [Crossin
   what_is_kept_comes_straight([trio.first, trio.second, trio.third], widened(braid))
   cut_out_is_what_is_kept(trio, braid)
 }
+
+// A view has its three dogs in the order that they're really in.
+pub proof fn left_stays_left(trio: Trio, braid: [Crossing], left: Int, right: Int) {
+  require 0 <= left < right < 6
+  require trio.has(traced_dog(braid, left)), trio.has(traced_dog(braid, right))
+
+  spec passes = trio.seen(braid)
+  claim trio.traced_lane(passes, traced_dog(braid, left))
+    < trio.traced_lane(passes, traced_dog(braid, right))
+
+  a_view_keeps_the_order(trio, braid, left)
+  a_view_keeps_the_order(trio, braid, right)
+}

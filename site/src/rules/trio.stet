@@ -52,6 +52,8 @@ pub fn Trio.view_of(self, braid: [Crossing]) -> List<Pass> {
 
 // The same view, built up a crossing at a time.
 pub spec fn Trio.seen(self, braid: [Crossing]) -> [Pass] {
+  claim has_no_slack(result)
+
   last = braid.last() else return []
   earlier = braid[..braid.size - 1]
   @seen_after(@seen(earlier), traced_pass(earlier, last))
