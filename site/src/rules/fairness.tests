@@ -1,5 +1,7 @@
 import ./braid { passes_of }
 import ./notation { braid_of, retraced, trio_named }
+import ./pencil { artin_loops, is_untangled_by_artin, narrowed, slow_count }
+import ./tangle { Puzzle }
 
 expect is_fair(braid_of("1 -2 3 -4 5"))
 expect is_fair(braid_of("1 2 2 -1 3 4 5"))
@@ -40,4 +42,132 @@ test "a view is taut exactly when no shorter braid hangs the same way" {
     can_shrink = shorter.any(other => is_untangled(braid + retraced(other)))
     expect is_taut(trio_named("ABC"), passes) == not can_shrink
   }
+}
+
+// Adds each crossing in the first few gaps, apart from the one that would make a loop.
+fn one_longer(braid: [Crossing], gaps: Int) -> List<List<Crossing>> {
+  all_crossings[..2 * gaps]
+    .filter(next => braid.last() != next.opposite())
+    .map(next => braid + [next])
+}
+
+test "a long view is taut exactly when Artin's loops haven't turned up for a shorter one" {
+  set_time_limit(120s)
+  var braids: List<List<Crossing>> = [[]], shortest = Map<List<List<Int>>, Int>()
+  for size in 0..=9 {
+    for braid in braids {
+      is_shortest = shortest.get_or_insert(artin_loops(braid), size) == size
+      expect is_taut(trio_named("ABC"), passes_of(braid)) == is_shortest
+    }
+
+    braids = braids.flat_map(braid => one_longer(braid, 2))
+  }
+}
+
+// For each two dogs, how many times their leashes cross with the left one on top, and the right.
+fn tally(braid: [Crossing]) -> List<Int> {
+  var dogs = [0, 1, 2, 3, 4, 5], counts = List.filled(72, 0)
+  for crossing in braid {
+    (left, right) = (dogs[crossing.gap], dogs[crossing.gap + 1])
+    counts[12 * min(left, right) + 2 * max(left, right) + Int(crossing.is_left_over)] += 1
+    dogs.swap(crossing.gap, crossing.gap + 1)
+  }
+
+  counts
+}
+
+// Every braid that's made of the same crossings between the same dogs, in any order. This works
+// from the rail down, and takes neither of the search's shortcuts. Two braids are only counted as
+// one if each lane meets the same crossings in the same order.
+fn rearrangements(tangle: [Crossing]) -> List<List<Crossing>> {
+  stock = tally(tangle)
+  var braids: List<List<Crossing>> = [[]]
+  for _ in tangle {
+    var longer = Map<List<List<Crossing>>, List<Crossing>>()
+    for braid in braids.flat_map(start => all_crossings.map(crossing => start + [crossing])) {
+      used = tally(braid)
+      is_overdrawn = any kind in 0..stock.size { used[kind] > stock[kind] }
+      if is_overdrawn { continue }
+      lanes = List.filled_by(6, lane => braid.filter(crossing => 0 <= lane - crossing.gap <= 1))
+      longer[lanes] = braid
+    }
+
+    braids = longer.values()
+  }
+
+  braids
+}
+
+fn slow_views(braid: [Crossing]) -> List<List<Crossing>> {
+  all_trios.map(trio => narrowed(trio, braid))
+}
+
+// Whether a different braid of the same size has the same views. If every crossing shows in some
+// view, that braid has to have the same crossings.
+fn has_twin(tangle: [Crossing]) -> Bool {
+  (views, loops) = (slow_views(tangle), artin_loops(tangle))
+  rearrangements(tangle).any(other => artin_loops(other) != loops and slow_views(other) == views)
+}
+
+fn search_finds_twin(tangle: [Crossing]) -> Bool {
+  can_mislead(tangle, all_trios.map(trio => trio.view_of(tangle)), tangle.size, 0)
+}
+
+// Twins first appear at seven crossings. Half of the braids are made as mirror images.
+test "the search agrees with sorting every braid of four leashes and seven crossings by its views" {
+  set_time_limit(120s)
+  var braids = ["1", "2", "3"].map(first => braid_of(first))
+  for _ in 1..7 { braids = braids.flat_map(braid => one_longer(braid, 3)) }
+  var by_views = Map<List<List<Crossing>>, List<List<Crossing>>>()
+  for braid in braids {
+    for either in [braid, braid.map(crossing => crossing.opposite())] {
+      by_views.get_or_insert(
+        ["ABC", "ABD", "ACD", "BCD"].map(dogs => narrowed(trio_named(dogs), either)),
+        [],
+      ).push(either)
+    }
+  }
+
+  var twins = 0
+  for _, lookalikes in by_views {
+    if slow_count(all_trios, lookalikes[0]) < 7 { continue }
+    are_twins = Set.of(lookalikes.map(braid => artin_loops(braid))).size > 1
+    expect search_finds_twin(lookalikes[0]) == are_twins
+    twins += Int(are_twins)
+  }
+
+  expect twins == 16
+}
+
+// Only a few random braids in a thousand have a twin, so this starts from some that do.
+test "the search agrees with rearranging the crossings, on twins and on braids one crossing away" {
+  set_time_limit(120s)
+  twin = braid_of(
+    each(
+      "5 5 5 4 -3 4 -3 4",
+      "-5 4 -1 -3 -3 -4 5 -4",
+      "1 1 -2 -2 3 3 2 2",
+      "4 -5 -5 -4 1 2 3 1 -4 -4 -3",
+      "2 3 5 1 -4 -4 -5 -3 1 4 4",
+      "3 -4 3 -1 3 -2 1 4 -5 -2 1 -4 -2 -1",
+      "1 5 -2 3 3 3 5 3 2 -1 4 2 2 -5",
+    )
+  )
+  expect has_twin(twin) and not is_fair(twin)
+  for at in 0..twin.size {
+    for crossing in all_crossings {
+      braid = twin[..at] + [crossing] + twin[at + 1..]
+      if slow_count(all_trios, braid) == braid.size {
+        expect search_finds_twin(braid) == has_twin(braid)
+      }
+    }
+  }
+}
+
+test "by pencil too, a tangle needs untangling, shows every crossing and has no twin" (
+  puzzle: Puzzle,
+) {
+  tangle = puzzle.tangle()
+  expect not is_untangled_by_artin(tangle) and slow_count(all_trios, tangle) == tangle.size
+  expect not has_twin(tangle)
 }

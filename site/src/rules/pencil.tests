@@ -67,16 +67,18 @@ pub fn slow_count(trios: [Trio], braid: [Crossing]) -> Int {
 
 // Artin's own test follows a loop around each leash, as a word in a free group. It has nothing in
 // common with the coordinates, but its words grow too fast for the page to use it.
-pub fn is_untangled_by_artin(braid: [Crossing]) -> Bool {
-  start: List<List<Int>> = [[1], [2], [3], [4], [5], [6]]
-  var loops = copy start
+pub fn is_untangled_by_artin(braid: [Crossing]) -> Bool { artin_loops(braid) == artin_loops([]) }
+
+// Two braids have the same loops exactly when one can be worked into the other.
+pub fn artin_loops(braid: [Crossing]) -> List<List<Int>> {
+  var loops: List<List<Int>> = [[1], [2], [3], [4], [5], [6]]
   for crossing in braid {
     (a, b) = (copy loops[crossing.gap], copy loops[crossing.gap + 1])
     loops[crossing.gap] = if crossing.is_left_over { reduced(a + b + inverse(a)) } else { b }
     loops[crossing.gap + 1] = if crossing.is_left_over { a } else { reduced(inverse(b) + a + b) }
   }
 
-  loops == start
+  loops
 }
 
 fn inverse(word: [Int]) -> List<Int> { word.reversed().map(letter => -letter) }
