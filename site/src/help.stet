@@ -50,6 +50,9 @@ pub view Help() {
       <p>
         "On longer walks, two leashes may cross in one view and not in another, because a third was holding them together. So now and then a good call adds a crossing to a view, and a later one takes it away."
       </p>
+      <p>
+        "A view only speaks for its own three leashes. Winning calls leave every view straight, but once in a while every view hangs straight and the six are still tangled."
+      </p>
       <shortcuts.Sheet class="keys" commands={commands}/>
       <footer>
         <button class="primary" on.click={@is_open = false}>"Back to the dogs"</button>

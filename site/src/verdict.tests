@@ -1,6 +1,8 @@
 // The first tangle is D/C E/C A/B A/D F/C, which leaves the dogs sitting as BDAEFC.
 import test_tabs { css, open_tab, wait }
 import ./player { crossings_in, reveal_result, make_calls, peek_at, seating }
+import ./rules/notation { initials }
+import ./rules/trio { all_trios }
 
 with test_tabs
 
@@ -73,4 +75,17 @@ test "even one call too few asks first" {
   make_calls(tab, "F/C A/D A/B E/C")
   tab.click("Drop the hedge")
   expect tab.is_visible("Drop the hedge already?")
+}
+
+// These calls free some leashes by sliding, and not by undoing the crossings that their view draws.
+test "twenty straight views don't make a win, as the help warns" {
+  tab = open_tab("/?walk=squirrel&tangle=8")
+  make_calls(tab, "C/B A/F A/C B/A A/E D/A C/B E/C D/C B/E D/B B/C E/D D/E")
+  for trio in all_trios { peek_at(tab, initials(trio.dogs())) }
+  expect tab.texts(css(".caption")) == List<Text>.filled(20, "Hangs straight")
+  expect tab.is_visible("14 of 14 crossings found")
+  reveal_result(tab)
+  expect tab.is_visible("Still tangled!")
+  tab.click("How to play")
+  expect tab.has_text(css(".help"), "every view hangs straight and the six are still tangled")
 }
