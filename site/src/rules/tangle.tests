@@ -3,6 +3,9 @@ import sha256
 import ./braid { passes_of }
 import ./notation { braid_of, written }
 
+// A saved round is played again against its walk's par, so a change here would change old bones.
+expect Walk.all.map(walk => "{walk.crossings}/{walk.par}").join(" ") == "5/4 8/6 11/8 14/10"
+
 test "a tangle is fair, needs untangling, and has all six dogs in it" {
   walk = each(Walk.all)
   for number in 1..=20 {
