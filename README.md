@@ -17,25 +17,44 @@ It's written in Stet, whose pages are experimental. It has been tried only in Ch
 
 ## The rules, and how they're checked
 
-**A view keeps the true crossings of its three leashes, and removes only those that cancel.** It's proved that a view is those leashes' crossings with each other, in order and with the same leash on top, less the pairs in which one goes over another and straight back. It's proved that no such pair is left. What a single crossing does to the lineup is a definition that the code and its claims share, and is only tested.
+The proofs stop at the edge of site/src/rules. That the page passes those rules the right values, and draws their answers, is only tested.
 
-**Any calls that really untangle the braid win.** It's proved that if the tangle and the calls can be worked straight by the three braid moves, in any number of steps, then dropping the hedge wins and earns a bone. That nothing else wins is a published theorem about Dynnikov coordinates. Here it's only tested, against a second method and on braids that only look untangled.
+**A view keeps the true crossings of its three leashes, and removes only those that cancel.** It's proved that a view is those leashes' crossings with each other, in order and with the same leash on top, less the pairs in which one goes over another and straight back. It's proved that no such pair is left. The claims find whose leash is where by following it back to the rail, which the code doesn't do. It's also proved that a dog that's called goes on top, and lands where it was sent.
 
-**No crossing in a tangle immediately undoes another.** This is proved, even for two that have other leashes' crossings between them, and so is the number of crossings. That the generator finishes is only tested.
+**Any calls that really untangle the braid win, and nothing else does.** It's proved that once the hedge is down, the round is won exactly when the tangle and the calls can be worked straight by the three braid moves, in any number of steps. Those moves are a definition, in moves.stet. As a check on it, it's proved that a win leaves the dogs in the rail's order, that turning over any one crossing of a win loses, and that going back the way you came always wins.
 
-**The views are enough.** This rule isn't in the brief. The generator throws a tangle away if a view could be tugged tighter than it's drawn, if a crossing shows in no view, or if a different braid of the same size has the same twenty views. That's checked for every tangle, and the check itself is only tested.
+**No crossing in a tangle immediately undoes another.** This is proved, even for two that have other leashes' crossings between them, and so is the number of crossings.
 
-Everything else is only tested: the pictures, the ticks and counts, how many bones a win gets, saving, dragging and the keys. Page tests read the braids back from the SVG's coordinates.
+**No tangle is dealt straight, and the views are enough.** These rules aren't in the brief. The generator checks them on every call, and weaves again until they hold. Its checks are proved to ensure that:
+
+- the tangle can't be worked straight as it is;
+- the twenty views between them show every crossing;
+- if you find any braid with the same twenty views and no more crossings, undoing that one wins.
+
+It also throws a tangle away if a view could be tugged tighter than it's drawn. That check is only tested, on every view of up to nine crossings. It's only tested that the generator finishes, that all six dogs are in the tangle, and that the search for a lookalike refuses no fair one. That search is compared with two slow methods.
+
+**The notebook tells the truth.** It's proved that a view hangs straight exactly when its three leashes, with the calls so far, could be worked straight if the others vanished. Otherwise they're left with just the unticked crossings and then the added ones. For the crossings found, it's proved that each two leashes count as often as they cross in the peek that shows most of their crossings. So the count is never too high, and it's full exactly when no two leashes have a crossing that the peeks miss. The captions' words are only tested.
+
+Winning calls are proved to leave every view straight, but **straight views don't promise a win,** and the help says so. Even with all twenty straight and no more calls than crossings, you can lose on 7 of the first thousand Zoomies and 34 of the first thousand on Squirrel!, starting with its No. 8. Those calls free a view by sliding its leashes, and not by undoing the crossings that it draws.
+
+**A round keeps honest score.** All of this is proved. A new peek counts once, and nothing gives one back. A call leaves the peeks alone, Undo takes back just the last call, and Undo all takes back every one. A hedge that's down stays down, and then no peek or undo counts. Nothing changes a round that's won, and the three bones are given exactly as described above. That a round comes back the same after a reload is only tested.
+
+**A number's tangle never changes.** This is only tested. Each walk's first two thousand are pinned by a fingerprint, and fifteen tangles are written out, up to the very last number. So is a diary as the first version saved it.
+
+Everything else is only tested: the pictures, saving, the total of bones, dragging and the keys. Page tests read the braids back from the SVG's coordinates, and play a round of each walk against the slow methods in pencil.tests.
 
 ## The code
 
 | In site/src | What it has |
 |-|-|
 | rules/ | Braids, views, the judge, the generator, a round and what's saved. All the claims are here |
+| rules/proofs/ | The longer proofs. The page never runs them |
 | drawing/ | How a braid is laid out, and the dogs, the hedge and the park |
 | round.stet | The round that's being played |
 | stage.stet | The animation, which follows the round and never changes it |
 | The rest | The page's views, starting from app.stet |
+
+The longest proof is that nothing else wins. Any braid can be worked until it's straight or it *leans*, with all the crossings in its leftmost gap the same (one_way, trees, grafting and leaning). That borrows spare leashes (wide), which can be cut out again (cutting). The judge passes no braid that leans (losing). Only that last file depends on how the judge works.
 
 Links and saved rounds name a tangle by its number, so changing the generator would spoil them.
 
