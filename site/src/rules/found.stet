@@ -25,8 +25,6 @@ pub fn crossings_shown(views: [List<Pass>]) -> Int {
 
   var most = [0; 36]
   for done, passes in views {
-    invariant every pair in 0..36 { most[pair] == most_in(views[..done], pair) }
-
     var counts = [0; 36]
     for at, pass in passes {
       invariant every pair in 0..36 {
@@ -40,7 +38,6 @@ pub fn crossings_shown(views: [List<Pass>]) -> Int {
     }
   }
 
-  prove most[..] == range_list(0, 36).map(pair => most_in(views, pair))
   most.sum()
 }
 

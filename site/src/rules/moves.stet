@@ -48,7 +48,6 @@ pub proof fn one_more_move(move: Move) {
   prove every rest: Moves {
     if straightens(rest.list, after) { can_be_straightened(before) }
   } by {
-    prove ([move] + rest.list)[1..] == rest.list
     is_straightened_by(Moves { list: [move] + rest.list }, before)
   }
 }

@@ -37,8 +37,6 @@ pub proof fn going_back_always_wins(braid: [Crossing]) {
       to: [],
       below: way_back(earlier),
     })
-
-    prove braid + way_back(braid) == earlier + [last, last.opposite()] + way_back(earlier)
   } else {
     is_straightened_by(Moves { list: [] }, braid + way_back(braid))
   }
@@ -89,10 +87,7 @@ pub proof fn a_slide_moves_no_dog(above: [Crossing], from: [Crossing], to: [Cros
   prove every lane in 0..6 {
     traced_dog(above + from, lane) == traced_dog(above + to, lane)
   } by {
-    prove traced_dog(from, lane) == traced_dog(to, lane) by {
-      unfold traced_dog(from, lane) 4
-      unfold traced_dog(to, lane) 4
-    }
+    prove traced_dog(from, lane) == traced_dog(to, lane)
 
     traced_in_two_parts(above, from, lane)
     traced_in_two_parts(above, to, lane)

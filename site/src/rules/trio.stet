@@ -76,7 +76,6 @@ pub fn Trio.as_braid(self, passes: [Pass]) -> List<Crossing> {
 
   var lanes = @dogs(), braid = List<Crossing>()
   for at, pass in passes {
-    invariant braid == @traced_braid(passes[..at]) and lanes.size == 3
     invariant every lane, dog in lanes { @traced_lane(passes[..at], dog) == lane }
 
     (over, under) = (pass.over.lane_in(lanes), pass.under.lane_in(lanes))

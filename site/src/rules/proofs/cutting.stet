@@ -80,10 +80,7 @@ proof fn keeping_all_six(braid: [Crossing]) {
   claim every lane in 0..=6 { kept_before(Dog.all, widened(braid), lane) == lane }
   claim kept(Dog.all, widened(braid)) == braid
 
-  if braid.size > 0 {
-    keeping_all_six(braid[..braid.size - 1])
-    prove widened(braid)[..braid.size - 1] == widened(braid[..braid.size - 1])
-  }
+  if braid.size > 0 { keeping_all_six(braid[..braid.size - 1]) }
 }
 
 proof fn cut_route(
@@ -108,8 +105,6 @@ proof fn cut_route(
     }
     :within(top, from, inner, to, bottom) => {
       cut_route(dogs, inner, above + top, from, to, bottom + below)
-      prove above + a + below == above + top + from + (bottom + below)
-      prove above + b + below == above + top + to + (bottom + below)
     }
   }
 }
@@ -134,8 +129,6 @@ proof fn cut_slide(
     cut_slide(dogs, above, a, b, earlier, longer)
     one_more(dogs, above + a + earlier, last, above + a + below)
     one_more(dogs, above + b + earlier, last, above + b + below)
-    prove kept(dogs, above + a + below) + rest == kept(dogs, above + a + earlier) + longer
-    prove kept(dogs, above + b + below) + rest == kept(dogs, above + b + earlier) + longer
   } else {
     slide_is_kept_or_vanishes(dogs, above, a, b)
     top = kept(dogs, above)
@@ -218,8 +211,6 @@ proof fn slide_is_kept_or_vanishes(
   } else if b.size > 0 {
     spell_out(above, b)
     order_is_kept(dogs, above, min(a[0].gap, a[1].gap) + 2, max(a[0].gap, a[1].gap))
-    prove kept_crossing(dogs, above + [a[0]], a[1]) == kept_crossing(dogs, above, a[1])
-    prove kept_crossing(dogs, above + [a[1]], a[0]) == kept_crossing(dogs, above, a[0])
   }
 }
 

@@ -43,13 +43,9 @@ proof fn how_to_search(braid: [Crossing], size: Int, last_gap: Int) {
   } by {
     if is_too_short {
       clearing_takes_a_call_for_each_crossing(braid, calls.list)
-    } else if is_won {
-      prove braid + calls.list == braid
-    } else {
+    } else if is_won {} else {
       (first, rest) = (calls.list[0], calls.list[1..])
-      prove all_crossings[2 * first.gap + Int(not first.is_left_over)] == first
       not_these_calls(braid + [first], first.gap, Calls { list: rest })
-      prove braid + [first] + rest == braid + calls.list
     }
   }
 }
@@ -60,10 +56,8 @@ proof fn clearing_takes_a_call_for_each_crossing(braid: [Crossing], calls: [Cros
 
   if calls.first() is some(first) {
     clearing_takes_a_call_for_each_crossing(braid + [first], calls[1..])
-    prove braid + [first] + calls[1..] == braid + calls
     a_call_clears_one_crossing(all_trios, braid, first, 36)
   } else if misleads(braid + calls) {
-    prove braid + calls == braid
     clear_views_show_nothing(all_trios, braid)
   }
 }
@@ -119,7 +113,6 @@ spec fn ordered(above: [Crossing], calls: [Crossing], below: [Crossing]) -> [Cro
   last = calls.last() else return calls
   earlier = calls[..calls.size - 1]
   sorted = ordered(above, earlier, [last] + below)
-  prove above + calls + below == above + earlier + ([last] + below)
   inserted(above, sorted, last, below)
 }
 
@@ -139,13 +132,9 @@ spec fn inserted(
     earlier = sorted[..sorted.size - 1]
     start = inserted(above, earlier, call, [last] + below)
     proof slipping_past_shows_nowhere(above + earlier, last, call, below)
-    prove above + sorted + ([call] + below) == above + earlier + [last, call] + below
-    prove above + earlier + ([call] + ([last] + below)) == above + earlier + [call, last] + below
-    prove above + (start + [last]) + below == above + start + ([last] + below)
     return start + [last]
   }
 
-  prove above + (sorted + [call]) + below == above + sorted + ([call] + below)
   sorted + [call]
 }
 
@@ -175,10 +164,6 @@ proof fn no_view_has_four_leashes(trio: Trio, above: [Crossing], a: Crossing, b:
 
   no_dog_is_in_two_lanes(above)
   prove not (trio.sees(traced_pass(above, a)) and trio.sees(traced_pass(above, b)))
-  prove traced_pass(above + [a], b) == traced_pass(above, b)
-  prove traced_pass(above + [b], a) == traced_pass(above, a)
-  prove (above + [a, b])[..above.size + 1] == above + [a]
-  prove (above + [b, a])[..above.size + 1] == above + [b]
 }
 
 proof fn same_view_from_there_on(
@@ -197,8 +182,5 @@ proof fn same_view_from_there_on(
     prove traced_pass(one + earlier, last) == traced_pass(other + earlier, last) by {
       cases last.gap
     }
-
-    prove (one + below)[..one.size + earlier.size] == one + earlier
-    prove (other + below)[..other.size + earlier.size] == other + earlier
   }
 }

@@ -205,7 +205,6 @@ spec fn crossed_row(row: [Tree], gap: Int) -> [Tree] {
     proof {
       before = row_braid(row[1..]) + [left_over(gap - 1)]
       shift_both(before, row_braid(rest))
-      prove after[1..] == rest
       work(row_braid(row) + crossing)
         .change(a, shifted(before), shifted(row_braid(rest)), [])
         .reach(row_braid(after))
@@ -222,7 +221,6 @@ spec fn crossed_row(row: [Tree], gap: Int) -> [Tree] {
     slips_past(left_over(0), far)
     first_two(row)
     first_two(after)
-    prove after[2..] == row[2..]
     work(row_braid(row) + crossing)
       .change(a + shifted(b), far + crossing, crossing + far, [])
       .change([], a + shifted(b) + crossing, tree_braid(fork) + shifted(a), far)
@@ -236,6 +234,4 @@ proof fn first_two(row: [Tree]) {
   require row.size >= 2
   claim row_braid(row)
     == tree_braid(row[0]) + shifted(tree_braid(row[1])) + shifted(shifted(row_braid(row[2..])))
-
-  prove row[1..][1..] == row[2..]
 }

@@ -15,15 +15,11 @@ proof fn going_back_clears_a_view(trio: Trio, braid: [Crossing]) {
     a_slide_moves_no_dog(earlier, pair, [])
     a_loop_shows_in_no_view(trio, earlier, last)
     same_view_from_there_on(trio, earlier + pair, earlier, way_back(earlier))
-    prove braid + way_back(braid) == earlier + pair + way_back(earlier)
   }
 }
 
 proof fn a_loop_shows_in_no_view(trio: Trio, above: [Crossing], crossing: Crossing) {
   claim trio.seen(above + [crossing, crossing.opposite()]) == trio.seen(above)
-
-  prove (above + [crossing, crossing.opposite()])[..above.size + 1] == above + [crossing]
-  prove traced_pass(above + [crossing], crossing.opposite()) == traced_pass(above, crossing)
 }
 
 // In the first lane where two lineups differed, a view of those two dogs would have them in both

@@ -154,7 +154,6 @@ spec fn grafts_after(braid: [WideCrossing], tree: Tree) -> [WideCrossing] {
   proof work(braid + (earlier + last))
     .change([], braid + earlier, tree_braid(left), last)
     .reach(tree_braid(tree))
-  prove leans(last, left_over(0))
   earlier + last
 }
 

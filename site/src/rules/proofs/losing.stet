@@ -15,10 +15,7 @@ proof fn bands_are_the_judges(braid: [Crossing]) {
     band(widened(braid), lane) == stretched(at_rest(), braid)[lane]
   }
 
-  if braid.size > 0 {
-    bands_are_the_judges(braid[..braid.size - 1])
-    prove widened(braid)[..braid.size - 1] == widened(braid[..braid.size - 1])
-  }
+  if braid.size > 0 { bands_are_the_judges(braid[..braid.size - 1]) }
 }
 
 proof fn untouched_band_rests(braid: [WideCrossing], lane: Int) {
@@ -100,8 +97,6 @@ proof fn route_changes_no_band(
     }
     :within(top, from, inner, to, bottom) => {
       route_changes_no_band(inner, above + top, from, to, bottom + below, lane)
-      prove above + a + below == above + top + from + (bottom + below)
-      prove above + b + below == above + top + to + (bottom + below)
     }
   }
 }
@@ -121,13 +116,10 @@ proof fn slide_changes_no_band(
     slide_changes_no_band(above, a, b, earlier, lane)
     slide_changes_no_band(above, a, b, earlier, last.gap)
     slide_changes_no_band(above, a, b, earlier, last.gap + 1)
-    prove (above + a + below)[..above.size + a.size + earlier.size] == above + a + earlier
-    prove (above + b + below)[..above.size + b.size + earlier.size] == above + b + earlier
   } else if a.size == 2 {
     pair_changes_no_band(above, a, b, lane)
   } else {
     (left, right) = if a[0].gap < a[1].gap { (a[0], a[1]) } else { (a[1], a[0]) }
-    prove a == [a[0], a[1], a[0]]
     three_change_no_band(above, left, right, lane)
   }
 }

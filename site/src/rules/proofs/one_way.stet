@@ -126,7 +126,6 @@ proof fn crossing_turns_over(gap: Int, gaps: Int) {
     (second, rest) = (sweep(gap), half_twist(gap - 1))
     slips_past(crossing, rest)
     braid_slides_under_sweep(second, gaps)
-    prove first == [mirror] + shifted(second)
     work(twist + [crossing])
       .change(first + second, rest + [crossing], [crossing] + rest, [])
       .change([mirror], shifted(second) + first, first + second, rest)

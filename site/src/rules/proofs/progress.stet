@@ -19,15 +19,12 @@ proof fn a_view_hangs_as_its_leashes_do(trio: Trio, braid: [Crossing], rest: [Cr
   a_view_keeps_the_order(trio, earlier, last.gap + 1)
   prove trio.traced_crossing(before, pass) == crossing
   a_view_hangs_as_its_leashes_do(trio, earlier, [crossing] + rest)
-  prove cut_out(trio, braid) + rest == cut_out(trio, earlier) + ([crossing] + rest)
   if before.last() == pass {
     (above, pair) = (trio.traced_braid(after), [crossing.opposite(), crossing])
     prove trio.traced_braid(before) + ([crossing] + rest) == above + pair + rest
     one_more_move(Move { above, from: pair, to: [], below: rest })
     one_more_move(Move { above, from: [], to: pair, below: rest })
-  } else {
-    prove trio.traced_braid(before) + ([crossing] + rest) == trio.traced_braid(after) + rest
-  }
+  } else {}
 }
 
 proof fn a_view_keeps_the_order(trio: Trio, braid: [Crossing], lane: Int) {
@@ -75,7 +72,6 @@ proof fn cut_out_is_what_is_kept(trio: Trio, braid: [Crossing]) {
 
   if braid.size > 0 {
     cut_out_is_what_is_kept(trio, braid[..braid.size - 1])
-    prove widened(braid)[..braid.size - 1] == widened(braid[..braid.size - 1])
     a_crossing_moves_two_leashes(trio, braid, 0)
     prove every lane in 0..=6 {
       kept_before(dogs, widened(braid), lane) == leashes_left_of(trio, braid, lane)

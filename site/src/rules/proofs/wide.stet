@@ -238,8 +238,6 @@ pub proof fn slips_past(crossing: WideCrossing, braid: [WideCrossing]) {
 pub proof fn undoing_twice(braid: [WideCrossing]) {
   claim undone(undone(braid)) == braid and alike(braid + undone(braid), [])
 
-  prove undone(undone(braid)) == braid
-
   retracing_undoes(undone(braid))
 }
 
