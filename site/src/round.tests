@@ -68,6 +68,15 @@ test "two tabs on one tangle play the same round, and a tab on another keeps its
   expect other.is_visible("1 call") and other.texts(css(".hoard")) == ["3 bones"]
 }
 
+test "a tab that missed a win doesn't erase it" {
+  (winner, sleeper) = (open_tab("/", browser: "other"), open_tab("/"))
+  win_first_stroll(winner)
+  sleeper.store(:local, "diary", winner.stored(:local, "diary") else "", is_heard: false)
+  make_calls(sleeper, "F/C")
+  sleeper.reload()
+  expect sleeper.texts(css(".hoard")) == ["3 bones"] and sleeper.is_visible("Good dogs!")
+}
+
 test "the game can be played when storage is spoiled and full" {
   tab = open_tab("/")
   tab.store(:local, "diary", "woof")
