@@ -1,0 +1,63 @@
+// What a move may do to the diary. Each tab has a browser of its own here, so that a test decides
+// when one hears of the other's saves.
+import test_tabs { BrowserTab, css, open_blank_tab, open_tab, wait }
+import ./player { make_calls, peek_at, seating }
+
+with test_tabs
+
+type Move = peek | call | undo | undo_all | drop_hedge
+
+fn make(tab: BrowserTab, move: Move, trio: Str) {
+  match move {
+    :peek => peek_at(tab, trio)
+    :call => tab.click(css(".arrows > :first-child button"))
+    :undo => tab.click("Undo")
+    :undo_all => tab.click("Undo all")
+    :drop_hedge => tab.click("Drop the hedge")
+  }
+
+  wait(15s)
+}
+
+fn diary_of(tab: BrowserTab) -> Text? { tab.stored(:local, "diary") }
+
+fn round_in(tab: BrowserTab) -> List<Text> {
+  tab.texts(css("h2, .caption, .call-count")) + [seating(tab)]
+}
+
+// Two tabs that both show the first tangle, with these calls made.
+fn twin_tabs(calls: Str) -> (BrowserTab, BrowserTab) {
+  (player, sleeper) = (open_tab("/", browser: "other"), open_blank_tab())
+  for tab in [player, sleeper] { tab.set_frame_rate(2) }
+  make_calls(player, calls)
+  sleeper.store(:local, "diary", diary_of(player))
+  sleeper.visit("/")
+  (player, sleeper)
+}
+
+// The first calls win when the hedge drops, and the second lose.
+const endings: List<Text> = ["F/C A/D A/B E/C D/C", "F/C A/D A/B E/C C/D"]
+
+test "a tab that's behind on a round catches up at its next move, and saves nothing over it" {
+  set_time_limit(120s)
+  (player, sleeper) = twin_tabs(each(endings))
+  (missed, late) = (each(Move.all), each(Move.all))
+  make(player, missed, "ABC")
+  sleeper.store(:local, "diary", diary_of(player), is_heard: false)
+  make(sleeper, late, "DEF")
+  expect diary_of(sleeper) == diary_of(player)
+  expect round_in(sleeper) == round_in(player)
+}
+
+test "a tab that's only behind on another round plays on, and both rounds are kept" {
+  (player, sleeper) = twin_tabs(endings[0])
+  player.click("Tangle after")
+  peek_at(player, "ABC")
+  sleeper.store(:local, "diary", diary_of(player), is_heard: false)
+  move = each(Move.all)
+  make(sleeper, move, "DEF")
+  player.click("Tangle before")
+  make(player, move, "DEF")
+  expect diary_of(sleeper) == diary_of(player)
+  expect round_in(sleeper) == round_in(player)
+}
