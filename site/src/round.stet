@@ -3,6 +3,7 @@ import router
 import storage
 import ./rules/braid { Crossing, Dog, lineup_after }
 import ./rules/diary { Diary }
+import ./rules/game { Game }
 import ./rules/tangle { Number, Puzzle, Walk }
 import ./rules/trio { trio_of }
 
@@ -51,9 +52,19 @@ fn catch_up() {
   if @saved.value.resume(@puzzle) != @game { open(@puzzle) }
 }
 
-fn save() {
-  (which, played) = (@puzzle, @game)
-  @saved.change(it => it.record(which, played))
+// This tab may not have heard of another's save yet. A move was meant for the round on the screen,
+// so if the saved one is different, the move is dropped and that round is shown.
+fn play(move: fn(edit Game)) {
+  (which, shown) = (@puzzle, copy @game)
+  var played = copy shown
+  move(edit played)
+  is_current = @saved.change(diary => {
+    if diary.resume(which) != shown { return false }
+    diary.record(which, played)
+    true
+  })
+
+  if is_current { @game = played } else { open(which) }
 }
 
 pub fn toggle_pick(dog: Dog) {
@@ -64,28 +75,17 @@ pub fn toggle_pick(dog: Dog) {
 
 pub fn peek() {
   trio = @picked_trio else return
-  @game.peek(trio)
+  play(game => game.peek(trio))
   @picked = []
-  save()
 }
 
-pub fn call(crossing: Crossing) {
-  @game.call(crossing)
-  save()
-}
+pub fn call(crossing: Crossing) { play(game => game.call(crossing)) }
 
 pub fn drop_hedge() {
-  @game.drop_hedge()
+  play(game => game.drop_hedge())
   @picked = []
-  save()
 }
 
-pub fn take_back() {
-  @game.take_back()
-  save()
-}
+pub fn take_back() { play(game => game.take_back()) }
 
-pub fn take_all_back() {
-  @game.take_all_back()
-  save()
-}
+pub fn take_all_back() { play(game => game.take_all_back()) }
