@@ -28,6 +28,15 @@ test "a new visit goes on with the round that was played last" {
   expect tab.address() == "/?walk=zoomies&tangle=4" and tab.is_visible("2 peeks")
 }
 
+test "an undo with nothing to undo doesn't lose the player's place" {
+  tab = open_tab("/?walk=stroll&tangle=30")
+  peek_at(tab, "ABC")
+  tab.visit("/?walk=stroll&tangle=2")
+  tab.press("ctrl+z")
+  tab.visit("/")
+  expect tab.address() == "/?walk=stroll&tangle=30"
+}
+
 test "a reload doesn't put the hedge back up" {
   tab = open_tab("/")
   make_calls(tab, "F/C A/D B/A E/C D/C")
