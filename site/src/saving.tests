@@ -1,9 +1,13 @@
 // What a move may do to the diary. Each tab has a browser of its own here, so that a test decides
 // when one hears of the other's saves.
 import test_tabs { BrowserTab, css, open_blank_tab, open_tab, wait }
-import ./player { make_calls, peek_at, seating }
+import ./player { make_calls, peek_at, reveal_result, seating }
 
 with test_tabs
+
+// These are for the first tangle.
+const winning_calls = "F/C A/D A/B E/C D/C"
+const losing_calls = "F/C A/D A/B E/C C/D"
 
 type Move = peek | call | undo | undo_all | drop_hedge
 
@@ -22,7 +26,7 @@ fn make(tab: BrowserTab, move: Move, trio: Str) {
 fn diary_of(tab: BrowserTab) -> Text? { tab.stored(:local, "diary") }
 
 fn round_in(tab: BrowserTab) -> List<Text> {
-  tab.texts(css("h2, .caption, .call-count")) + [seating(tab)]
+  tab.texts(css(".notes h2, .caption, .call-count")) + [seating(tab)]
 }
 
 // Two tabs that both show the first tangle, with these calls made.
@@ -35,12 +39,9 @@ fn twin_tabs(calls: Str) -> (BrowserTab, BrowserTab) {
   (player, sleeper)
 }
 
-// The first calls win when the hedge drops, and the second lose.
-const endings: List<Text> = ["F/C A/D A/B E/C D/C", "F/C A/D A/B E/C C/D"]
-
 test "a tab that's behind on a round catches up at its next move, and saves nothing over it" {
   set_time_limit(120s)
-  (player, sleeper) = twin_tabs(each(endings))
+  (player, sleeper) = twin_tabs(each(winning_calls, losing_calls))
   (missed, late) = (each(Move.all), each(Move.all))
   make(player, missed, "ABC")
   sleeper.store(:local, "diary", diary_of(player), is_heard: false)
@@ -50,7 +51,7 @@ test "a tab that's behind on a round catches up at its next move, and saves noth
 }
 
 test "a tab that's only behind on another round plays on, and both rounds are kept" {
-  (player, sleeper) = twin_tabs(endings[0])
+  (player, sleeper) = twin_tabs(winning_calls)
   player.click("Tangle after")
   peek_at(player, "ABC")
   sleeper.store(:local, "diary", diary_of(player), is_heard: false)
@@ -60,4 +61,27 @@ test "a tab that's only behind on another round plays on, and both rounds are ke
   make(player, move, "DEF")
   expect diary_of(sleeper) == diary_of(player)
   expect round_in(sleeper) == round_in(player)
+}
+
+type Reached = untouched | peeked | snagged | won
+
+test "keys change the diary exactly when they change the round" {
+  tab = open_tab("/")
+  reached = each(Reached.all)
+  if reached != :untouched { peek_at(tab, "ABC") }
+  if reached is :snagged | :won {
+    make_calls(tab, if reached == :won { winning_calls } else { losing_calls })
+    reveal_result(tab)
+  }
+
+  // Another round is the latest, so saving this one again would show.
+  tab.click("Tangle after")
+  peek_at(tab, "ABC")
+  tab.click("Tangle before")
+  (round, diary) = (round_in(tab), diary_of(tab))
+  for key in each("ctrl+z", "p", "a b p", "a b c p", "d e f p", "? escape").words() {
+    tab.press(key)
+  }
+
+  expect (diary_of(tab) == diary) == (round_in(tab) == round)
 }
