@@ -58,6 +58,9 @@ fn play(move: fn(edit Game)) {
   (which, shown) = (@puzzle, copy @game)
   var played = copy shown
   move(edit played)
+
+  // Saving makes this the round that a new visit opens, so it takes a move that did something.
+  if played == shown { return }
   is_current = @saved.change(diary => {
     if diary.resume(which) != shown { return false }
     diary.record(which, played)
