@@ -48,6 +48,15 @@ test "sending the wrong dog over leaves a twist, which can be undone in the open
   expect tab.is_visible("You earned 1 bone") and tab.texts(css(".earned")) == ["Untangled…"]
 }
 
+test "a player who made many calls and called them back isn't kept waiting for the verdict" {
+  tab = open_tab("/")
+  tab.set_frame_rate(10)
+  for _ in 0..50 { make_calls(tab, "B/D B/D") }
+  make_calls(tab, "F/C A/D A/B E/C D/C")
+  reveal_result(tab)
+  expect tab.is_visible("You earned 3 bones")
+}
+
 test "a fifth peek costs the third bone" {
   (peeks, bones) = each(("ABC ABD ABE ABF", 3), ("ABC ABD ABE ABF DEF", 2))
   tab = open_tab("/")
