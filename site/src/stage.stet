@@ -10,6 +10,7 @@ import ./rules/slack { loose_pairs }
 const jump_ms = 420.0
 const pull_ms = 700.0
 const all_pairs_ms = 3000.0
+const most_pulls = 15
 const hedge_fall = 1400ms
 
 pub type Act = hiding | revealing | snagged | celebrating
@@ -92,9 +93,13 @@ fn fell_hedge() {
 fn pull_tight() {
   pair_count = loose_pairs(round.game.braid()).size
   await glide_to(at_rest(round.game).knots, jump_ms)
+
+  // Even the quickest pull takes two frames, so if there are many pairs, each lifts several.
+  pairs_a_pull = pair_count.ceil_div(most_pulls)
   while @pairs_lifted < pair_count {
-    @pairs_lifted += 1
-    await glide_to(at_rest(round.game).knots, min(pull_ms, all_pairs_ms / F64(pair_count)))
+    @pairs_lifted = min(@pairs_lifted + pairs_a_pull, pair_count)
+    share_ms = all_pairs_ms * F64(pairs_a_pull) / F64(pair_count)
+    await glide_to(at_rest(round.game).knots, min(pull_ms, share_ms))
   }
 
   // A winning braid may have crossings left that only come free by sliding, so they go all at once.
