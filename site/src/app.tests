@@ -28,6 +28,15 @@ test "on a phone, a new view is brought into sight" {
   expect tab.bounding_box(css(".view:first-child")).x >= 0.0
 }
 
+test "in a short window, a little scrolling brings the park's buttons into sight" {
+  tab = open_tab("/")
+  tab.resize(1093, 500)
+  peek_at(tab, "ABC ABD ABE ABF ACD ACE ACF ADE")
+  tab.scroll_by(css("h1"), 0, 150)
+  button = tab.bounding_box("Drop the hedge")
+  expect button.y + button.height <= 500.0
+}
+
 test "random presses and reloads never break the page" {
   set_time_limit(120s)
   tab = open_tab(each("/", "/?walk=zoomies&tangle=7"))
