@@ -37,6 +37,19 @@ test "in a short window, a little scrolling brings the park's buttons into sight
   expect button.y + button.height <= 500.0
 }
 
+test "in any wide window, the dogs and their buttons stay in sight while the views scroll by" {
+  (width, height) = each((901, 400), (1280, 580), (1366, 650), (1920, 1000))
+  tab = open_tab("/")
+  tab.resize(width, height)
+  peek_at(tab, "ABC ABD ABE ABF ACD ACE ACF ADE ADF")
+  for _ in 0..2 {
+    tab.scroll_by(css("main"), 0, 250)
+    (dog, toolbar) =
+      (tab.bounding_box(css(".handle[data-dog=fig]")), tab.bounding_box(css(".toolbar")))
+    expect dog.y >= 0.0 and toolbar.y + toolbar.height <= F64(height)
+  }
+}
+
 test "random presses and reloads never break the page" {
   set_time_limit(120s)
   tab = open_tab(each("/", "/?walk=zoomies&tangle=7"))
