@@ -6,7 +6,9 @@ Six dogs have braided their leashes behind a hedge. You can only see the braid t
 2. **Call.** Drag a dog over its neighbor, or press its arrow. Your views tick off what your calls undo, unless you turn that off.
 3. **Drop the hedge,** and watch the leashes pull tight. If they're still tangled, you can finish in the open.
 
-You get a bone for untangling them, a second for doing it before the hedge drops, and a third for doing that with no more peeks than par. The four walks have 5, 8, 11 and 14 crossings, and a par of 4, 6, 8 and 10, which was chosen by feel. A tangle's number means the same to everyone, so send its address to a friend. Rounds are saved in the browser, and a hedge that has dropped stays down.
+You get a bone for untangling them, a second for doing it before the hedge drops, and a third for doing that with no more peeks than par. The four walks have 5, 8, 11 and 14 crossings, and a par of 4, 6, 8 and 10, which was chosen by feel. A tangle's number means the same to everyone, so send its address to a friend. Rounds are saved in the browser, and a hedge that has dropped stays down. A new visit opens the round that you last made a move in, or if that's won, the next that isn't.
+
+Two tabs on one tangle play the same round. If a tab has missed a move, its own next move is dropped, and it catches up. Browsers have no lock on their storage, so of two saves at the same moment, one can still be lost.
 
 It's written in Stet, whose pages are experimental. It has been tried only in Chromium.
 
@@ -15,9 +17,18 @@ It's written in Stet, whose pages are experimental. It has been tried only in Ch
     stet prove
     stet release        # writes the site to site/dist
 
+## Questions for the owner
+
+The brief doesn't settle these.
+
+1. **Should the notebook say when the peeks aren't enough yet?** It can say "14 of 14 crossings found" while a different braid still fits every view that you have. Undo that one, and they all hang straight, but you lose. With random peeks until the count was full, there was such a braid in no Strolls, 23% of Walkies, 43% of Zoomies and 58% of Squirrels, out of the first thousand of each. The help calls this "once in a while". The page could warn more strongly, or say whether the peeks settle the braid.
+2. **Should a view that only slides straight have its own caption?** Even with all twenty straight and no more calls than crossings, you can lose on 7 of the first thousand Zoomies and 34 of the first thousand Squirrels, starting with No. 8. Those calls free a view by sliding its leashes, and not by undoing the crossings that it draws. Discarding those tangles would spoil links and saves.
+3. **May a tangle come round again?** Strolls are small, so No. 23 is No. 13 again, and 11 of the first hundred are repeats. Each earns bones. Skipping them would spoil links and saves too.
+4. **Should Undo all ask first?** It clears every call with one press, and there's no redo.
+
 ## The rules, and how they're checked
 
-The proofs stop at the edge of site/src/rules. That the page passes those rules the right values, and draws their answers, is only tested.
+The proofs are about the rules in site/src/rules. It's only tested that a round is given its own tangle and par, that it comes back the same from storage, and that the page passes the rules the right values and draws their answers.
 
 **A view keeps the true crossings of its three leashes, and removes only those that cancel.** It's proved that a view is those leashes' crossings with each other, in order and with the same leash on top, less the pairs in which one goes over another and straight back. It's proved that no such pair is left. The claims find whose leash is where by following it back to the rail, which the code doesn't do. It's also proved that a dog that's called goes on top, and lands where it was sent.
 
@@ -25,23 +36,23 @@ The proofs stop at the edge of site/src/rules. That the page passes those rules 
 
 **No crossing in a tangle immediately undoes another.** This is proved, even for two that have other leashes' crossings between them, and so is the number of crossings.
 
-**No tangle is dealt straight, and the views are enough.** These rules aren't in the brief. The generator checks them on every call, and weaves again until they hold. Its checks are proved to ensure that:
+**No tangle is dealt straight, and all twenty views are enough to solve it.** These rules aren't in the brief. The generator checks them on every call, and weaves again until they hold. Its checks are proved to ensure that:
 
 - the tangle can't be worked straight as it is;
 - the twenty views between them show every crossing;
 - if you find any braid with the same twenty views and no more crossings, undoing that one wins.
 
-It also throws a tangle away if a view could be tugged tighter than it's drawn. That check is only tested, on every view of up to nine crossings. It's only tested that the generator finishes, that all six dogs are in the tangle, and that the search for a lookalike refuses no fair one. That search is compared with two slow methods.
+It also throws a tangle away if a view could be tugged tighter than it's drawn. That check is only tested, on every view of up to nine crossings. It's only tested that the generator finishes, that all six dogs are in the tangle, and that the search for a lookalike refuses no fair one. That search is compared with two slow methods. Nothing is proved about fewer views, such as that par is enough.
 
 **The notebook tells the truth.** It's proved that a view hangs straight exactly when its three leashes, with the calls so far, could be worked straight if the others vanished. Otherwise they're left with just the unticked crossings and then the added ones. For the crossings found, it's proved that each two leashes count as often as they cross in the peek that shows most of their crossings. So the count is never too high, and it's full exactly when no two leashes have a crossing that the peeks miss. The captions' words are only tested.
 
-Winning calls are proved to leave every view straight, but **straight views don't promise a win,** and the help says so. Even with all twenty straight and no more calls than crossings, you can lose on 7 of the first thousand Zoomies and 34 of the first thousand on Squirrel!, starting with its No. 8. Those calls free a view by sliding its leashes, and not by undoing the crossings that it draws.
+Winning calls are proved to leave every view straight, but **straight views and a full count don't promise a win.** See the first two questions above.
 
-**A round keeps honest score.** All of this is proved. A new peek counts once, and nothing gives one back. A call leaves the peeks alone, Undo takes back just the last call, and Undo all takes back every one. A hedge that's down stays down, and then no peek or undo counts. Nothing changes a round that's won, and the three bones are given exactly as described above. That a round comes back the same after a reload is only tested.
+**A round keeps honest score.** All of this is proved. A new peek counts once, and nothing gives one back. A call leaves the peeks alone, Undo takes back just the last call, and Undo all takes back every one. A hedge that's down stays down, and then no peek or undo counts. Nothing changes a round that's won, and the three bones are given exactly as described above.
 
 **A number's tangle never changes.** This is only tested. Each walk's first two thousand are pinned by a fingerprint, and fifteen tangles are written out, up to the very last number. So is a diary as the first version saved it.
 
-Everything else is only tested: the pictures, saving, the total of bones, dragging and the keys. Page tests read the braids back from the SVG's coordinates, and play a round of each walk against the slow methods in pencil.tests.
+Everything else is only tested: the pictures, sharing a round between tabs, the total of bones, dragging and the keys. Page tests read the braids back from the SVG's coordinates, and play a round of each walk against the slow methods in pencil.tests.
 
 ## The code
 
