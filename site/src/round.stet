@@ -59,8 +59,9 @@ fn play(move: fn(edit Game)) {
   var played = copy shown
   move(edit played)
 
-  // Saving makes this the round that a new visit opens, so it takes a move that did something.
+  // Saving makes this the round that a new visit opens, so a move that did nothing isn't saved.
   if played == shown { return }
+
   is_current = @saved.change(diary => {
     if diary.resume(which) != shown { return false }
     diary.record(which, played)

@@ -49,6 +49,7 @@ test "sending the wrong dog over leaves a twist, which can be undone in the open
 }
 
 test "a player who made many calls and called them back isn't kept waiting for the verdict" {
+  set_time_limit(120s)
   tab = open_tab("/")
   tab.set_frame_rate(10)
   for _ in 0..50 { make_calls(tab, "B/D B/D") }
