@@ -1,6 +1,6 @@
 // The first tangle is D/C E/C A/B A/D F/C, which leaves the dogs sitting as BDAEFC.
-import test_tabs { css, open_tab }
-import ./player { crossings_in, make_calls, order_of, peek_at, pick }
+import test_tabs { BrowserTab, css, open_tab }
+import ./player { crossings_in, make_calls, order_of, peek_at, pick, reveal_result }
 
 with test_tabs
 
@@ -95,4 +95,32 @@ test "a busy view grows taller, and still draws every crossing" {
   peek_at(tab, "CDE")
   expect crossings_in(tab, ".view") == "E/D E/C C/E D/E D/C"
   expect tab.attribute(css(".view svg"), "viewBox") == "0 0 200 244"
+}
+
+const more_than_one = "More than one braid fits your peeks"
+
+// On Squirrel! No. 3, these peeks find every crossing, and these calls undo a lookalike.
+const six_peeks = "ABD ABE CEF BCE ACE CDE"
+const lookalike_calls = "F/C E/A A/E C/E D/B D/A C/D D/E E/D F/E E/F D/C C/D A/B"
+
+// What the notebook announces to a screen reader.
+fn findings(tab: BrowserTab) -> List<Text> { tab.texts(css(".notebook [role=status] > *")) }
+
+test "a full count warns when another braid fits, whatever else the player does" {
+  tab = open_tab("/?walk=squirrel&tangle=3")
+  peek_at(tab, six_peeks)
+  expect tab.is_visible("14 of 14 crossings found") and tab.is_visible(more_than_one)
+  warning: List<Text> = ["14 of 14 crossings found", more_than_one]
+  for call in lookalike_calls.words() {
+    make_calls(tab, call)
+    expect findings(tab) == warning
+  }
+
+  expect tab.count(css(".caption", text: "Hangs straight")) == 6
+  tab.reload()
+  expect findings(tab) == warning
+  tab.click("Tick off my calls")
+  expect findings(tab) == warning
+  reveal_result(tab)
+  expect tab.is_visible("Still tangled!") and findings(tab) == warning
 }
