@@ -4,7 +4,7 @@ import test_tabs { BrowserTab, css, open_tab }
 import ./player { crossings_in, peek_at }
 import ./rules/braid { Crossing, all_crossings }
 import ./rules/notation { braid_of, initials, retraced, spelled }
-import ./rules/pencil { slow_count, slow_ticks, slow_view }
+import ./rules/pencil { has_twin, slow_count, slow_ticks, slow_view }
 import ./rules/tangle { Puzzle, Walk }
 import ./rules/trio { Trio, all_trios }
 
@@ -41,7 +41,15 @@ fn Paper.notes_on(self, trio: Trio) -> (Text, Int) {
   (shown.with_noun("crossing", "crossings"), 0)
 }
 
+// What has to be said beside the count.
+fn Paper.fit_lines(self) -> List<Text> {
+  if slow_count(@peeks, @tangle) < @tangle.size { return [] }
+  how_many = if has_twin(@peeks, @tangle) { "More than one" } else { "Only one" }
+  ["{how_many} braid fits your peeks"]
+}
+
 fn Paper.check(self, tab: BrowserTab) {
+  expect tab.texts(css(".fit")) == @fit_lines()
   expect tab.texts(css(".found"))
     == ["{slow_count(@peeks, @tangle)} of {@tangle.size} crossings found"]
   expect tab.count(css(".view")) == @peeks.size
@@ -92,4 +100,16 @@ test "the views, ticks, count and verdict of a round agree with a pencil" {
   bones = if ends_with_twist { 0 } else if paper.peeks.size > walk.par { 2 } else { 3 }
   expect tab.is_visible(if ends_with_twist { "Still tangled!" } else { "Good dogs!" })
   expect tab.texts(css(".hoard")) == ["{bones} bones"]
+}
+
+test "after each of the twenty peeks, the notebook agrees with a pencil on how many braids fit" {
+  set_time_limit(120s)
+  (walk, number) = (each(Walk.all), each(3, 6))
+  tab = open_tab("/?walk={walk.name}&tangle={number}")
+  var paper = Paper { tangle: Puzzle { walk, number }.tangle() }
+  var rng = random.stream(number, Int(walk))
+  for trio in rng.sample(all_trios, 20) {
+    paper.peek(tab, trio)
+    expect tab.texts(css(".fit")) == paper.fit_lines()
+  }
 }

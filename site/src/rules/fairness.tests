@@ -1,6 +1,6 @@
 import ./braid { passes_of }
 import ./notation { braid_of, retraced, trio_named }
-import ./pencil { artin_loops, is_untangled_by_artin, narrowed, slow_count }
+import ./pencil { artin_loops, has_twin, is_untangled_by_artin, narrowed, slow_count }
 import ./tangle { Puzzle }
 
 expect is_fair(braid_of("1 -2 3 -4 5"))
@@ -64,51 +64,6 @@ test "a long view is taut exactly when Artin's loops haven't turned up for a sho
   }
 }
 
-// For each two dogs, how many times their leashes cross with the left one on top, and the right.
-fn tally(braid: [Crossing]) -> List<Int> {
-  var dogs = [0, 1, 2, 3, 4, 5], counts = List.filled(72, 0)
-  for crossing in braid {
-    (left, right) = (dogs[crossing.gap], dogs[crossing.gap + 1])
-    counts[12 * min(left, right) + 2 * max(left, right) + Int(crossing.is_left_over)] += 1
-    dogs.swap(crossing.gap, crossing.gap + 1)
-  }
-
-  counts
-}
-
-// Every braid that's made of the same crossings between the same dogs, in any order. This works
-// from the rail down, and takes neither of the search's shortcuts. Two braids are only counted as
-// one if each lane meets the same crossings in the same order.
-fn rearrangements(tangle: [Crossing]) -> List<List<Crossing>> {
-  stock = tally(tangle)
-  var braids: List<List<Crossing>> = [[]]
-  for _ in tangle {
-    var longer = Map<List<List<Crossing>>, List<Crossing>>()
-    for braid in braids.flat_map(start => all_crossings.map(crossing => start + [crossing])) {
-      used = tally(braid)
-      is_overdrawn = any kind in 0..stock.size { used[kind] > stock[kind] }
-      if is_overdrawn { continue }
-      lanes = List.filled_by(6, lane => braid.filter(crossing => 0 <= lane - crossing.gap <= 1))
-      longer[lanes] = braid
-    }
-
-    braids = longer.values()
-  }
-
-  braids
-}
-
-fn slow_views(braid: [Crossing]) -> List<List<Crossing>> {
-  all_trios.map(trio => narrowed(trio, braid))
-}
-
-// Whether a different braid of the same size has the same views. If every crossing shows in some
-// view, that braid has to have the same crossings.
-fn has_twin(tangle: [Crossing]) -> Bool {
-  (views, loops) = (slow_views(tangle), artin_loops(tangle))
-  rearrangements(tangle).any(other => artin_loops(other) != loops and slow_views(other) == views)
-}
-
 fn search_finds_twin(tangle: [Crossing]) -> Bool {
   can_mislead(tangle, all_trios.map(trio => trio.view_of(tangle)), tangle.size, 0)
 }
@@ -153,12 +108,12 @@ test "the search agrees with rearranging the crossings, on twins and on braids o
       "1 5 -2 3 3 3 5 3 2 -1 4 2 2 -5",
     )
   )
-  expect has_twin(twin) and not is_fair(twin)
+  expect has_twin(all_trios, twin) and not is_fair(twin)
   for at in 0..twin.size {
     for crossing in all_crossings {
       braid = twin[..at] + [crossing] + twin[at + 1..]
       if slow_count(all_trios, braid) == braid.size {
-        expect search_finds_twin(braid) == has_twin(braid)
+        expect search_finds_twin(braid) == has_twin(all_trios, braid)
       }
     }
   }
@@ -169,5 +124,5 @@ test "by pencil too, a tangle needs untangling, shows every crossing and has no 
 ) {
   tangle = puzzle.tangle()
   expect not is_untangled_by_artin(tangle) and slow_count(all_trios, tangle) == tangle.size
-  expect not has_twin(tangle)
+  expect not has_twin(all_trios, tangle)
 }

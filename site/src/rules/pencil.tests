@@ -1,6 +1,6 @@
 // Slow, plain ways to work things out, as a player might with a pencil. Tests compare the rules
 // with these, so they use the rules' types and none of their functions.
-import ./braid { Crossing, Dog, Pass }
+import ./braid { Crossing, Dog, Pass, all_crossings }
 import ./trio { Trio }
 
 // This model works by places and not by names. It cuts three leashes out, closes up their lanes,
@@ -63,6 +63,52 @@ pub fn slow_count(trios: [Trio], braid: [Crossing]) -> Int {
   }
 
   names.size
+}
+
+// For each two dogs, how many times their leashes cross with the left one on top, and the right.
+fn tally(braid: [Crossing]) -> List<Int> {
+  var dogs = [0, 1, 2, 3, 4, 5], counts = List.filled(72, 0)
+  for crossing in braid {
+    (left, right) = (dogs[crossing.gap], dogs[crossing.gap + 1])
+    counts[12 * min(left, right) + 2 * max(left, right) + Int(crossing.is_left_over)] += 1
+    dogs.swap(crossing.gap, crossing.gap + 1)
+  }
+
+  counts
+}
+
+// Every braid that's made of the same crossings between the same dogs, in any order. This works
+// from the rail down, and takes neither of the search's shortcuts. Two braids are only counted as
+// one if each lane meets the same crossings in the same order.
+fn rearrangements(tangle: [Crossing]) -> List<List<Crossing>> {
+  stock = tally(tangle)
+  var braids: List<List<Crossing>> = [[]]
+  for _ in tangle {
+    var longer = Map<List<List<Crossing>>, List<Crossing>>()
+    for braid in braids.flat_map(start => all_crossings.map(crossing => start + [crossing])) {
+      used = tally(braid)
+      is_overdrawn = any kind in 0..stock.size { used[kind] > stock[kind] }
+      if is_overdrawn { continue }
+      lanes = List.filled_by(6, lane => braid.filter(crossing => 0 <= lane - crossing.gap <= 1))
+      longer[lanes] = braid
+    }
+
+    braids = longer.values()
+  }
+
+  braids
+}
+
+fn slow_views(trios: [Trio], braid: [Crossing]) -> List<List<Crossing>> {
+  trios.map(trio => narrowed(trio, braid))
+}
+
+// Whether a different braid of the same size has the same views. If every crossing shows in one of
+// them, that braid has to have the same crossings.
+pub fn has_twin(trios: [Trio], tangle: [Crossing]) -> Bool {
+  (views, loops) = (slow_views(trios, tangle), artin_loops(tangle))
+  rearrangements(tangle)
+    .any(other => artin_loops(other) != loops and slow_views(trios, other) == views)
 }
 
 // Artin's own test follows a loop around each leash, as a word in a free group. It has nothing in
