@@ -15,28 +15,29 @@ import ./trio { Trio, add_or_cancel, all_trios }
 part proofs/fairness
 part proofs/guessing
 
-// One view for each of all_trios.
+// One view for each of some trios.
 type Views = List<List<Pass>>
 
-// Every view is clear, and yet the six leashes are tangled.
-pub spec fn misleads(braid: [Crossing]) -> Bool {
+// These trios' views are all clear, and yet the six leashes are tangled.
+pub spec fn misleads(trios: [Trio], braid: [Crossing]) -> Bool {
   opaque
-  (every trio: Trio { trio.seen(braid).size == 0 }) and not can_be_straightened(braid)
+  (every trio in trios { trio.seen(braid).size == 0 }) and not can_be_straightened(braid)
 }
 
 // This lets `every` go over lists of calls of any length.
 pub spec data Calls { list: [Crossing] }
 
-// Calls that clear every view win, if there are no more of them than the tangle has crossings.
-pub spec fn views_are_enough(tangle: [Crossing]) -> Bool {
+// Calls that clear these trios' views win, if there are no more of them than the tangle has
+// crossings.
+pub spec fn views_are_enough(trios: [Trio], tangle: [Crossing]) -> Bool {
   every calls: Calls {
-    if calls.list.size <= tangle.size { not misleads(tangle + calls.list) }
+    if calls.list.size <= tangle.size { not misleads(trios, tangle + calls.list) }
   }
 }
 
 // So a player who pieces together any braid that fits all twenty views can win by undoing it.
 pub proof fn any_braid_that_fits_will_do(tangle: [Crossing], guess: [Crossing]) {
-  require views_are_enough(tangle), guess.size <= tangle.size
+  require views_are_enough(all_trios, tangle), guess.size <= tangle.size
   require every trio: Trio { trio.seen(guess) == trio.seen(tangle) }
   claim can_be_straightened(tangle + way_back(guess))
 
@@ -47,12 +48,14 @@ pub proof fn any_braid_that_fits_will_do(tangle: [Crossing], guess: [Crossing]) 
     going_back_clears_a_view(trio, guess)
   }
 
-  enough_for(tangle, calls)
+  enough_for(all_trios, tangle, calls)
 }
 
 pub fn is_fair(tangle: [Crossing]) -> Bool {
   claim if result { found_by(all_trios, tangle) == tangle.size }
-  claim if result { views_are_enough(tangle) } by { one_order_is_enough(tangle) }
+  claim if result { views_are_enough(all_trios, tangle) } by {
+    one_order_is_enough(all_trios, tangle)
+  }
 
   views = all_trios.map(trio => trio.view_of(tangle))
   for at, trio in all_trios {
@@ -60,7 +63,8 @@ pub fn is_fair(tangle: [Crossing]) -> Bool {
   }
 
   proof views_show_what_is_found(views, all_trios, tangle)
-  crossings_shown(views) == tangle.size and not can_mislead(tangle, views, tangle.size, 0)
+  crossings_shown(views) == tangle.size
+    and not can_mislead(all_trios, tangle, views, tangle.size, 0)
 }
 
 // Whether no amount of tugging could leave a view with fewer crossings. The test is from Sabalka,
@@ -84,12 +88,18 @@ fn longest_zigzag(braid: [Crossing], is_left_over: Bool) -> Int {
 }
 
 // Whether this many calls could clear every view and still leave the six leashes tangled.
-fn can_mislead(braid: [Crossing], views: Views, calls_left: Int, last_gap: Int) -> Bool {
-  proved require are_views_of(views, braid)
-  claim if not result { none_mislead(braid, calls_left, last_gap) }
+fn can_mislead(
+  trios: [Trio],
+  braid: [Crossing],
+  views: Views,
+  calls_left: Int,
+  last_gap: Int,
+) -> Bool {
+  proved require are_views_of(views, trios, braid)
+  claim if not result { none_mislead(trios, braid, calls_left, last_gap) }
 
-  proof views_show_what_is_found(views, all_trios, braid)
-  proof how_to_search(braid, calls_left, last_gap)
+  proof views_show_what_is_found(views, trios, braid)
+  proof how_to_search(trios, braid, calls_left, last_gap)
   if crossings_shown(views) > calls_left { return false }
   if calls_left == 0 { return not is_untangled(braid) }
 
@@ -97,16 +107,17 @@ fn can_mislead(braid: [Crossing], views: Views, calls_left: Int, last_gap: Int) 
 
   // Calls that share no leash can be made in either order, so only one order is tried.
   all_crossings.filter(call => call.gap >= last_gap - 1).any(call => {
-    can_mislead(braid + [call], after_pass(copy views, call.pass(lineup)), calls_left - 1, call.gap)
+    next_views = after_pass(trios, copy views, call.pass(lineup))
+    can_mislead(trios, braid + [call], next_views, calls_left - 1, call.gap)
   })
 }
 
-fn after_pass(take views: Views, pass: Pass) -> Views {
-  proved require views.size == all_trios.size
-  claim result.size == all_trios.size
-  claim every at, trio in all_trios { result[at] == trio.seen_after((old views)[at], pass) }
+fn after_pass(trios: [Trio], take views: Views, pass: Pass) -> Views {
+  proved require views.size == trios.size
+  claim result.size == trios.size
+  claim every at, trio in trios { result[at] == trio.seen_after((old views)[at], pass) }
 
-  for at, trio in all_trios {
+  for at, trio in trios {
     if trio.sees(pass) { add_or_cancel(edit views[at], pass) }
   }
 

@@ -65,7 +65,7 @@ test "a long view is taut exactly when Artin's loops haven't turned up for a sho
 }
 
 fn search_finds_twin(tangle: [Crossing]) -> Bool {
-  can_mislead(tangle, all_trios.map(trio => trio.view_of(tangle)), tangle.size, 0)
+  can_mislead(all_trios, tangle, all_trios.map(trio => trio.view_of(tangle)), tangle.size, 0)
 }
 
 // Twins first appear at seven crossings. Half of the braids are made as mirror images.

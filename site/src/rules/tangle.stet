@@ -27,7 +27,7 @@ pub fn Puzzle.step(self, distance: Int) -> Puzzle? {
 pub fn Puzzle.tangle(self) -> List<Crossing> {
   claim result.size == @walk.crossings
   claim is_snug(result)
-  claim views_are_enough(result) and found_by(all_trios, result) == result.size
+  claim views_are_enough(all_trios, result) and found_by(all_trios, result) == result.size
 
   // Nobody wins by dropping the hedge straight away.
   claim not can_be_straightened(result)

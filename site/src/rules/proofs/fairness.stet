@@ -1,8 +1,8 @@
 // The search for misleading calls takes two shortcuts, and neither can miss any.
 part of fairness
 
-spec fn are_views_of(views: [List<Pass>], braid: [Crossing]) -> Bool {
-  views.size == all_trios.size and every at, trio in all_trios { views[at] == trio.seen(braid) }
+spec fn are_views_of(views: [List<Pass>], trios: [Trio], braid: [Crossing]) -> Bool {
+  views.size == trios.size and every at, trio in trios { views[at] == trio.seen(braid) }
 }
 
 // No call is more than one gap to the left of the one before it.
@@ -11,59 +11,63 @@ spec fn is_in_order(last_gap: Int, calls: [Crossing]) -> Bool {
     and every at in 1..calls.size { calls[at].gap >= calls[at - 1].gap - 1 }
 }
 
-spec fn none_mislead(braid: [Crossing], size: Int, last_gap: Int) -> Bool {
+spec fn none_mislead(trios: [Trio], braid: [Crossing], size: Int, last_gap: Int) -> Bool {
   opaque
   every calls: Calls {
     if calls.list.size == size and is_in_order(last_gap, calls.list) {
-      not misleads(braid + calls.list)
+      not misleads(trios, braid + calls.list)
     }
   }
 }
 
-proof fn not_these_calls(braid: [Crossing], last_gap: Int, calls: Calls) {
-  require none_mislead(braid, calls.list.size, last_gap), is_in_order(last_gap, calls.list)
-  claim not misleads(braid + calls.list)
+proof fn not_these_calls(trios: [Trio], braid: [Crossing], last_gap: Int, calls: Calls) {
+  require none_mislead(trios, braid, calls.list.size, last_gap), is_in_order(last_gap, calls.list)
+  claim not misleads(trios, braid + calls.list)
 }
 
 // These are the three ways in which the search says no.
-proof fn how_to_search(braid: [Crossing], size: Int, last_gap: Int) {
-  spec is_too_short = found_by(all_trios, braid) > size
+proof fn how_to_search(trios: [Trio], braid: [Crossing], size: Int, last_gap: Int) {
+  spec is_too_short = found_by(trios, braid) > size
   spec is_won = size == 0 and can_be_straightened(braid)
   spec is_searched = size > 0 and every call in all_crossings {
-    if call.gap >= last_gap - 1 { none_mislead(braid + [call], size - 1, call.gap) }
+    if call.gap >= last_gap - 1 { none_mislead(trios, braid + [call], size - 1, call.gap) }
   }
 
-  claim if is_too_short or is_won or is_searched { none_mislead(braid, size, last_gap) }
+  claim if is_too_short or is_won or is_searched { none_mislead(trios, braid, size, last_gap) }
 
   if not (is_too_short or is_won or is_searched) { return }
   prove every calls: Calls {
     if calls.list.size == size and is_in_order(last_gap, calls.list) {
-      not misleads(braid + calls.list)
+      not misleads(trios, braid + calls.list)
     }
   } by {
     if is_too_short {
-      clearing_takes_a_call_for_each_crossing(braid, calls.list)
+      clearing_takes_a_call_for_each_crossing(trios, braid, calls.list)
     } else if is_won {} else {
       (first, rest) = (calls.list[0], calls.list[1..])
-      not_these_calls(braid + [first], first.gap, Calls { list: rest })
+      not_these_calls(trios, braid + [first], first.gap, Calls { list: rest })
     }
   }
 }
 
-proof fn clearing_takes_a_call_for_each_crossing(braid: [Crossing], calls: [Crossing]) {
+proof fn clearing_takes_a_call_for_each_crossing(
+  trios: [Trio],
+  braid: [Crossing],
+  calls: [Crossing],
+) {
   decreases calls.size
-  claim if misleads(braid + calls) { found_by(all_trios, braid) <= calls.size }
+  claim if misleads(trios, braid + calls) { found_by(trios, braid) <= calls.size }
 
   if calls.first() is some(first) {
-    clearing_takes_a_call_for_each_crossing(braid + [first], calls[1..])
-    a_call_clears_one_crossing(all_trios, braid, first, 36)
-  } else if misleads(braid + calls) {
-    clear_views_show_nothing(all_trios, braid)
+    clearing_takes_a_call_for_each_crossing(trios, braid + [first], calls[1..])
+    a_call_clears_one_crossing(trios, braid, first, 36)
+  } else if misleads(trios, braid + calls) {
+    clear_views_show_nothing(trios, braid)
   }
 }
 
 proof fn clear_views_show_nothing(trios: [Trio], braid: [Crossing]) {
-  require misleads(braid)
+  require misleads(trios, braid)
   claim found_by(trios, braid) == 0
 
   prove every pair in 0..36 { most_seen_by(trios, braid, pair) == 0 }
@@ -90,33 +94,39 @@ proof fn a_call_clears_one_crossing(trios: [Trio], braid: [Crossing], call: Cros
   }
 }
 
-proof fn one_order_is_enough(tangle: [Crossing]) {
-  require found_by(all_trios, tangle) == tangle.size, none_mislead(tangle, tangle.size, 0)
-  claim views_are_enough(tangle)
+proof fn one_order_is_enough(trios: [Trio], tangle: [Crossing]) {
+  require found_by(trios, tangle) == tangle.size, none_mislead(trios, tangle, tangle.size, 0)
+  claim views_are_enough(trios, tangle)
 
   prove every calls: Calls {
-    if calls.list.size <= tangle.size { not misleads(tangle + calls.list) }
+    if calls.list.size <= tangle.size { not misleads(trios, tangle + calls.list) }
   } by {
-    clearing_takes_a_call_for_each_crossing(tangle, calls.list)
+    clearing_takes_a_call_for_each_crossing(trios, tangle, calls.list)
     if calls.list.size == tangle.size {
-      not_these_calls(tangle, 0, Calls { list: ordered(tangle, calls.list, []) })
+      not_these_calls(trios, tangle, 0, Calls { list: ordered(trios, tangle, calls.list, []) })
     }
   }
 }
 
 // Sorts calls by letting those that share no leash slip past each other.
-spec fn ordered(above: [Crossing], calls: [Crossing], below: [Crossing]) -> [Crossing] {
+spec fn ordered(
+  trios: [Trio],
+  above: [Crossing],
+  calls: [Crossing],
+  below: [Crossing],
+) -> [Crossing] {
   decreases calls.size
   claim result.size == calls.size and is_in_order(0, result)
-  claim misleads(above + result + below) == misleads(above + calls + below)
+  claim misleads(trios, above + result + below) == misleads(trios, above + calls + below)
 
   last = calls.last() else return calls
   earlier = calls[..calls.size - 1]
-  sorted = ordered(above, earlier, [last] + below)
-  inserted(above, sorted, last, below)
+  sorted = ordered(trios, above, earlier, [last] + below)
+  inserted(trios, above, sorted, last, below)
 }
 
 spec fn inserted(
+  trios: [Trio],
   above: [Crossing],
   sorted: [Crossing],
   call: Crossing,
@@ -126,12 +136,13 @@ spec fn inserted(
   decreases sorted.size
   claim result.size == sorted.size + 1 and is_in_order(0, result)
   claim result.last() == call or result.last() == sorted.last()
-  claim misleads(above + result + below) == misleads(above + sorted + ([call] + below))
+  claim misleads(trios, above + result + below)
+    == misleads(trios, above + sorted + ([call] + below))
 
   if sorted.last() is some(last) and call.gap < last.gap - 1 {
     earlier = sorted[..sorted.size - 1]
-    start = inserted(above, earlier, call, [last] + below)
-    proof slipping_past_shows_nowhere(above + earlier, last, call, below)
+    start = inserted(trios, above, earlier, call, [last] + below)
+    proof slipping_past_shows_nowhere(trios, above + earlier, last, call, below)
     return start + [last]
   }
 
@@ -139,18 +150,19 @@ spec fn inserted(
 }
 
 proof fn slipping_past_shows_nowhere(
+  trios: [Trio],
   above: [Crossing],
   a: Crossing,
   b: Crossing,
   below: [Crossing],
 ) {
   require b.gap < a.gap - 1
-  claim misleads(above + [a, b] + below) == misleads(above + [b, a] + below)
+  claim misleads(trios, above + [a, b] + below) == misleads(trios, above + [b, a] + below)
 
   one_more_move(Move { above, from: [a, b], to: [b, a], below })
   one_more_move(Move { above, from: [b, a], to: [a, b], below })
   a_slide_moves_no_dog(above, [a, b], [b, a])
-  prove every trio: Trio {
+  prove every trio in trios {
     trio.seen(above + [a, b] + below) == trio.seen(above + [b, a] + below)
   } by {
     no_view_has_four_leashes(trio, above, a, b)

@@ -1,9 +1,9 @@
 // Undoing a braid that has the tangle's views clears the tangle's views too.
 part of fairness
 
-proof fn enough_for(tangle: [Crossing], calls: Calls) {
-  require views_are_enough(tangle), calls.list.size <= tangle.size
-  claim not misleads(tangle + calls.list)
+proof fn enough_for(trios: [Trio], tangle: [Crossing], calls: Calls) {
+  require views_are_enough(trios, tangle), calls.list.size <= tangle.size
+  claim not misleads(trios, tangle + calls.list)
 }
 
 proof fn going_back_clears_a_view(trio: Trio, braid: [Crossing]) {
