@@ -19,6 +19,15 @@ test "the page fits a phone from the first peek to the prize" {
   expect tab.is_visible("Next tangle") and not tab.overflows_horizontally(css("html"))
 }
 
+test "on a phone, the line about the braids that fit is all on the screen" {
+  tab = open_tab("/?walk=walkies&tangle=6")
+  tab.resize(320, 800)
+  peek_at(tab, each("CEF ABD CDE BCE", "CEF ABD CDE BCE BCD"))
+  (line, views) = (tab.bounding_box(css(".fit")), tab.bounding_box(css(".views")))
+  expect line.x >= 0.0 and line.x + line.width <= 320.0 and not line.overlaps(views)
+  expect not tab.overflows_horizontally(css(".fit"))
+}
+
 test "on a phone, a new view is brought into sight" {
   tab = open_tab("/")
   tab.resize(390, 800)

@@ -4,6 +4,9 @@ h2 { margin: 0; font-size: 1.25rem; font-weight: 700; white-space: nowrap }
 .found { color: var(--muted-foreground) }
 label { margin-left: auto; font-weight: 400 }
 .par { font-size: 13px }
+.fits { display: flex; flex-basis: 100% }
+.fit { gap: 6px; margin: 0; padding: 3px 10px; border: 1px solid; font-size: inherit; font-weight: 700; white-space: normal }
+.fit :global(svg) { width: 18px; height: 18px }
 
 .views {
   display: grid;

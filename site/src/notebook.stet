@@ -1,7 +1,9 @@
 // The views that the player has had so far, with the newest first.
+import icons { Icon }
 import storage
 import ./drawing/diagram { Diagram }
 import ./round
+import ./rules/fairness { Fit, braids_that_fit }
 import ./rules/found { crossings_found }
 import ./rules/progress { Progress, progress_of }
 import ./rules/trio { Trio }
@@ -11,6 +13,7 @@ live shows_ticks = storage.slot("shows_ticks", true)
 pub view Notebook() {
   live peeks = round.game.peeks
   live found = crossings_found(round.game.tangle, @peeks)
+  live fit = braids_that_fit(round.game.tangle, @peeks)
 
   // On a narrow screen the views are in a strip, which may have been scrolled away from the newest.
   task show_newest {
@@ -38,11 +41,26 @@ pub view Notebook() {
         />
         "Tick off my calls"
       </label>
+      // A screen reader only announces a status that was already there, so this one starts empty.
+      <div class="fits" role="status">
+        if @fit is some(fit) { <FitLine fit={fit}/> }
+      </div>
     </header>
     <ul class="views" id="views">
       for trio in @peeks.reversed() key trio { <View trio={trio}/> }
     </ul>
   </section>
+}
+
+view FitLine(fit: Fit) {
+  match fit {
+    :only_one => <p class="fit badge success">
+      <Icon name={icons.circle_check}/>"Only one braid fits your peeks"
+    </p>
+    :more_than_one => <p class="fit badge warning">
+      <Icon name={icons.triangle_alert}/>"More than one braid fits your peeks"
+    </p>
+  }
 }
 
 view View(trio: Trio) {

@@ -97,6 +97,7 @@ test "a busy view grows taller, and still draws every crossing" {
   expect tab.attribute(css(".view svg"), "viewBox") == "0 0 200 244"
 }
 
+const only_one = "Only one braid fits your peeks"
 const more_than_one = "More than one braid fits your peeks"
 
 // On Squirrel! No. 3, these peeks find every crossing, and these calls undo a lookalike.
@@ -104,7 +105,7 @@ const six_peeks = "ABD ABE CEF BCE ACE CDE"
 const lookalike_calls = "F/C E/A A/E C/E D/B D/A C/D D/E E/D F/E E/F D/C C/D A/B"
 
 // What the notebook announces to a screen reader.
-fn findings(tab: BrowserTab) -> List<Text> { tab.texts(css(".notebook [role=status] > *")) }
+fn findings(tab: BrowserTab) -> List<Text> { tab.texts(css(".notebook [role=status]")) }
 
 test "a full count warns when another braid fits, whatever else the player does" {
   tab = open_tab("/?walk=squirrel&tangle=3")
@@ -123,4 +124,51 @@ test "a full count warns when another braid fits, whatever else the player does"
   expect findings(tab) == warning
   reveal_result(tab)
   expect tab.is_visible("Still tangled!") and findings(tab) == warning
+}
+
+test "neither line shows until the count is full" {
+  tab = open_tab("/?walk=squirrel&tangle=3")
+  peek_at(tab, "ABD ABE CEF BCE ACE")
+  expect findings(tab) == ["9 of 14 crossings found", ""]
+}
+
+test "once a peek rules the lookalike out, undoing the braid that's left wins" {
+  tab = open_tab("/?walk=squirrel&tangle=3")
+  peek_at(tab, six_peeks)
+  make_calls(tab, lookalike_calls)
+  peek_at(tab, "ABC")
+  expect findings(tab) == ["14 of 14 crossings found", more_than_one]
+  peek_at(tab, "DEF")
+  expect findings(tab) == ["14 of 14 crossings found", only_one]
+  expect tab.texts(css(".view:first-child .caption")) == ["0 undone, 4 added"]
+  tab.click("Undo all")
+  make_calls(tab, "D/B E/A F/C A/E D/A C/E F/E C/D E/F D/E A/B E/D D/C C/D")
+  expect tab.count(css(".caption", text: "Hangs straight")) == 8
+  reveal_result(tab)
+  expect tab.is_visible("You earned 3 bones")
+}
+
+const all_but_def = "ABC ABD ABE ABF ACD ACE ACF ADE ADF AEF BCD BCE BCF BDE BDF BEF CDE CDF CEF"
+
+test "nineteen views can leave two braids" {
+  tab = open_tab("/?walk=squirrel&tangle=3")
+  peek_at(tab, all_but_def)
+  expect findings(tab) == ["14 of 14 crossings found", more_than_one]
+}
+
+test "the two lines look different, and each round has its own" {
+  tab = open_tab("/?walk=walkies&tangle=6")
+  peek_at(tab, "CEF ABD CDE BCE")
+  expect findings(tab) == ["8 of 8 crossings found", more_than_one]
+  expect tab.texts(css(".fit.warning")) == [more_than_one]
+  peek_at(tab, "BCD")
+  expect tab.texts(css(".fit.success")) == [only_one] and tab.count(css(".fit.warning")) == 0
+  tab.click("Tangle after")
+  expect findings(tab) == ["0 of 8 crossings found", ""]
+}
+
+test "a braid that can be drawn in two ways is still one braid" {
+  tab = open_tab("/?walk=walkies&tangle=1")
+  peek_at(tab, "ABC ACF BCF DEF")
+  expect findings(tab) == ["8 of 8 crossings found", only_one]
 }

@@ -1,10 +1,11 @@
-// Checks that a tangle's views tell the truth about it, and all of the truth.
+// Checks that a tangle's views tell the truth about it, and whether they tell all of the truth.
 import ./braid {
   Crossing, Dog, Pass, all_crossings, lineup_after, no_dog_is_in_two_lanes, traced_dog,
   traced_lineup, traced_pass,
 }
 import ./found {
-  crossings_of, crossings_shown, found_by, most_seen_by, pair_of, views_show_what_is_found,
+  crossings_found, crossings_of, crossings_shown, found_by, most_seen_by, pair_of,
+  views_show_what_is_found,
 }
 import ./judge { is_untangled }
 import ./moves { Move, can_be_straightened, one_more_move }
@@ -49,6 +50,22 @@ pub proof fn any_braid_that_fits_will_do(tangle: [Crossing], guess: [Crossing]) 
   }
 
   enough_for(all_trios, tangle, calls)
+}
+
+pub type Fit = only_one | more_than_one
+
+// How many different braids fit the peeks. It's none until they've found every crossing.
+pub fn braids_that_fit(tangle: [Crossing], peeks: [Trio]) -> Fit? {
+  claim (result is none) == (found_by(peeks, tangle) < tangle.size)
+  claim if result == :only_one { views_are_enough(peeks, tangle) } by {
+    one_order_is_enough(peeks, tangle)
+  }
+
+  if crossings_found(tangle, peeks) < tangle.size { return none }
+
+  // Calls that clear the views and lose are another braid that fits, undone from the dogs' end.
+  views = peeks.map(trio => trio.view_of(tangle))
+  if can_mislead(peeks, tangle, views, tangle.size, 0) { :more_than_one } else { :only_one }
 }
 
 pub fn is_fair(tangle: [Crossing]) -> Bool {
