@@ -1,11 +1,11 @@
 // Checks that a tangle's views tell the truth about it, and whether they tell all of the truth.
 import ./braid {
   Crossing, Dog, Pass, all_crossings, lineup_after, no_dog_is_in_two_lanes, traced_dog,
-  traced_lineup, traced_pass,
+  traced_lineup, traced_pass, traced_passes,
 }
 import ./found {
-  crossings_found, crossings_of, crossings_shown, found_by, most_seen_by, pair_of,
-  views_show_what_is_found,
+  crossings_found, crossings_of, crossings_shown, each_crossing_has_one_pair, found_by,
+  most_seen_by, nothing_is_found_twice, pair_of, shortfalls_add_up, views_show_what_is_found,
 }
 import ./judge { is_untangled }
 import ./moves { Move, can_be_straightened, one_more_move }
@@ -15,6 +15,7 @@ import ./trio { Trio, add_or_cancel, all_trios }
 
 part proofs/fairness
 part proofs/guessing
+part proofs/lookalikes
 
 // One view for each of some trios.
 type Views = List<List<Pass>>
@@ -46,10 +47,23 @@ pub proof fn any_braid_that_fits_will_do(tangle: [Crossing], guess: [Crossing]) 
   views_fix_the_lineup(tangle, guess, 6)
   prove every trio: Trio { trio.seen(tangle + calls.list).size == 0 } by {
     same_view_from_there_on(trio, tangle, guess, calls.list)
-    going_back_clears_a_view(trio, guess)
+    going_back_restores_a_view(trio, [], guess)
   }
 
   enough_for(all_trios, tangle, calls)
+}
+
+// A braid fits if it's as long as the tangle and draws the same views. Any braid at all counts.
+pub spec fn fits(guess: [Crossing], peeks: [Trio], tangle: [Crossing]) -> Bool {
+  guess.size == tangle.size and every trio in peeks { trio.seen(guess) == trio.seen(tangle) }
+}
+
+// Some braid fits, and yet undoing it doesn't undo the tangle.
+pub spec fn has_lookalike(peeks: [Trio], tangle: [Crossing]) -> Bool {
+  opaque
+  any guess: Calls {
+    fits(guess.list, peeks, tangle) and not can_be_straightened(tangle + way_back(guess.list))
+  }
 }
 
 pub type Fit = only_one | more_than_one
@@ -57,6 +71,15 @@ pub type Fit = only_one | more_than_one
 // How many different braids fit the peeks. It's none until they've found every crossing.
 pub fn braids_that_fit(tangle: [Crossing], peeks: [Trio]) -> Fit? {
   claim (result is none) == (found_by(peeks, tangle) < tangle.size)
+  claim if result is some(fit) { (fit == :more_than_one) == has_lookalike(peeks, tangle) } by {
+    if result == :only_one {
+      one_order_is_enough(peeks, tangle)
+      enough_views_leave_no_lookalike(peeks, tangle)
+    } else if result == :more_than_one {
+      misleading_calls_show_a_lookalike(peeks, tangle)
+    }
+  }
+
   claim if result == :only_one { views_are_enough(peeks, tangle) } by {
     one_order_is_enough(peeks, tangle)
   }
@@ -114,7 +137,9 @@ fn can_mislead(
 ) -> Bool {
   proved require are_views_of(views, trios, braid)
   claim if not result { none_mislead(trios, braid, calls_left, last_gap) }
+  claim if result { some_mislead(trios, braid, calls_left) }
 
+  proof how_to_find(trios, braid, calls_left)
   proof views_show_what_is_found(views, trios, braid)
   proof how_to_search(trios, braid, calls_left, last_gap)
   if crossings_shown(views) > calls_left { return false }

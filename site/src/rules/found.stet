@@ -82,7 +82,7 @@ pub proof fn views_show_what_is_found(views: [List<Pass>], trios: [Trio], braid:
   )
 }
 
-proof fn nothing_is_found_twice(trios: [Trio], braid: [Crossing]) {
+pub proof fn nothing_is_found_twice(trios: [Trio], braid: [Crossing]) {
   spec passes = traced_passes(braid)
   claim every pair in 0..36 {
     most_seen_by(trios, braid, pair) <= crossings_of(pair, passes)
@@ -115,7 +115,7 @@ proof fn a_view_adds_no_crossing(trio: Trio, braid: [Crossing], pair: Int) {
   if braid.size > 0 { a_view_adds_no_crossing(trio, braid[..braid.size - 1], pair) }
 }
 
-proof fn each_crossing_has_one_pair(passes: [Pass], pairs: Int) {
+pub proof fn each_crossing_has_one_pair(passes: [Pass], pairs: Int) {
   require 0 <= pairs <= 36
   claim range_list(0, pairs).sum(pair => crossings_of(pair, passes))
     == passes.count(pass => pair_of(pass) < pairs)
@@ -123,7 +123,7 @@ proof fn each_crossing_has_one_pair(passes: [Pass], pairs: Int) {
   if pairs > 0 { each_crossing_has_one_pair(passes, pairs - 1) }
 }
 
-proof fn shortfalls_add_up(pairs: Int, part: fn(Int) -> Int, whole: fn(Int) -> Int) {
+pub proof fn shortfalls_add_up(pairs: Int, part: fn(Int) -> Int, whole: fn(Int) -> Int) {
   require 0 <= pairs <= 36, every pair in 0..pairs { 0 <= part(pair) <= whole(pair) }
   claim 0 <= range_list(0, pairs).sum(part) <= range_list(0, pairs).sum(whole)
   claim (range_list(0, pairs).sum(part) == range_list(0, pairs).sum(whole))

@@ -6,15 +6,16 @@ proof fn enough_for(trios: [Trio], tangle: [Crossing], calls: Calls) {
   claim not misleads(trios, tangle + calls.list)
 }
 
-proof fn going_back_clears_a_view(trio: Trio, braid: [Crossing]) {
-  claim trio.seen(braid + way_back(braid)).size == 0
+proof fn going_back_restores_a_view(trio: Trio, above: [Crossing], braid: [Crossing]) {
+  claim trio.seen(above + braid + way_back(braid)) == trio.seen(above)
 
   if braid.last() is some(last) {
     (earlier, pair) = (braid[..braid.size - 1], [last, last.opposite()])
-    going_back_clears_a_view(trio, earlier)
-    a_slide_moves_no_dog(earlier, pair, [])
-    a_loop_shows_in_no_view(trio, earlier, last)
-    same_view_from_there_on(trio, earlier + pair, earlier, way_back(earlier))
+    going_back_restores_a_view(trio, above, earlier)
+    a_slide_moves_no_dog(above + earlier, pair, [])
+    a_loop_shows_in_no_view(trio, above + earlier, last)
+    same_view_from_there_on(trio, above + earlier + pair, above + earlier, way_back(earlier))
+    prove above + braid + way_back(braid) == above + earlier + pair + way_back(earlier)
   }
 }
 
