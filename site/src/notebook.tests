@@ -172,3 +172,21 @@ test "a braid that can be drawn in two ways is still one braid" {
   peek_at(tab, "ABC ACF BCF DEF")
   expect findings(tab) == ["8 of 8 crossings found", only_one]
 }
+
+test "views that only come free by sliding don't say that they hang straight" {
+  set_time_limit(120s)
+  tab = open_tab("/?walk=squirrel&tangle=8")
+  peek_at(tab, "{all_but_def} DEF")
+  make_calls(tab, "C/B A/F A/C B/A A/E D/A C/B E/C D/C B/E D/B B/C E/D D/E")
+  expect findings(tab) == ["14 of 14 crossings found", only_one]
+
+  // The newest view comes first, so ACE is the fifteenth and ABE the eighteenth.
+  expect tab.texts(css(".caption")) == List<Text>.filled_by(20, at => if at is 14 | 17 {
+    "Slides straight"
+  } else {
+    "Hangs straight"
+  })
+
+  reveal_result(tab)
+  expect tab.is_visible("Still tangled!")
+}
