@@ -74,7 +74,7 @@ view View(trio: Trio) {
   <li
     class="view"
     class.picked={round.picked_trio == trio}
-    class.straight={@progress?.is_straight() == true}
+    class.straight={@progress?.hangs_straight() == true}
     class.worse={(@progress?.added else 0) > 0}
   >
     <Diagram dogs={trio.dogs()} passes={@passes} ticks={@progress?.undone else 0}/>
@@ -84,7 +84,7 @@ view View(trio: Trio) {
 
 fn caption(crossings: Int, ticked: Progress?) -> Text {
   if ticked is some(progress) {
-    if progress.is_straight() { return "Hangs straight" }
+    if progress.hangs_straight() { return "Hangs straight" }
     if progress.added > 0 { return "{progress.undone} undone, {progress.added} added" }
     if progress.undone > 0 { return "{progress.undone} of {crossings} undone" }
   }

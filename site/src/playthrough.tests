@@ -3,8 +3,8 @@ import random
 import test_tabs { BrowserTab, css, open_tab }
 import ./player { crossings_in, peek_at }
 import ./rules/braid { Crossing, all_crossings }
-import ./rules/notation { braid_of, initials, retraced, spelled }
-import ./rules/pencil { has_twin, slow_count, slow_ticks, slow_view }
+import ./rules/notation { braid_of, initials, retraced, spelled, trio_named }
+import ./rules/pencil { has_twin, narrowed, slow_count, slow_ticks, slow_view }
 import ./rules/tangle { Puzzle, Walk }
 import ./rules/trio { Trio, all_trios }
 
@@ -36,7 +36,8 @@ fn Paper.peek(edit self, tab: BrowserTab, trio: Trio) {
 fn Paper.notes_on(self, trio: Trio) -> (Text, Int) {
   (shown, undone, added) = slow_ticks(trio, @tangle, @calls)
   if added > 0 { return ("{undone} undone, {added} added", undone) }
-  if undone == shown { return ("Hangs straight", undone) }
+  if narrowed(trio, @tangle + @calls).is_empty() { return ("Hangs straight", undone) }
+  if undone == shown { return ("Slides straight", undone) }
   if undone > 0 { return ("{undone} of {shown} undone", undone) }
   (shown.with_noun("crossing", "crossings"), 0)
 }
@@ -58,6 +59,7 @@ fn Paper.check(self, tab: BrowserTab) {
     expect tab.texts(css("{card} .caption")) == [caption]
       and tab.count(css("{card} .tick")) == ticks
     expect tab.count(css("{card}.straight")) == Int(caption == "Hangs straight")
+    expect tab.count(css("{card}.sliding")) == Int(caption == "Slides straight")
     expect tab.count(css("{card}.worse")) == Int(caption.ends_with("added"))
   }
 }
@@ -111,5 +113,18 @@ test "after each of the twenty peeks, the notebook agrees with a pencil on how m
   for trio in rng.sample(all_trios, 20) {
     paper.peek(tab, trio)
     expect tab.texts(css(".fit")) == paper.fit_lines()
+  }
+}
+
+// Each detour changes nothing, but the first two leave crossings that no pair's lifting clears.
+test "the captions agree with a pencil on calls that slide or cancel, before and after a solution" {
+  set_time_limit(120s)
+  tab = open_tab("/")
+  var paper = Paper { tangle: Puzzle { walk: :stroll, number: 1 }.tangle() }
+  for dogs in "ABC ABD CDE DEF BEF".words() { paper.peek(tab, trio_named(dogs)) }
+  detour = braid_of(each("1 2 1 -2 -1 -2", "-4 5 4 5 -4 -5", "3 4 -4 -3"))
+  solution = retraced(paper.tangle)
+  for crossing in if each(false, true) { detour + solution } else { solution + detour } {
+    paper.call(tab, crossing)
   }
 }

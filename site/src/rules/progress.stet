@@ -18,6 +18,7 @@ pub fn progress_of(trio: Trio, tangle: [Crossing], calls: [Crossing]) -> Progres
   spec called = trio.seen(tangle + calls)
   claim result.crossings == shown.size and 0 <= result.undone <= shown.size and result.added >= 0
   claim result.is_straight() == can_be_straightened(cut_out(trio, tangle + calls))
+  claim result.hangs_straight() == (called.size == 0)
   claim if result.is_straight() { result.undone == shown.size and result.added == 0 }
 
   // Otherwise the leashes now have the crossings that aren't ticked, and then the added ones. No
@@ -44,6 +45,8 @@ pub fn progress_of(trio: Trio, tangle: [Crossing], calls: [Crossing]) -> Progres
 }
 
 pub fn Progress.is_straight(self) -> Bool { @undone == @crossings and @added == 0 }
+
+pub fn Progress.hangs_straight(self) -> Bool { @is_straight() }
 
 // The braid that three leashes make when the others vanish and the lanes close up. Nothing is
 // pulled tight.
