@@ -30,6 +30,8 @@ label { margin-left: auto; font-weight: 400 }
 }
 
 .straight .caption { color: #236636; font-weight: 700 }
+.sliding { --paper: #e6f1fb; border-color: #1f5c99 }
+.sliding .caption { margin-inline: 4px; border-radius: 8px; background: #1f5c99; color: #fff; font-weight: 700 }
 .worse .caption { color: #a8480f; font-weight: 700 }
 .picked { outline: 3px solid var(--primary-text) }
 .caption { margin: 0; font-size: 13px; text-align: center }

@@ -75,6 +75,7 @@ view View(trio: Trio) {
     class="view"
     class.picked={round.picked_trio == trio}
     class.straight={@progress?.hangs_straight() == true}
+    class.sliding={@progress?.slides_straight == true}
     class.worse={(@progress?.added else 0) > 0}
   >
     <Diagram dogs={trio.dogs()} passes={@passes} ticks={@progress?.undone else 0}/>
@@ -85,6 +86,7 @@ view View(trio: Trio) {
 fn caption(crossings: Int, ticked: Progress?) -> Text {
   if ticked is some(progress) {
     if progress.hangs_straight() { return "Hangs straight" }
+    if progress.slides_straight { return "Slides straight" }
     if progress.added > 0 { return "{progress.undone} undone, {progress.added} added" }
     if progress.undone > 0 { return "{progress.undone} of {crossings} undone" }
   }

@@ -190,3 +190,18 @@ test "views that only come free by sliding don't say that they hang straight" {
   reveal_result(tab)
   expect tab.is_visible("Still tangled!")
 }
+
+test "winning calls can leave a view that slides straight" {
+  tab = open_tab("/?walk=walkies&tangle=1")
+  peek_at(tab, "ABC ACF BCF DEF ABF")
+  make_calls(tab, "B/A F/A F/B D/E D/F C/A E/F C/B")
+  expect tab.texts(css(".view:first-child.sliding:not(.straight, .worse) .caption"))
+    == ["Slides straight"]
+  expect tab.count(css(".straight .caption", text: "Hangs straight")) == 4
+
+  // Like the other ticks and captions, this goes with the switch.
+  tab.click("Tick off my calls")
+  expect tab.count(css(".sliding")) == 0 and not tab.is_visible("Slides straight")
+  reveal_result(tab)
+  expect tab.is_visible("You earned 3 bones")
+}

@@ -10,7 +10,7 @@ import ./found {
 import ./judge { is_untangled }
 import ./moves { Move, can_be_straightened, one_more_move }
 import ./outcomes { a_slide_moves_no_dog, same_from_there_on, way_back }
-import ./progress { left_stays_left }
+import ./progress { left_stays_left, progress_of }
 import ./trio { Trio, add_or_cancel, all_trios }
 
 part proofs/fairness
@@ -89,6 +89,16 @@ pub fn braids_that_fit(tangle: [Crossing], peeks: [Trio]) -> Fit? {
   // Calls that clear the views and lose are another braid that fits, undone from the dogs' end.
   views = peeks.map(trio => trio.view_of(tangle))
   if can_mislead(peeks, tangle, views, tangle.size, 0) { :more_than_one } else { :only_one }
+}
+
+// The notebook never promises a win that isn't there.
+pub proof fn a_promised_win_is_real(tangle: [Crossing], peeks: [Trio], calls: [Crossing]) {
+  require braids_that_fit(tangle, peeks) == :only_one, calls.size <= tangle.size
+  require every trio in peeks { progress_of(trio, tangle, calls) returns _ }
+  require every trio in peeks { progress_of(trio, tangle, calls).hangs_straight() }
+  claim can_be_straightened(tangle + calls)
+
+  enough_for(peeks, tangle, Calls { list: calls })
 }
 
 pub fn is_fair(tangle: [Crossing]) -> Bool {

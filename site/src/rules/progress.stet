@@ -10,8 +10,9 @@ import ./trio { Trio }
 part proofs/progress
 
 // `undone` counts the view's crossings that have gone, from the dogs' end. `added` counts those
-// that the calls have made and that cancel nothing.
-pub data Progress { crossings: Int, undone: Int, added: Int }
+// that the calls have made and that cancel nothing. `slides_straight` means that crossings are
+// left, though the three leashes can be worked straight.
+pub data Progress { crossings: Int, undone: Int, added: Int, slides_straight: Bool = false }
 
 pub fn progress_of(trio: Trio, tangle: [Crossing], calls: [Crossing]) -> Progress {
   spec shown = trio.seen(tangle)
@@ -19,6 +20,7 @@ pub fn progress_of(trio: Trio, tangle: [Crossing], calls: [Crossing]) -> Progres
   claim result.crossings == shown.size and 0 <= result.undone <= shown.size and result.added >= 0
   claim result.is_straight() == can_be_straightened(cut_out(trio, tangle + calls))
   claim result.hangs_straight() == (called.size == 0)
+  claim result.slides_straight == (called.size > 0 and result.is_straight())
   claim if result.is_straight() { result.undone == shown.size and result.added == 0 }
 
   // Otherwise the leashes now have the crossings that aren't ticked, and then the added ones. No
@@ -36,7 +38,12 @@ pub fn progress_of(trio: Trio, tangle: [Crossing], calls: [Crossing]) -> Progres
 
   // Leashes can also come free by sliding, with no two crossings canceling directly.
   if is_untangled(trio.as_braid(now)) {
-    return Progress { crossings: found.size, undone: found.size, added: 0 }
+    return Progress {
+      crossings: found.size,
+      undone: found.size,
+      added: 0,
+      slides_straight: now.size > 0,
+    }
   }
 
   var intact = 0
@@ -46,7 +53,7 @@ pub fn progress_of(trio: Trio, tangle: [Crossing], calls: [Crossing]) -> Progres
 
 pub fn Progress.is_straight(self) -> Bool { @undone == @crossings and @added == 0 }
 
-pub fn Progress.hangs_straight(self) -> Bool { @is_straight() }
+pub fn Progress.hangs_straight(self) -> Bool { @is_straight() and not @slides_straight }
 
 // The braid that three leashes make when the others vanish and the lanes close up. Nothing is
 // pulled tight.
@@ -67,7 +74,8 @@ spec fn leashes_left_of(trio: Trio, braid: [Crossing], lane: Int) -> Int {
   [0, 1, 2, 3, 4, 5].count(other => other < lane and trio.has(traced_dog(braid, other)))
 }
 
-// So a player who can see a view that doesn't hang straight is right not to drop the hedge.
+// So a player who can see a view that neither hangs nor slides straight is right not to drop the
+// hedge.
 pub proof fn winning_calls_leave_every_view_straight(trio: Trio, braid: [Crossing]) {
   require can_be_straightened(braid)
   claim can_be_straightened(cut_out(trio, braid))

@@ -15,6 +15,19 @@ expect after("-1 2") == (1, 1)
 expect after("-1 -2 -1 2") == (3, 1)
 expect after("-2 -1 -2") == (3, 0)
 
+fn straightness(calls: Str) -> (Bool, Bool) {
+  progress = progress_of(trio_named("ABC"), braid_of("1 2 1"), braid_of(calls))
+  (progress.hangs_straight(), progress.slides_straight)
+}
+
+test straightness {
+  "-1 -2"           => (false, false)
+  "-1 -2 -1"        => (true, false)
+  "-1 2 -2 -2 4 -1" => (true, false)
+  "-2 -1 -2"        => (false, true)
+  "-2 -1 -2 1"      => (false, false)
+}
+
 // Random calls hardly ever undo anything, so these stray from each point on the way to a win.
 test "the ticks agree with a pencil" (puzzle: Puzzle, strays: [Crossing; 3]) {
   tangle = puzzle.tangle()
