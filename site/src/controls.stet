@@ -5,6 +5,8 @@ import ./round
 import ./rules/braid { jump_from }
 import ./stage
 
+const most_calls_undone_unasked = 3
+
 // Each dog has an arrow for each neighbor that it can jump.
 pub view Arrows() {
   <div class="arrows" role="group" aria-label="Calls">
@@ -39,14 +41,28 @@ pub view Toolbar() {
     <p class="call-count">{round.game.calls.size.with_noun("call", "calls")}</p>
     if round.game.phase == :hidden {
       <button class="ghost" disabled={@cannot_undo} on.click={round.take_back()}>"Undo"</button>
-      <button class="ghost" disabled={@cannot_undo} on.click={round.take_all_back()}>
-        "Undo all"
-      </button>
+      <button class="ghost" disabled={@cannot_undo} on.click={undo_all()}>"Undo all"</button>
       <button class="primary" on.click={drop_hedge()}>"Drop the hedge"</button>
     } else if stage.act == :snagged {
       <p>"Not free yet. Keep calling!"</p>
     }
   </div>
+}
+
+action undo_all() {
+  skip if running
+
+  calls = copy round.game.calls
+  is_meant = calls.size <= most_calls_undone_unasked
+    or await dialog.confirm(
+      "Undo all {calls.size} calls?",
+      accept: "Undo them",
+      decline: "Keep them",
+      is_destructive: true,
+    )
+
+  // Another tab may have played on meanwhile, and the answer wasn't about its calls.
+  if is_meant and round.game.calls == calls { round.take_all_back() }
 }
 
 // With fewer calls than crossings, the press was probably a slip.

@@ -42,3 +42,39 @@ test "Undo all puts the dogs back, and then there's nothing to undo" {
   expect seating(tab) == "BDAEFC" and tab.is_visible("0 calls")
   expect tab.is_disabled("Undo") and tab.is_disabled("Undo all")
 }
+
+test "Undo all doesn't ask about three calls" {
+  tab = open_tab("/")
+  make_calls(tab, "F/C A/D A/B")
+  tab.click("Undo all")
+  expect tab.is_visible("0 calls") and tab.count(css("dialog")) == 0
+}
+
+test "Undo all asks about four calls, and only undoes them if it's told to" {
+  (answer, left) = each(("Undo them", "0 calls"), ("Keep them", "4 calls"), ("escape", "4 calls"))
+  tab = open_tab("/")
+  make_calls(tab, "F/C A/D A/B E/C")
+  tab.click("Undo all")
+  expect tab.is_visible("Undo all 4 calls?") and tab.count(css("dialog")) == 1
+  if answer == "escape" { tab.press(answer) } else { tab.click(answer) }
+  expect tab.is_visible(left) and tab.count(css("dialog")) == 0
+  tab.reload()
+  expect tab.is_visible(left)
+}
+
+test "stray keys lose no call while Undo all is asking" {
+  tab = open_tab("/")
+  make_calls(tab, "F/C A/D A/B E/C")
+  tab.click("Undo all")
+  for key in ["ctrl+z", "enter"] { tab.press(key) }
+  expect tab.is_visible("4 calls") and tab.count(css("dialog")) == 0
+}
+
+test "Undo all leaves calls alone that another tab has changed since it asked" {
+  (asker, other) = (open_tab("/"), open_tab("/"))
+  make_calls(asker, "F/C A/D A/B E/C")
+  asker.click("Undo all")
+  make_calls(other, "D/C")
+  asker.click("Undo them")
+  expect asker.is_visible("5 calls") and other.is_visible("5 calls")
+}

@@ -142,6 +142,8 @@ test "once a peek rules the lookalike out, undoing the braid that's left wins" {
   expect findings(tab) == ["14 of 14 crossings found", only_one]
   expect tab.texts(css(".view:first-child .caption")) == ["0 undone, 4 added"]
   tab.click("Undo all")
+  expect tab.is_visible("Undo all 14 calls?")
+  tab.click("Undo them")
   make_calls(tab, "D/B E/A F/C A/E D/A C/E F/E C/D E/F D/E A/B E/D D/C C/D")
   expect tab.count(css(".caption", text: "Hangs straight")) == 8
   reveal_result(tab)

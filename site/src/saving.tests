@@ -16,7 +16,7 @@ fn make(tab: BrowserTab, move: Move, trio: Str) {
     :peek => peek_at(tab, trio)
     :call => tab.click(css(".arrows > :first-child button"))
     :undo => tab.click("Undo")
-    :undo_all => tab.click("Undo all")
+    :undo_all => for button in ["Undo all", "Undo them"] { tab.click(button) }
     :drop_hedge => tab.click("Drop the hedge")
   }
 
