@@ -51,7 +51,14 @@ pub view Help() {
         "On longer walks, two leashes may cross in one view and not in another, because a third was holding them together. So now and then a good call adds a crossing to a view, and a later one takes it away."
       </p>
       <p>
-        "A view only speaks for its own three leashes. Winning calls leave every view straight, but once in a while every view hangs straight and the six are still tangled."
+        "Once you've found every crossing, the notebook says if you've seen enough. “Only one braid fits your peeks” means that you have. “More than one braid fits your peeks” means that a different braid would draw the same views, so you might undo the wrong one."
+      </p>
+      <p>
+        "A view says “Hangs straight” when no crossing is left in it, once those that cancel are lifted off. It says “Slides straight” when some are left, but its three leashes could still be worked straight. Winning calls can do that too."
+      </p>
+      <p>
+        <strong>"A win is certain"</strong>
+        " when only one braid fits, all your views say “Hangs straight”, and you've made no more calls than the tangle has crossings. Other calls may win as well."
       </p>
       <shortcuts.Sheet class="keys" commands={commands}/>
       <footer>

@@ -22,6 +22,17 @@ test "the guide stays through the first round, and after that makes way for the 
   expect tab.is_visible("Call the dogs back.")
 }
 
+test "the help explains both lines and both captions, and says when a win is certain" {
+  tab = open_tab("/")
+  tab.click("How to play")
+  for words in [
+    "Only one braid fits your peeks", "More than one braid fits your peeks", "Hangs straight",
+    "Slides straight", "A win is certain when", "Other calls may win as well",
+  ] {
+    expect tab.has_text(css("dialog"), words)
+  }
+}
+
 test "the keys pick, peek and undo" {
   tab = open_tab("/")
   make_calls(tab, "F/C")
