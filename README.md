@@ -2,13 +2,13 @@
 
 Six dogs have braided their leashes behind a hedge. You can only see the braid three leashes at a time, so you have to piece it together before you can undo it.
 
-1. **Peek.** Pick three dogs, and see their leashes pulled tight as if the others had vanished.
-2. **Call.** Drag a dog over its neighbor, or press its arrow. Your views tick off what your calls undo, unless you turn that off.
+1. **Peek.** Pick three dogs, and see their leashes pulled tight as if the others had vanished. Once you've found every crossing, the notebook says whether only one braid fits your peeks, or more than one.
+2. **Call.** Drag a dog over its neighbor, or press its arrow. Your views tick off what your calls undo, unless you turn that off. A view *hangs straight* when no crossing is left in it, and *slides straight* when some are left that can be worked out. Undo all asks first if there are four calls or more.
 3. **Drop the hedge,** and watch the leashes pull tight. If they're still tangled, you can finish in the open.
 
 You get a bone for untangling them, a second for doing it before the hedge drops, and a third for doing that with no more peeks than par. The four walks have 5, 8, 11 and 14 crossings, and a par of 4, 6, 8 and 10, which was chosen by feel. A tangle's number means the same to everyone, so send its address to a friend. Rounds are saved in the browser, and a hedge that has dropped stays down. A new visit opens the round that you last made a move in, or if that's won, the next that isn't.
 
-Two tabs on one tangle play the same round. If a tab has missed a move, its own next move is dropped, and it catches up. Browsers have no lock on their storage, so of two saves at the same moment, one can still be lost.
+Two tabs on one tangle play the same round. If a tab has missed a move, its own next move is dropped, and it catches up. If the calls change while Undo all is asking about them, it undoes nothing.
 
 It's written in Stet, whose pages are experimental. It has been tried only in Chromium.
 
@@ -17,14 +17,11 @@ It's written in Stet, whose pages are experimental. It has been tried only in Ch
     stet prove
     stet release        # writes the site to site/dist
 
-## Questions for the owner
+## Limits
 
-The brief doesn't settle these.
-
-1. **Should the notebook say when the peeks aren't enough yet?** It can say "14 of 14 crossings found" while a different braid still fits every view that you have. Undo that one, and they all hang straight, but you lose. With random peeks until the count was full, there was such a braid in no Strolls, 23% of Walkies, 43% of Zoomies and 58% of Squirrels, out of the first thousand of each. The help calls this "once in a while". The page could warn more strongly, or say whether the peeks settle the braid.
-2. **Should a view that only slides straight have its own caption?** Even with all twenty straight and no more calls than crossings, you can lose on 7 of the first thousand Zoomies and 34 of the first thousand Squirrels, starting with No. 8. Those calls free a view by sliding its leashes, and not by undoing the crossings that it draws. Discarding those tangles would spoil links and saves.
-3. **May a tangle come round again?** Strolls are small, so No. 23 is No. 13 again, and 11 of the first hundred are repeats. Each earns bones. Skipping them would spoil links and saves too.
-4. **Should Undo all ask first?** It clears every call with one press, and there's no redo.
+- **A tangle may come round again** under another number, and earns its bones again. Stroll No. 23 is No. 13, for one.
+- **Two saves at the same moment may lose one,** since browsers have no lock on their storage.
+- **Straight views promise nothing after more calls than crossings,** even if only one braid fits.
 
 ## The rules, and how they're checked
 
@@ -42,17 +39,19 @@ The proofs are about the rules in site/src/rules. It's only tested that a round 
 - the twenty views between them show every crossing;
 - if you find any braid with the same twenty views and no more crossings, undoing that one wins.
 
-It also throws a tangle away if a view could be tugged tighter than it's drawn. That check is only tested, on every view of up to nine crossings. It's only tested that the generator finishes, that all six dogs are in the tangle, and that the search for a lookalike refuses no fair one. That search is compared with two slow methods. Nothing is proved about fewer views, such as that par is enough.
+It also throws a tangle away if a view could be tugged tighter than it's drawn. That check is only tested, on every view of up to nine crossings. It's only tested that the generator finishes, and that all six dogs are in the tangle. It isn't proved that par is enough.
 
-**The notebook tells the truth.** It's proved that a view hangs straight exactly when its three leashes, with the calls so far, could be worked straight if the others vanished. Otherwise they're left with just the unticked crossings and then the added ones. For the crossings found, it's proved that each two leashes count as often as they cross in the peek that shows most of their crossings. So the count is never too high, and it's full exactly when no two leashes have a crossing that the peeks miss. The captions' words are only tested.
+**The notebook tells the truth.** It's proved that a view hangs straight exactly when, with the calls so far, no crossing is left in it once the pairs that cancel are lifted. It slides straight exactly when some are left, but its three leashes could be worked straight if the others vanished. Otherwise they're left with just the unticked crossings and then the added ones. For the crossings found, it's proved that each two leashes count as often as they cross in the peek that shows most of their crossings. So the count is never too high, and it's full exactly when no two leashes have a crossing that the peeks miss. The captions' words are only tested.
 
-Winning calls are proved to leave every view straight, but **straight views and a full count don't promise a win.** See the first two questions above.
+**It says that more than one braid fits exactly when a really different one does.** A braid fits if it has as many crossings as the tangle and draws the same peeked views, even if it would never be dealt. It's different if undoing it doesn't undo the tangle. This is proved, and so is that there's an answer exactly when the count is full. The answer is worked out from the tangle and the peeks alone, and is also compared with two slow methods. Its speed is only measured: under a tenth of a second in Chromium, for the slowest peeks that were found on the first 20,000 Squirrels.
+
+**The notebook never promises a win that isn't there.** It's proved that if only one braid fits, and all your views hang straight after no more calls than the tangle has crossings, dropping the hedge wins. Other calls may win as well. Winning calls are proved to leave every view hanging or sliding straight.
 
 **A round keeps honest score.** All of this is proved. A new peek counts once, and nothing gives one back. A call leaves the peeks alone, Undo takes back just the last call, and Undo all takes back every one. A hedge that's down stays down, and then no peek or undo counts. Nothing changes a round that's won, and the three bones are given exactly as described above.
 
 **A number's tangle never changes.** This is only tested. Each walk's first two thousand are pinned by a fingerprint, and fifteen tangles are written out, up to the very last number. So is a diary as the first version saved it.
 
-Everything else is only tested: the pictures, sharing a round between tabs, the total of bones, dragging and the keys. Page tests read the braids back from the SVG's coordinates, and play a round of each walk against the slow methods in pencil.tests.
+Everything else is only tested: the pictures, sharing a round between tabs, the total of bones, the question before Undo all, dragging and the keys. Page tests read the braids back from the SVG's coordinates, and play a round of each walk against the slow methods in pencil.tests.
 
 ## The code
 
