@@ -88,14 +88,15 @@ test "even one call too few asks first" {
 }
 
 // These calls free some leashes by sliding, and not by undoing the crossings that their view draws.
-test "twenty straight views don't make a win, as the help warns" {
+test "views that only slide straight don't make a win certain, as the help says" {
   tab = open_tab("/?walk=squirrel&tangle=8")
   make_calls(tab, "C/B A/F A/C B/A A/E D/A C/B E/C D/C B/E D/B B/C E/D D/E")
   for trio in all_trios { peek_at(tab, initials(trio.dogs())) }
-  expect tab.texts(css(".caption")) == List<Text>.filled(20, "Hangs straight")
+  expect tab.texts(css(".caption")).sorted()
+    == List<Text>.filled(18, "Hangs straight") + List<Text>.filled(2, "Slides straight")
   expect tab.is_visible("14 of 14 crossings found")
   reveal_result(tab)
   expect tab.is_visible("Still tangled!")
   tab.click("How to play")
-  expect tab.has_text(css(".help"), "every view hangs straight and the six are still tangled")
+  expect tab.has_text(css(".help"), "all your views say “Hangs straight”")
 }
