@@ -15,7 +15,6 @@ proof fn going_back_restores_a_view(trio: Trio, above: [Crossing], braid: [Cross
     a_slide_moves_no_dog(above + earlier, pair, [])
     a_loop_shows_in_no_view(trio, above + earlier, last)
     same_view_from_there_on(trio, above + earlier + pair, above + earlier, way_back(earlier))
-    prove above + braid + way_back(braid) == above + earlier + pair + way_back(earlier)
   }
 }
 

@@ -81,7 +81,6 @@ proof fn undoing_a_fit_clears_the_views(trios: [Trio], tangle: [Crossing], guess
   nothing_is_found_twice(trios, tangle)
   nothing_is_found_twice(trios, guess)
   crossings_fix_the_lineup(tangle, guess, 6)
-  prove traced_lineup(tangle) == traced_lineup(guess)
 }
 
 proof fn misleading_calls_show_a_lookalike(trios: [Trio], tangle: [Crossing]) {
@@ -111,7 +110,6 @@ proof fn clearing_calls_undo_a_fit(trios: [Trio], tangle: [Crossing], calls: [Cr
 
   clearing_calls_double_the_crossings(trios, tangle, calls)
   crossings_fix_the_lineup(tangle + calls, [], 6)
-  prove traced_lineup(tangle + calls) == traced_lineup([])
   prove every trio in trios { trio.seen(way_back(calls)) == trio.seen(tangle) } by {
     same_view_from_there_on(trio, tangle + calls, [], way_back(calls))
     going_back_restores_a_view(trio, tangle, calls)
@@ -135,7 +133,6 @@ proof fn clearing_calls_double_the_crossings(trios: [Trio], tangle: [Crossing], 
     0 <= 2 * times_crossed(tangle, pair) <= times_crossed(tangle + calls, pair)
   } by {
     a_call_clears_its_own_pair(trios, tangle, calls, pair)
-    prove most_seen_by(trios, tangle + calls, pair) == 0
   }
 
   each_crossing_has_one_pair(traced_passes(tangle), 36)
@@ -172,10 +169,6 @@ proof fn a_call_clears_its_own_pair(
     prove every trio in trios {
       crossings_of(pair, trio.seen(braid)) <= crossings_of(pair, trio.seen(braid + [first])) + own
     }
-
-    prove most_seen_by(trios, braid, pair) <= most_seen_by(trios, braid + [first], pair) + own
-    prove times_crossed(braid + [first], pair) == times_crossed(braid, pair) + own
-    prove braid + [first] + calls[1..] == braid + calls
   }
 }
 
