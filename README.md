@@ -4,11 +4,11 @@ Six dogs have braided their leashes behind a hedge. You can only see the braid t
 
 1. **Peek.** Pick three dogs, and see their leashes pulled tight as if the others had vanished. Once you've found every crossing, the notebook says whether only one braid fits your peeks, or more than one.
 2. **Call.** Drag a dog over its neighbor, or press its arrow. Your views tick off what your calls undo, unless you turn that off. A view *hangs straight* when no crossing is left in it, and *slides straight* when some are left that can be worked out. Undo all asks first if there are four calls or more.
-3. **Drop the hedge,** and watch the leashes pull tight. If they're still tangled, you can finish in the open.
+3. **Drop the hedge,** and watch the leashes pull tight. If they're still tangled, you're shown a view that would have warned you, and you can finish in the open.
 
-You get a bone for untangling them, a second for doing it before the hedge drops, and a third for doing that with no more peeks than par. The four walks have 5, 8, 11 and 14 crossings, and a par of 4, 6, 8 and 10, which was chosen by feel. A tangle's number means the same to everyone, so send its address to a friend. Rounds are saved in the browser, and a hedge that has dropped stays down. A new visit opens the round that you last made a move in, or if that's won, the next that isn't.
+You get a bone for untangling them, a second for doing it before the hedge drops with fewer than four sniffs, and a third for doing that with no more peeks and sniffs than par. The four walks have 5, 8, 11 and 14 crossings, and a par of 4, 6, 8 and 10, which was chosen by feel. A tangle's number means the same to everyone, so send its address to a friend. Rounds are saved in the browser, and a hedge that has dropped stays down. A new visit opens the round that you last made a move in, or if that's won, the next that isn't.
 
-Two tabs on one tangle play the same round. If a tab has missed a move, its own next move is dropped, and it catches up. If the calls change while Undo all is asking about them, it undoes nothing.
+Two tabs on one tangle play the same round. If a tab has missed a move, its own next move is dropped, and it catches up. If the calls change while Undo all is asking about them, it undoes nothing. If another tab plays on in the round while "Drop the hedge already?" or "Sniff a fourth time?" is showing, the answer does nothing.
 
 It's written in Stet, whose pages are experimental. It has been tried only in Chromium.
 
@@ -16,6 +16,22 @@ It's written in Stet, whose pages are experimental. It has been tried only in Ch
     stet test           # a few tests need Chromium
     stet prove
     stet release        # writes the site to site/dist
+
+## Sniffs
+
+While the hedge is up, Sniff or the S key gives the first of these that applies. Trios go alphabetically.
+
+1. If the count isn't full, peek at the first unseen trio that raises it most.
+2. If more than one braid fits, peek at the first unseen trio that leaves the fewest.
+3. If your calls already win, drop the hedge.
+4. If they're *on the way*, make the leftmost call that keeps them so. They're on the way if further calls can leave all your views hanging straight, with no more calls in all than the tangle has crossings. Two calls already made that cancel don't count, even with other dogs' calls between them.
+5. Otherwise undo as few calls as it takes for 3 or 4 to apply.
+
+A sniff never plays for you. It picks its three dogs, or marks its arrow once nothing is left to undo. You can't sniff again while its advice shows, and a reload or another tab shows the same advice. Advice to peek stays until you peek at any new trio. Other advice counts down as you undo the calls that it names, by Undo or Undo all, and any other undo, a call or a new peek clears it. Dropping the hedge clears both kinds.
+
+Each sniff counts against par as a peek does, and nothing gives one back. Four or more leave one bone at most, so the fourth asks first.
+
+After a miss, a free lesson names and draws the first view, alphabetically, that neither hung nor slid straight at the drop, preferring those that you'd peeked at. It's ticked off by the calls at the drop, even if the notebook's ticks are off, and it stays until you win.
 
 ## Limits
 
