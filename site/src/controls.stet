@@ -72,11 +72,17 @@ action drop_hedge() {
   (crossings, calls) = (round.game.tangle.size, round.game.calls.size)
   made = calls.with_noun("call", "calls")
   is_meant = calls >= crossings
-    or await dialog.confirm(
+    or await confirm_move(
       "Drop the hedge already?",
-      detail: "It hides {crossings} crossings, and you've made {made}. It won't go back up.",
-      accept: "Drop it",
-      decline: "Not yet",
+      "It hides {crossings} crossings, and you've made {made}. It won't go back up.",
+      "Drop it",
     )
   if is_meant { round.drop_hedge() }
+}
+
+// A yes doesn't count if another tab has played on meanwhile, even if that tab then undid its move.
+fn confirm_move(question: Str, detail: Str, accept: Str) -> Bool {
+  opening = copy round.times_opened
+  is_accepted = await dialog.confirm(question, detail: detail, accept: accept, decline: "Not yet")
+  is_accepted and round.times_opened == opening
 }

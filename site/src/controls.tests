@@ -1,6 +1,6 @@
 // The first tangle is D/C E/C A/B A/D F/C, which leaves the dogs sitting as BDAEFC.
 import test_tabs { css, open_tab, wait }
-import ./player { crossings_in, make_calls, seating }
+import ./player { crossings_in, make_calls, peek_at, seating }
 
 with test_tabs
 
@@ -77,4 +77,31 @@ test "Undo all leaves calls alone that another tab has changed since it asked" {
   make_calls(other, "D/C")
   asker.click("Undo them")
   expect asker.is_visible("5 calls") and other.is_visible("5 calls")
+}
+
+test "the hedge stays up if another tab has played on since it asked" {
+  (asker, other) = (open_tab("/"), open_tab("/"))
+  make_calls(asker, "F/C")
+  asker.click("Drop the hedge")
+  match each("call", "peek", "call and undo") {
+    "call" => make_calls(other, "A/D")
+    "peek" => peek_at(other, "ABC")
+    else => {
+      make_calls(other, "A/D")
+      other.click("Undo")
+    }
+  }
+
+  asker.click("Drop it")
+  wait(1s)
+  expect [asker, other].all(tab => tab.count(css(".hedge.fallen")) == 0)
+}
+
+test "the hedge still drops if another tab has only played another round since it asked" {
+  (asker, other) = (open_tab("/"), open_tab("/?walk=stroll&tangle=2"))
+  asker.click("Drop the hedge")
+  peek_at(other, "ABC")
+  asker.click("Drop it")
+  wait(1s)
+  expect asker.count(css(".hedge.fallen")) == 1
 }
