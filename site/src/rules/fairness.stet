@@ -18,7 +18,7 @@ part proofs/guessing
 part proofs/lookalikes
 
 // One view for each of some trios.
-type Views = List<List<Pass>>
+pub type Views = List<List<Pass>>
 
 // These trios' views are all clear, and yet the six leashes are tangled.
 pub spec fn misleads(trios: [Trio], braid: [Crossing]) -> Bool {
@@ -164,7 +164,7 @@ fn can_mislead(
   })
 }
 
-fn after_pass(trios: [Trio], take views: Views, pass: Pass) -> Views {
+pub fn after_pass(trios: [Trio], take views: Views, pass: Pass) -> Views {
   proved require views.size == trios.size
   claim result.size == trios.size
   claim every at, trio in trios { result[at] == trio.seen_after((old views)[at], pass) }
