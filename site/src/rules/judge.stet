@@ -19,20 +19,42 @@ part proofs/losing
 
 data Stretch { x: Integer, y: Integer }
 
+// How a braid stretches the bands. Two braids have the same shape if one can be worked into the
+// other.
+pub type Shape { lanes: List<Stretch> }
+  claim @lanes.size == 6
+
 pub fn is_untangled(braid: [Crossing]) -> Bool {
   claim result == ends_at_rest(braid)
   claim result == can_be_straightened(braid) by { rest_means_untangled(braid) }
 
-  var lanes = List.filled(6, Stretch { x: Integer.from_int(0), y: Integer.from_int(1) })
-  for at, crossing in braid {
-    invariant lanes.size == 6 and lanes.map(exact) == stretched(at_rest(), braid[..at])
+  shape_of(braid).is_at_rest()
+}
 
-    (left, right) = cross(lanes[crossing.gap], lanes[crossing.gap + 1], crossing.is_left_over)
-    lanes[crossing.gap] = left
-    lanes[crossing.gap + 1] = right
+pub fn shape_of(braid: [Crossing]) -> Shape {
+  claim result.lanes.map(exact) == stretched(at_rest(), braid)
+
+  var shape = Shape {
+    lanes: List.filled(6, Stretch { x: Integer.from_int(0), y: Integer.from_int(1) }),
   }
 
-  lanes.all(lane => lane.x.to_int() == 0 and lane.y.to_int() == 1)
+  for at, crossing in braid {
+    invariant shape.lanes.map(exact) == stretched(at_rest(), braid[..at])
+
+    shape.add(crossing)
+  }
+
+  shape
+}
+
+fn Shape.add(edit self, crossing: Crossing) {
+  (left, right) = cross(@lanes[crossing.gap], @lanes[crossing.gap + 1], crossing.is_left_over)
+  @lanes[crossing.gap] = left
+  @lanes[crossing.gap + 1] = right
+}
+
+fn Shape.is_at_rest(self) -> Bool {
+  @lanes.all(lane => lane.x.to_int() == 0 and lane.y.to_int() == 1)
 }
 
 // Whatever can be worked straight is judged to be untangled, however long the way there.

@@ -1,6 +1,6 @@
 import ./braid { all_crossings, lineup_after, rail_order }
 import ./notation { braid_of, retraced }
-import ./pencil { is_untangled_by_artin }
+import ./pencil { artin_loops, is_untangled_by_artin }
 import ./trio { all_trios }
 
 expect is_untangled([])
@@ -44,4 +44,14 @@ test "the judge agrees with Artin on commutators" (
 ) {
   braid = around[..] + commutator(a, b) + retraced(around)
   expect is_untangled(braid) == is_untangled_by_artin(braid)
+}
+
+test "two braids of four crossings have the same shape exactly when Artin says they're the same" {
+  var shapes = Set<Shape>(), loops = Set<List<List<Int>>>()
+  for n in 0..10_000 {
+    braid = [1, 10, 100, 1000].map(unit => all_crossings[n / unit % 10])
+    _ = shapes.add(shape_of(braid))
+    _ = loops.add(artin_loops(braid))
+    expect shapes.size == loops.size
+  }
 }

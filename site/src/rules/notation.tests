@@ -27,6 +27,9 @@ pub fn trio_named(text: Str) -> Trio {
   trio_of(Dog.all.filter(dog => text.contains(dog.initial))) else panic("a trio has three initials")
 }
 
+// Reads some trios, such as "ABC ACF".
+pub fn trios_named(text: Str) -> List<Trio> { text.words().list().map(trio_named) }
+
 // Writes a braid as braid_of reads it.
 pub fn written(braid: [Crossing]) -> Text {
   braid

@@ -1,7 +1,7 @@
 // Slow, plain ways to work things out, as a player might with a pencil. Tests compare the rules
 // with these, so they use the rules' types and none of their functions.
 import ./braid { Crossing, Dog, Pass, all_crossings }
-import ./trio { Trio }
+import ./trio { Trio, all_trios }
 
 // This model works by places and not by names. It cuts three leashes out, closes up their lanes,
 // and strikes out opposite neighbors until there are none.
@@ -109,6 +109,32 @@ pub fn has_twin(trios: [Trio], tangle: [Crossing]) -> Bool {
   (views, loops) = (slow_views(trios, tangle), artin_loops(tangle))
   rearrangements(tangle)
     .any(other => artin_loops(other) != loops and slow_views(trios, other) == views)
+}
+
+// Every way of drawing a braid that fits, once the peeks have found every crossing.
+pub fn fitting_braids(peeks: [Trio], tangle: [Crossing]) -> List<List<Crossing>> {
+  views = slow_views(peeks, tangle)
+  rearrangements(tangle).filter(other => slow_views(peeks, other) == views)
+}
+
+// How many really different braids, out of these, draw the tangle's views of some trios.
+pub fn count_fitting(braids: [List<Crossing>], trios: [Trio], tangle: [Crossing]) -> Int {
+  fitting = braids.filter(other => slow_views(trios, other) == slow_views(trios, tangle))
+  Set.of(fitting.map(other => artin_loops(other))).size
+}
+
+// The trio that a sniff's first two rules name, if either applies.
+pub fn slow_trio(peeks: [Trio], tangle: [Crossing]) -> Trio? {
+  unseen = all_trios.filter(trio => not peeks.has(trio))
+  if slow_count(peeks, tangle) < tangle.size {
+    counts = unseen.map(trio => slow_count(peeks + [trio], tangle))
+    return unseen[try counts.find(try counts.max())]
+  }
+
+  braids = fitting_braids(peeks, tangle)
+  if count_fitting(braids, peeks, tangle) == 1 { return none }
+  left = unseen.map(trio => count_fitting(braids, [trio], tangle))
+  unseen[try left.find(try left.min())]
 }
 
 // Artin's own test follows a loop around each leash, as a word in a free group. It has nothing in

@@ -1,9 +1,8 @@
-import ./notation { braid_of, trio_named, written }
+import ./notation { braid_of, trios_named, written }
 import ./pencil { narrowed }
 
 fn ways(trios: Str, braid: Str, size: Int) -> List<Text> {
-  ways_to_clear(trios.words().list().map(trio_named), braid_of(braid), size)
-    .map(way => written(way))
+  ways_to_clear(trios_named(trios), braid_of(braid), size).map(way => written(way))
 }
 
 expect ways("ABC", "1 -2", 2) == ["2 -1"]
