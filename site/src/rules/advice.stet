@@ -2,17 +2,23 @@
 import ./braid { Crossing }
 import ./fairness { braids_that_fit }
 import ./found { crossings_found }
-import ./judge { shape_of }
+import ./judge { shape_of, wins_along }
+import ./slack { tightened_along }
 import ./trio { Trio, all_trios }
 import ./ways { ways_to_clear }
 
-// It's none once only one braid fits. Of trios that are equally good, the first is taken.
-fn trio_to_peek_at(tangle: [Crossing], peeks: [Trio]) -> Trio? {
+// Any calls after the first `calls_kept` have to be undone before the call or the drop.
+pub type Advice = peek(Trio) | call(calls_kept: Size, next: Crossing) | drop_hedge(calls_kept: Size)
+
+// It's only none for a tangle that's never dealt, which even twenty views leave in doubt.
+pub fn advice_for(tangle: [Crossing], peeks: [Trio], calls: [Crossing]) -> Advice? {
   unseen = all_trios.filter(trio => not peeks.has(trio))
+
+  // Of trios that are equally good, the first is taken.
   match braids_that_fit(tangle, peeks) {
-    none => unseen.max_by(trio => crossings_found(tangle, peeks + [trio]))
-    some(:more_than_one) => most_telling(unseen, tangle, peeks)
-    some(:only_one) => none
+    none => :peek(try unseen.max_by(trio => crossings_found(tangle, peeks + [trio])))
+    some(:more_than_one) => :peek(try most_telling(unseen, tangle, peeks))
+    some(:only_one) => next_step(tangle, peeks, calls)
   }
 }
 
@@ -25,4 +31,22 @@ fn most_telling(unseen: [Trio], tangle: [Crossing], peeks: [Trio]) -> Trio? {
     fitting = shaped.filter(((ending, _)) => trio.view_of(ending).is_empty())
     Set.of(fitting.map(((_, shape)) => shape)).size
   })
+}
+
+// Goes back as few calls as it can, until they win or are on the way.
+fn next_step(tangle: [Crossing], peeks: [Trio], calls: [Crossing]) -> Advice? {
+  (wins, stages) = (wins_along(tangle, calls), tightened_along(calls, tangle.size))
+
+  // A player who goes to and fro comes to the same dead end many times, but it's searched once.
+  var dead_ends = Set<List<Crossing>>()
+  for kept in reverse 0..=calls.size {
+    if wins[kept] { return :drop_hedge(kept) }
+    counted = stages[kept] else continue
+    if dead_ends.has(counted) { continue }
+    ways = ways_to_clear(peeks, tangle + counted, tangle.size - counted.size)
+    if ways.first() is some(way) { return :call(kept, way[0]) }
+    _ = dead_ends.add(counted)
+  }
+
+  none
 }

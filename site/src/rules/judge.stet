@@ -47,6 +47,17 @@ pub fn shape_of(braid: [Crossing]) -> Shape {
   shape
 }
 
+// Whether the leashes are untangled after none of the calls, after the first, and so on.
+pub fn wins_along(tangle: [Crossing], calls: [Crossing]) -> List<Bool> {
+  var shape = shape_of(tangle), wins: List<Bool> = [shape.is_at_rest()]
+  for call in calls {
+    shape.add(call)
+    wins.push(shape.is_at_rest())
+  }
+
+  wins
+}
+
 fn Shape.add(edit self, crossing: Crossing) {
   (left, right) = cross(@lanes[crossing.gap], @lanes[crossing.gap + 1], crossing.is_left_over)
   @lanes[crossing.gap] = left

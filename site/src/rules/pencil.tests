@@ -1,5 +1,6 @@
 // Slow, plain ways to work things out, as a player might with a pencil. Tests compare the rules
 // with these, so they use the rules' types and none of their functions.
+import ./advice { Advice }
 import ./braid { Crossing, Dog, Pass, all_crossings }
 import ./trio { Trio, all_trios }
 
@@ -124,7 +125,7 @@ pub fn count_fitting(braids: [List<Crossing>], trios: [Trio], tangle: [Crossing]
 }
 
 // The trio that a sniff's first two rules name, if either applies.
-pub fn slow_trio(peeks: [Trio], tangle: [Crossing]) -> Trio? {
+fn slow_trio(peeks: [Trio], tangle: [Crossing]) -> Trio? {
   unseen = all_trios.filter(trio => not peeks.has(trio))
   if slow_count(peeks, tangle) < tangle.size {
     counts = unseen.map(trio => slow_count(peeks + [trio], tangle))
@@ -135,6 +136,53 @@ pub fn slow_trio(peeks: [Trio], tangle: [Crossing]) -> Trio? {
   if count_fitting(braids, peeks, tangle) == 1 { return none }
   left = unseen.map(trio => count_fitting(braids, [trio], tangle))
   unseen[try left.find(try left.min())]
+}
+
+// Strikes out two calls that cancel with only other dogs' calls between them, until there are none.
+fn uncanceled(calls: [Crossing]) -> List<Crossing> {
+  for lower, call in calls {
+    for upper in reverse 0..lower {
+      if calls[upper].gap == call.gap and calls[upper].is_left_over != call.is_left_over {
+        return uncanceled(calls[..upper] + calls[upper + 1..lower] + calls[lower + 1..])
+      }
+
+      if (calls[upper].gap - call.gap).abs() < 2 { break }
+    }
+  }
+
+  calls.list()
+}
+
+// Whether this many more calls, or fewer, can leave these views hanging straight. It tries calls in
+// every order, and only gives up where there are more crossings to clear than calls.
+fn can_clear(peeks: [Trio], braid: [Crossing], calls: Int, edit failed: Set<Position>) -> Bool {
+  crossings = slow_count(peeks, braid)
+  if crossings > calls { return false }
+  if crossings == 0 { return true }
+  if not failed.add((slow_views(peeks, braid), artin_loops(braid), calls)) { return false }
+  for call in all_crossings {
+    if can_clear(peeks, braid + [call], calls - 1, edit failed) { return true }
+  }
+
+  false
+}
+
+type Position = (List<List<Crossing>>, List<List<Int>>, Int)
+
+// A sniff's five rules, one after another.
+pub fn slow_advice(tangle: [Crossing], peeks: [Trio], calls: [Crossing]) -> Advice {
+  if slow_trio(peeks, tangle) is some(trio) { return :peek(trio) }
+  for kept in reverse 0..=calls.size {
+    braid = tangle + calls[..kept]
+    if is_untangled_by_artin(braid) { return :drop_hedge(kept) }
+    calls_left = tangle.size - uncanceled(calls[..kept]).size
+    for call in all_crossings {
+      var failed = Set<Position>()
+      if can_clear(peeks, braid + [call], calls_left - 1, edit failed) { return :call(kept, call) }
+    }
+  }
+
+  panic("going back the way the tangle came is always a way")
 }
 
 // Artin's own test follows a loop around each leash, as a word in a free group. It has nothing in

@@ -41,3 +41,20 @@ pub fn loose_pairs(braid: [Crossing]) -> List<(Int, Int)> {
 
   pairs
 }
+
+// What's left of none of the calls, of the first, and so on, once the pairs that cancel are lifted
+// off. It's none where more than `most` are left.
+pub fn tightened_along(calls: [Crossing], most: Size) -> List<List<Crossing>?> {
+  var kept = List<Crossing>(), stages: List<List<Crossing>?> = [some([])]
+  for call in calls {
+    kept.push(call)
+    if undone_by(kept, kept.size - 1) is some(upper) {
+      _ = kept.pop()
+      _ = kept.remove(upper)
+    }
+
+    stages.push(if kept.size <= most { kept } else { none })
+  }
+
+  stages
+}

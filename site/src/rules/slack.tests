@@ -9,6 +9,9 @@ expect undone_by(braid_of("2 3 -2"), 2) is none
 
 expect loose_pairs(braid_of("1 2 5 -2 -1 5")) == [(1, 3), (0, 4)]
 
+expect tightened_along(braid_of("1 2 5 -2 -1"), 2)
+  == [braid_of(""), braid_of("1"), braid_of("1 2"), none, braid_of("1 5"), braid_of("5")]
+
 test "lifting the loose pairs off leaves the same tangle, with no more of them" (
   braid: List<Crossing>,
 ) {
