@@ -10,6 +10,13 @@ import ./ways { ways_to_clear }
 // Any calls after the first `calls_kept` have to be undone before the call or the drop.
 pub type Advice = peek(Trio) | call(calls_kept: Size, next: Crossing) | drop_hedge(calls_kept: Size)
 
+pub fn Advice.can_be_followed(self, peeks: [Trio], calls: [Crossing]) -> Bool {
+  match self {
+    :peek(trio) => not peeks.has(trio)
+    :call(kept, _) | :drop_hedge(kept) => kept <= calls.size
+  }
+}
+
 // It's only none for a tangle that's never dealt, which even twenty views leave in doubt.
 pub fn advice_for(tangle: [Crossing], peeks: [Trio], calls: [Crossing]) -> Advice? {
   unseen = all_trios.filter(trio => not peeks.has(trio))

@@ -1,12 +1,13 @@
 // What's saved between visits: every round that the player has begun.
 import json { Json }
+import ./advice { Advice }
 import ./braid { Crossing }
 import ./game { Game }
 import ./tangle { Puzzle, Walk }
 import ./trio { Trio }
 
-// An entry has what the player did, and not the tangle, so the browser's storage gives nothing
-// away.
+// An entry has what the player did and was told, and not the tangle, so the browser's storage gives
+// nothing away.
 data Entry {
   puzzle: Puzzle,
   peeks: List<Trio>,
@@ -14,6 +15,8 @@ data Entry {
   // This is none while the hedge is up.
   open_calls: List<Crossing>?,
   bones: u8,
+  sniffs: Size = 0,
+  advice: Advice? = none,
 }
 
 // The entry that was played last is at the end.
@@ -32,6 +35,8 @@ pub fn Diary.record(edit self, puzzle: Puzzle, game: Game) {
     unseen_calls: game.calls[..unseen].list(),
     open_calls: if game.phase == :hidden { none } else { game.calls[unseen..].list() },
     bones: u8(game.bones()),
+    sniffs: game.sniffs,
+    advice: game.advice,
   })
 }
 
@@ -41,6 +46,7 @@ pub fn Diary.resume(self, puzzle: Puzzle) -> Game {
   entry = @entries.first_where(entry => entry.puzzle == puzzle) else return game
   for trio in entry.peeks { game.peek(trio) }
   for crossing in entry.unseen_calls { game.call(crossing) }
+  game.recall_sniffs(entry.sniffs, entry.advice)
   if entry.open_calls is some(calls) {
     game.drop_hedge()
     for crossing in calls { game.call(crossing) }

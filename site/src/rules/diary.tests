@@ -1,6 +1,15 @@
 import ./notation { retraced }
+import ./trio { all_trios }
 
-type Deed = peek(Trio) | call(Crossing) | take_back | take_all_back | drop_hedge | solve
+type Deed =
+  | peek(Trio)
+  | call(Crossing)
+  | take_back
+  | take_all_back
+  | drop_hedge
+  | solve
+  | sniff
+  | peek_at_all
 
 fn play(edit game: Game, deed: Deed) {
   match deed {
@@ -9,6 +18,8 @@ fn play(edit game: Game, deed: Deed) {
     :take_back => game.take_back()
     :take_all_back => game.take_all_back()
     :drop_hedge => game.drop_hedge()
+    :sniff => game.sniff()
+    :peek_at_all => for trio in all_trios { game.peek(trio) }
     :solve => {
       game.take_all_back()
       for crossing in retraced(game.tangle) { game.call(crossing) }
@@ -22,11 +33,50 @@ test "a round comes back from storage just as it was left" (deeds: List<Deed>) {
   for deed in deeds {
     play(edit game, deed)
     diary.record(puzzle, game)
+    expect json.decode<Diary>(json.encode(diary)).resume(puzzle) == game
   }
 
   loaded = json.decode<Diary>(json.encode(diary))
   expect loaded.resume(puzzle) == game and loaded.bones_apart_from(puzzle) == 0
   expect loaded.bones_apart_from(Puzzle { walk: :stroll, number: 4 }) == game.bones()
+}
+
+test "whatever has been done with the hedge up, doing what the sniffs say wins" (
+  puzzle: Puzzle,
+  deeds: List<Deed>,
+) {
+  set_time_limit(120s)
+  var diary = Diary(), game = diary.resume(puzzle)
+  for deed in deeds {
+    if deed != :drop_hedge { play(edit game, deed) }
+  }
+
+  for _ in 0..=all_trios.size + game.tangle.size {
+    game.sniff()
+    diary.record(puzzle, game)
+    game = diary.resume(puzzle)
+    advice = copy game.advice else break
+    if advice is :call(kept, _) | :drop_hedge(kept) {
+      while game.calls.size > kept { game.take_back() }
+    }
+
+    expect game.advice == advice
+    match advice {
+      :peek(trio) => game.peek(trio)
+      :call(_, next) => game.call(next)
+      :drop_hedge(_) => game.drop_hedge()
+    }
+  }
+
+  expect game.phase == :won
+}
+
+test "saved advice that can't be followed is dropped, and its sniff still counts" {
+  puzzle = Puzzle { walk: :stroll, number: 1 }
+  entry = Entry { puzzle, peeks: [all_trios[0]], unseen_calls: [], open_calls: none, bones: 0 }
+  advice = each(Advice.drop_hedge(1), Advice.peek(all_trios[0]))
+  resumed = Diary { entries: [Entry { ..entry, sniffs: 2, advice }] }.resume(puzzle)
+  expect resumed.advice is none and resumed.sniffs == 2
 }
 
 // With only four tangles, a turn often comes back to one that's been begun.

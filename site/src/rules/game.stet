@@ -1,4 +1,5 @@
-// One round: peeks and calls while the hedge is up, and then the verdict.
+// One round: peeks, sniffs and calls while the hedge is up, and then the verdict.
+import ./advice { Advice, advice_for }
 import ./braid { Crossing, rail_order, traced_lineup }
 import ./judge { is_untangled }
 import ./moves { can_be_straightened }
@@ -8,6 +9,9 @@ import ./trio { Trio }
 // If the hedge drops on leashes that are still tangled, the player may finish in the open.
 pub type Phase = hidden | exposed | won
 
+// One more leaves a round one bone at most.
+pub const most_sniffs_for_two_bones = 3
+
 pub type Game {
   pub readonly tangle: List<Crossing>,
   pub readonly par: Size,
@@ -15,6 +19,9 @@ pub type Game {
   pub readonly calls: List<Crossing> = [],
   pub readonly phase: Phase = :hidden,
   pub readonly calls_in_the_open: Int = 0,
+  pub readonly sniffs: Size = 0,
+  // What the last sniff said, for as long as that shows.
+  pub readonly advice: Advice? = none,
 }
   // Once the hedge is down, the round is won exactly when the leashes are untangled.
   claim @phase == :hidden or (@phase == :won) == can_be_straightened(@tangle + @calls)
@@ -28,16 +35,25 @@ pub type Game {
     @phase != :hidden
       and not can_be_straightened(@tangle + @calls[..@calls.size - @calls_in_the_open])
   }
+  // Advice only shows while it can be followed.
+  claim if @advice is some(advice) {
+    @phase == :hidden and @sniffs > 0 and advice.can_be_followed(@peeks, @calls)
+  }
+  // Nothing gives a sniff back, and there's no new advice without a new sniff.
+  claim every method {
+    @sniffs >= old @sniffs and (@advice is none or @advice == old @advice or @sniffs > old @sniffs)
+  }
   // Nothing changes the tangle or its par, or gives a peek back.
   claim every method {
     @tangle == old @tangle and @par == old @par and (old @peeks).is_prefix_of(@peeks)
   }
-  // A hedge that's down stays down. From then on no peek or undo counts, and every call is counted
-  // as made in the open.
+  // A hedge that's down stays down. From then on no peek, sniff or undo counts, and every call is
+  // counted as made in the open.
   claim every method {
     if old @phase != :hidden {
       @phase != :hidden
         and @peeks == old @peeks
+        and @sniffs == old @sniffs
         and (old @calls).is_prefix_of(@calls)
         and @calls_in_the_open - old @calls_in_the_open == @calls.size - old @calls.size
     }
@@ -49,7 +65,7 @@ pub type Game {
 
 pub fn Game.new(take tangle: List<Crossing>, par: Size) -> Game {
   claim result.tangle == tangle and result.par == par and result.phase == :hidden
-  claim result.peeks.is_empty() and result.calls.is_empty()
+  claim result.peeks.is_empty() and result.calls.is_empty() and result.sniffs == 0
 
   Game { tangle, par }
 }
@@ -59,14 +75,47 @@ pub fn Game.braid(self) -> List<Crossing> { @tangle + @calls }
 
 // Looking at the same three leashes again costs nothing.
 pub fn Game.peek(edit self, trio: Trio) {
-  claim identical(self, Game { ..old self, peeks: @peeks })
+  claim identical(self, Game { ..old self, peeks: @peeks, advice: @advice })
   claim if old @phase == :hidden and not old @peeks.has(trio) {
-    @peeks == old @peeks + [trio]
+    @peeks == old @peeks + [trio] and @advice is none
   } else {
-    @peeks == old @peeks
+    identical(self, old self)
   }
 
-  if @phase == :hidden and not @peeks.has(trio) { @peeks.push(trio) }
+  if @phase != :hidden or @peeks.has(trio) { return }
+  @peeks.push(trio)
+  @advice = none
+}
+
+pub fn Game.can_sniff(self) -> Bool { @phase == :hidden and @advice is none }
+
+pub fn Game.sniff(edit self) {
+  // A sniff never plays for the player.
+  claim identical(self, Game { ..old self, sniffs: @sniffs, advice: @advice })
+  claim if old @phase == :hidden and old @advice is none {
+    @sniffs == old @sniffs + 1 and @advice is not none
+  } else {
+    identical(self, old self)
+  }
+
+  if not @can_sniff() { return }
+  advice = advice_for(@tangle, @peeks, @calls) else panic("a tangle that's dealt can be solved")
+  @sniffs += 1
+  @advice = advice
+}
+
+// Puts back the sniffs of a saved round, whose peeks and unseen calls have been made again.
+pub fn Game.recall_sniffs(edit self, sniffs: Size, advice: Advice?) {
+  claim identical(self, Game { ..old self, sniffs: @sniffs, advice: @advice })
+  claim if @phase == :hidden { @sniffs == max(old @sniffs, sniffs) }
+
+  if @phase != :hidden or sniffs <= @sniffs { return }
+  @sniffs = sniffs
+  @advice = still_open(advice, @peeks, @calls)
+}
+
+fn still_open(advice: Advice?, peeks: [Trio], calls: [Crossing]) -> Advice? {
+  if advice?.can_be_followed(peeks, calls) == true { advice } else { none }
 }
 
 pub fn Game.call(edit self, crossing: Crossing) {
@@ -77,7 +126,11 @@ pub fn Game.call(edit self, crossing: Crossing) {
     @calls == old @calls + [crossing]
   }
 
+  claim @sniffs == old @sniffs
+  claim @advice == if old @advice is some(:peek(_)) { old @advice } else { none }
+
   if @phase == :won { return }
+  if @advice is not some(:peek(_)) { @advice = none }
   @calls.push(crossing)
   if @phase == :exposed {
     @calls_in_the_open += 1
@@ -88,24 +141,39 @@ pub fn Game.call(edit self, crossing: Crossing) {
 pub fn Game.can_take_back(self) -> Bool { @phase == :hidden and not @calls.is_empty() }
 
 pub fn Game.take_back(edit self) {
-  claim identical(self, Game { ..old self, calls: @calls })
+  claim identical(self, Game { ..old self, calls: @calls, advice: @advice })
   claim if @phase == :hidden { @calls == (old @calls)[..max(old @calls.size - 1, 0)] }
+  claim @advice == after_undoing(old @advice, @calls.size)
 
-  if @can_take_back() { _ = @calls.pop() }
+  if not @can_take_back() { return }
+  _ = @calls.pop()
+  @advice = still_open(@advice, @peeks, @calls)
 }
 
 // The peeks stay, since what's been seen can't be unseen.
 pub fn Game.take_all_back(edit self) {
-  claim identical(self, Game { ..old self, calls: @calls })
+  claim identical(self, Game { ..old self, calls: @calls, advice: @advice })
   claim if @phase == :hidden { @calls.is_empty() }
+  claim @advice == after_undoing(old @advice, @calls.size)
 
-  if @can_take_back() { @calls.clear() }
+  if not @can_take_back() { return }
+  @calls.clear()
+  @advice = still_open(@advice, @peeks, @calls)
+}
+
+// Advice outlasts the undoing of the calls that it names, and of no others.
+spec fn after_undoing(advice: Advice?, calls_left: Int) -> Advice? {
+  match advice {
+    some(:call(kept, _)) | some(:drop_hedge(kept)) if calls_left < kept => none
+    else => advice
+  }
 }
 
 pub fn Game.drop_hedge(edit self) {
   claim @phase == if can_be_straightened(@tangle + @calls) { Phase.won } else { Phase.exposed }
-  claim identical(self, Game { ..old self, phase: @phase })
+  claim identical(self, Game { ..old self, phase: @phase, advice: none })
 
+  @advice = none
   @phase = verdict(@tangle + @calls)
 }
 
@@ -113,8 +181,11 @@ fn verdict(braid: [Crossing]) -> Phase {
   if is_untangled(braid) { :won } else { :exposed }
 }
 
-// One bone is for untangling the leashes, a second for doing it unseen, and a third for doing that
-// within par.
+// A sniff counts against par as a peek does.
+pub fn Game.is_over_par(self) -> Bool { @peeks.size + @sniffs > @par }
+
+// One bone is for untangling the leashes, a second for doing it unseen with few sniffs, and a third
+// for doing that within par.
 pub fn Game.bones(self) -> Int {
   // No win goes unrewarded, however roundabout it was, and nothing else is rewarded.
   claim 0 <= result <= 3
@@ -125,10 +196,11 @@ pub fn Game.bones(self) -> Int {
 
   // A second bone takes calls that had already untangled the leashes when the hedge dropped.
   spec unseen_calls = @calls[..@calls.size - @calls_in_the_open]
-  claim (result >= 2) == (@phase != :hidden and can_be_straightened(@tangle + unseen_calls))
-  claim (result == 3) == (result >= 2 and @peeks.size <= @par)
+  claim (result >= 2)
+    == (@phase != :hidden and can_be_straightened(@tangle + unseen_calls) and @sniffs < 4)
+  claim (result == 3) == (result >= 2 and @peeks.size + @sniffs <= @par)
 
   if @phase != :won { return 0 }
-  if @calls_in_the_open > 0 { return 1 }
-  if @peeks.size > @par { 2 } else { 3 }
+  if @calls_in_the_open > 0 or @sniffs > most_sniffs_for_two_bones { return 1 }
+  if @is_over_par() { 2 } else { 3 }
 }

@@ -1,4 +1,4 @@
-import ./notation { braid_of, trio_named }
+import ./notation { braid_of, trio_named, trios_named }
 
 fn after_calls(calls: Str) -> Game {
   var game = Game(braid_of("1 2 1 4"), 1)
@@ -47,4 +47,44 @@ test "taking every call back keeps the peeks" {
   game.peek(trio_named("ABC"))
   game.take_all_back()
   expect game.calls.is_empty() and game.peeks.size == 1
+}
+
+fn bones_for(peeks: Str, sniffs: Size, par: Size) -> Int {
+  var game = Game(braid_of("1"), par)
+  for trio in trios_named(peeks) { game.peek(trio) }
+  game.recall_sniffs(sniffs, none)
+  game.call(braid_of("-1")[0])
+  game.drop_hedge()
+  game.bones()
+}
+
+test bones_for {
+  "ABC", 3, 4     => 3
+  "ABC ABD", 3, 4 => 2
+  "", 4, 4        => 1
+  "", 4, 10       => 1
+  "ABC ABD", 9, 4 => 1
+}
+
+test "advice to undo lasts through the undos that it names, and no further" {
+  var game = after_calls("-4 3 3")
+  for trio in trios_named("ABC DEF") { game.peek(trio) }
+  game.sniff()
+  expect game.advice == Advice.call(1, braid_of("-1")[0])
+  game.take_back()
+  game.peek(trio_named("ABC"))
+  game.sniff()
+  game.take_back()
+  expect game.advice == Advice.call(1, braid_of("-1")[0]) and game.sniffs == 1
+  game.take_back()
+  expect game.advice is none and game.sniffs == 1
+}
+
+test "Undo all only keeps advice that names every call" {
+  (calls, is_kept) = each(("3 3", true), ("-4 3 3", false))
+  var game = after_calls(calls)
+  for trio in trios_named("ABC DEF") { game.peek(trio) }
+  game.sniff()
+  game.take_all_back()
+  expect (game.advice is not none) == is_kept
 }
