@@ -9,6 +9,7 @@ import ./notebook { Notebook }
 import ./park { Park }
 import ./picker { Picker }
 import ./round
+import ./sniffing { CallAdvice, PeekAdvice }
 import ./stage
 import ./verdict { Hoard, Prize, Verdict }
 import ./walks { Walks }
@@ -29,11 +30,15 @@ view Page() {
       <Walks/>
     </header>
     <div class="notes">
-      if stage.act == :hiding { <Picker/> } else { <Verdict/> }
+      if stage.act == :hiding {
+        <PeekAdvice><Picker/></PeekAdvice>
+      } else {
+        <Verdict/>
+      }
       <Notebook/>
     </div>
     <section class="board" aria-label="The park">
-      <Park/>
+      <CallAdvice><Park/></CallAdvice>
       if stage.act == :celebrating { <Prize/> }
       <controls.Arrows/>
       <controls.Toolbar/>

@@ -1,4 +1,4 @@
-import test_tabs { css, open_tab }
+import test_tabs { BrowserTab, css, open_tab }
 import ./player { make_calls, peek_at, reveal_result }
 
 with test_tabs
@@ -57,6 +57,42 @@ test "in any wide window, the dogs and their buttons stay in sight while the vie
       (tab.bounding_box(css(".handle[data-dog=fig]")), tab.bounding_box(css(".toolbar")))
     expect dog.y >= 0.0 and toolbar.y + toolbar.height <= F64(height)
   }
+}
+
+const screens: List<(Int, Int)> = [(320, 568), (390, 664), (844, 390), (1093, 500), (1280, 800)]
+
+fn is_in_sight(tab: BrowserTab, selector: Str, height: Int) -> Bool {
+  box = tab.bounding_box(css(selector))
+  box.y >= 0.0 and box.y + box.height <= F64(height) + 0.5
+}
+
+test "on any screen, advice to peek is in sight along with the Peek button" {
+  set_time_limit(120s)
+  (width, height) = each(screens)
+  tab = open_tab("/")
+  tab.resize(width, height)
+  tab.scroll_by(css("h1"), 0, 2000)
+  tab.click("Sniff")
+  expect is_in_sight(tab, ".advice", height) and is_in_sight(tab, ".peek", height)
+}
+
+test "on any screen, advice to undo and call is in sight along with the dogs and their buttons" {
+  set_time_limit(120s)
+  (width, height) = each(screens)
+  tab = open_tab("/?walk=walkies&tangle=4")
+  tab.resize(width, height)
+  peek_at(tab, "DEF ABF BCF ACD ACE")
+  make_calls(tab, "F/A F/C B/A D/E F/D E/F" + " A/B A/B".repeat(3))
+  tab.press("s")
+  expect is_in_sight(tab, ".advice", height)
+
+  // This scrolls just far enough to show the buttons.
+  toolbar = tab.bounding_box(css(".toolbar"))
+  tab.scroll_by(css(".advice"), 0, toolbar.y + toolbar.height + 1.0 - F64(height))
+  expect [".advice", ".arrows", ".toolbar"].all(part => is_in_sight(tab, part, height))
+  expect not tab.bounding_box(css(".advice"))
+    .overlaps(tab.bounding_box(css(".handle[data-dog=coco]")))
+  expect not tab.overflows_horizontally(css(".toolbar"))
 }
 
 test "random presses and reloads never break the page" {

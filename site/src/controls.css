@@ -28,13 +28,27 @@
 .arrows button:enabled:hover { filter: brightness(1.12) }
 .arrows button:enabled:active { translate: 0 2px; box-shadow: none }
 
+/* A sniff's arrow has a ring, and a pointer beneath it. */
+.arrows .advised { position: relative; z-index: 1; box-shadow: 0 0 0 2px #fff, 0 0 0 4px var(--ink) }
+
+.advised::after {
+  content: "";
+  position: absolute;
+  top: calc(100% - 2px);
+  border: 8px solid transparent;
+  border-bottom-color: var(--ink);
+}
+
 .toolbar { display: flex; align-items: center; gap: 4px; min-height: 60px; padding: 8px 10px 8px 16px }
-.toolbar .primary { font-weight: 700 }
-.toolbar button { white-space: nowrap }
-.call-count { margin: 0 auto 0 0; font-weight: 700; white-space: nowrap }
+.toolbar button { padding-inline: 9px; white-space: nowrap }
+.call-count { margin: 0 auto 0 0; padding-right: 4px; font-weight: 700; line-height: 1.1 }
+.sniff { margin-right: auto }
+
+/* On the narrowest phones, this and the count take two lines each. */
+.toolbar .primary { flex: 0 1 auto; padding-block: 4px; font-weight: 700; line-height: 1.1; white-space: normal }
 
 @media (max-width: 520px) {
   .arrows div { gap: 1px; padding-inline: 2% }
   .toolbar { gap: 0; padding-inline: 10px 8px; font-size: 14px }
-  .toolbar button { padding-inline: 7px; font-size: inherit }
+  .toolbar button { padding-inline: 6px; font-size: inherit }
 }

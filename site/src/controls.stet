@@ -2,7 +2,9 @@
 import icons { Icon }
 import widgets/dialog
 import ./round
+import ./rules/advice { Advice }
 import ./rules/braid { jump_from }
+import ./sniffing
 import ./stage
 
 const most_calls_undone_unasked = 3
@@ -23,8 +25,11 @@ view Arrow(lane: Int, is_rightward: Bool) {
   crossing = jump_from(lane, is_rightward) else return
   pass = crossing.pass(round.lineup)
   label = "Call {pass.over.title} over {pass.under.title}"
+  is_advised = round.game.advice == Advice.call(round.game.calls.size, crossing)
 
   <button
+    class.advised={is_advised}
+    aria-current={is_advised}
     aria-label={label}
     data-tip={label}
     disabled={not stage.takes_calls}
@@ -40,6 +45,7 @@ pub view Toolbar() {
   <div class="toolbar" tabindex="-1">
     <p class="call-count">{round.game.calls.size.with_noun("call", "calls")}</p>
     if round.game.phase == :hidden {
+      <button class="sniff" disabled={not round.game.can_sniff()} on.click={sniff()}>"Sniff"</button>
       <button class="ghost" disabled={@cannot_undo} on.click={round.take_back()}>"Undo"</button>
       <button class="ghost" disabled={@cannot_undo} on.click={undo_all()}>"Undo all"</button>
       <button class="primary" on.click={drop_hedge()}>"Drop the hedge"</button>
@@ -47,6 +53,12 @@ pub view Toolbar() {
       <p>"Not free yet. Keep calling!"</p>
     }
   </div>
+}
+
+pub fn sniff() {
+  if not round.game.can_sniff() { return }
+  round.sniff()
+  sniffing.bring_into_sight()
 }
 
 action undo_all() {

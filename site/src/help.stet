@@ -2,14 +2,16 @@
 import icons { Icon }
 import widgets/dialog
 import widgets/shortcuts { Command }
+import ./controls
 import ./guide { Guide }
 import ./round
 import ./rules/braid { Dog }
 
-type Shortcut = pick(Dog) | peek | undo | help
+type Shortcut = pick(Dog) | peek | sniff | undo | help
 
 const commands: List<Command<Shortcut>> = Dog.all.map(pick_command) + [
   Command { id: Shortcut.peek, label: "Peek", keys: "p" },
+  Command { id: Shortcut.sniff, label: "Sniff", keys: "s" },
   Command { id: Shortcut.undo, label: "Undo a call", keys: "mod+z" },
   Command { id: Shortcut.help, label: "Show this help", keys: "?" },
 ]
@@ -26,6 +28,7 @@ pub fn hear_key(event: KeyEvent) {
   match shortcut {
     :pick(dog) => round.toggle_pick(dog)
     :peek => round.peek()
+    :sniff => controls.sniff()
     :undo => round.take_back()
     :help => @is_open = true
   }

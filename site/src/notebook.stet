@@ -25,8 +25,11 @@ pub view Notebook() {
 
   <section class="notebook" aria-label="Your peeks">
     <header>
-      <h2>{@peeks.size.with_noun("peek", "peeks")}</h2>
-      <span class="badge par" class.warning={@peeks.size > round.game.par}>
+      <h2>
+        {@peeks.size.with_noun("peek", "peeks")}
+        if round.game.sniffs > 0 { ", {round.game.sniffs.with_noun("sniff", "sniffs")}" }
+      </h2>
+      <span class="badge par" class.warning={round.game.is_over_par()}>
         "Par {round.game.par}"
       </span>
       <span class="found" role="status">

@@ -79,6 +79,17 @@ pub fn peek_at(tab: BrowserTab, trios: Str) {
   }
 }
 
+// The initials of the dogs that are picked.
+pub fn picked_in(tab: BrowserTab) -> Text {
+  tab.texts(css(".pick[aria-pressed=true]")).map(name => name.first_bytes(1)).join("")
+}
+
+// The sniff's advice, as a screen reader announces it. It's empty if there's none.
+pub fn advice_in(tab: BrowserTab) -> Text { tab.texts(css("[role=status] .advice")).join(" and ") }
+
+// The notebook's count, such as "6 peeks, 1 sniff".
+pub fn tally_in(tab: BrowserTab) -> Text { tab.texts(css(".notebook h2"))[0] }
+
 // Drops the hedge, and waits for the leashes to be pulled tight.
 pub fn reveal_result(tab: BrowserTab) {
   tab.set_frame_rate(10)

@@ -20,9 +20,13 @@ pub var times_opened = 0
 pub live lineup = lineup_after(@game.braid())
 
 // The dogs that are picked for the next peek, with the latest last.
-pub var picked: List<Dog> = []
+pub var picked = advised_dogs(@game)
 pub live picked_trio = trio_of(@picked)
 pub live can_peek = @picked_trio is some(trio) and not @game.peeks.has(trio)
+
+fn advised_dogs(shown: Game) -> List<Dog> {
+  if shown.advice is some(:peek(trio)) { trio.dogs() } else { [] }
+}
 
 fn linked_puzzle() -> Puzzle? {
   walk = try Walk.from_name(try router.query("walk"))
@@ -39,7 +43,7 @@ task keep_address {
 pub fn open(chosen: Puzzle) {
   @puzzle = chosen
   @game = @saved.value.resume(chosen)
-  @picked = []
+  @picked = advised_dogs(@game)
   @times_opened += 1
 }
 
@@ -80,14 +84,19 @@ pub fn toggle_pick(dog: Dog) {
 pub fn peek() {
   trio = @picked_trio else return
   play(game => game.peek(trio))
-  @picked = []
+  @picked = advised_dogs(@game)
+}
+
+pub fn sniff() {
+  play(game => game.sniff())
+  if @game.advice is some(:peek(trio)) { @picked = trio.dogs() }
 }
 
 pub fn call(crossing: Crossing) { play(game => game.call(crossing)) }
 
 pub fn drop_hedge() {
   play(game => game.drop_hedge())
-  @picked = []
+  @picked = advised_dogs(@game)
 }
 
 pub fn take_back() { play(game => game.take_back()) }

@@ -1,7 +1,7 @@
 // What a move may do to the diary. Each tab has a browser of its own here, so that a test decides
 // when one hears of the other's saves.
 import test_tabs { BrowserTab, css, open_blank_tab, open_tab, wait }
-import ./player { make_calls, peek_at, reveal_result, seating }
+import ./player { make_calls, peek_at, picked_in, reveal_result, seating }
 
 with test_tabs
 
@@ -9,11 +9,12 @@ with test_tabs
 const winning_calls = "F/C A/D A/B E/C D/C"
 const losing_calls = "F/C A/D A/B E/C C/D"
 
-type Move = peek | call | undo | undo_all | drop_hedge
+type Move = peek | sniff | call | undo | undo_all | drop_hedge
 
 fn make(tab: BrowserTab, move: Move, trio: Str) {
   match move {
     :peek => peek_at(tab, trio)
+    :sniff => tab.click("Sniff")
     :call => tab.click(css(".arrows > :first-child button"))
     :undo => tab.click("Undo")
     :undo_all => for button in ["Undo all", "Undo them"] { tab.click(button) }
@@ -26,7 +27,7 @@ fn make(tab: BrowserTab, move: Move, trio: Str) {
 fn diary_of(tab: BrowserTab) -> Text? { tab.stored(:local, "diary") }
 
 fn round_in(tab: BrowserTab) -> List<Text> {
-  tab.texts(css(".notes h2, .caption, .call-count")) + [seating(tab)]
+  tab.texts(css(".notes h2, .caption, .call-count, .advice")) + [seating(tab)]
 }
 
 // Two tabs that both show the first tangle, with these calls made.
@@ -47,7 +48,7 @@ test "a tab that's behind on a round catches up at its next move, and saves noth
   sleeper.store(:local, "diary", diary_of(player), is_heard: false)
   make(sleeper, late, "DEF")
   expect diary_of(sleeper) == diary_of(player)
-  expect round_in(sleeper) == round_in(player)
+  expect round_in(sleeper) == round_in(player) and picked_in(sleeper) == picked_in(player)
 }
 
 test "a tab that's only behind on another round plays on, and both rounds are kept" {
@@ -79,7 +80,7 @@ test "keys change the diary exactly when they change the round" {
   peek_at(tab, "ABC")
   tab.click("Tangle before")
   (round, diary) = (round_in(tab), diary_of(tab))
-  for key in each("ctrl+z", "p", "a b p", "a b c p", "d e f p", "? escape").words() {
+  for key in each("ctrl+z", "p", "s", "a b p", "a b c p", "d e f p", "? escape").words() {
     tab.press(key)
   }
 

@@ -29,6 +29,8 @@ pub fn trio_of(dogs: [Dog]) -> Trio? {
 
 pub fn Trio.dogs(self) -> List<Dog> { [@first, @second, @third] }
 
+pub fn Trio.names(self) -> Text { "{@first.title}, {@second.title} and {@third.title}" }
+
 pub fn Trio.has(self, dog: Dog) -> Bool { dog == @first or dog == @second or dog == @third }
 
 pub fn Trio.sees(self, pass: Pass) -> Bool {
