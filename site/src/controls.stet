@@ -4,6 +4,7 @@ import widgets/dialog
 import ./round
 import ./rules/advice { Advice }
 import ./rules/braid { jump_from }
+import ./rules/game { most_sniffs_for_two_bones }
 import ./sniffing
 import ./stage
 
@@ -55,8 +56,18 @@ pub view Toolbar() {
   </div>
 }
 
-pub fn sniff() {
+// Only the sniff that gives up the second bone asks first.
+pub action sniff() {
+  skip if running
+
   if not round.game.can_sniff() { return }
+  is_meant = round.game.sniffs != most_sniffs_for_two_bones
+    or await confirm_move(
+      "Sniff a fourth time?",
+      "Four or more sniffs leave you one bone at most.",
+      "Sniff anyway",
+    )
+  if not is_meant { return }
   round.sniff()
   sniffing.bring_into_sight()
 }

@@ -58,12 +58,15 @@ pub fn crossings_in(tab: BrowserTab, picture: Str) -> Text {
 
 fn is_near(a: Point, b: Point) -> Bool { (a.x - b.x).abs() < 0.2 and (a.y - b.y).abs() < 0.2 }
 
+// The label of the arrow for a call such as "A/B".
+pub fn label_of(call: Str) -> Text {
+  (over, under) = (Dog.all[call[0] - 'A'], Dog.all[call[2] - 'A'])
+  "Call {over.title} over {under.title}"
+}
+
 // Presses the arrows for calls such as "A/B C/A".
 pub fn make_calls(tab: BrowserTab, calls: Str) {
-  for call in calls.words() {
-    (over, under) = (Dog.all[call[0] - 'A'], Dog.all[call[2] - 'A'])
-    tab.click("Call {over.title} over {under.title}")
-  }
+  for call in calls.words() { tab.click(label_of(call)) }
 }
 
 // Picks dogs by their initials.

@@ -1,5 +1,5 @@
-import test_tabs { BrowserTab, css, open_tab }
-import ./player { advice_in, make_calls, peek_at, picked_in, reveal_result, tally_in }
+import test_tabs { BrowserTab, css, open_tab, wait }
+import ./player { advice_in, label_of, make_calls, peek_at, picked_in, reveal_result, tally_in }
 
 with test_tabs
 
@@ -152,4 +152,78 @@ test "tabs share sniffs and their advice, and another round has its own" {
   second.click("Tangle before")
   second.click("Peek")
   expect advice_in(first) == "" and tally_in(first) == "1 peek, 1 sniff"
+}
+
+fn after_three_sniffs() -> BrowserTab {
+  tab = open_tab("/")
+  for names in ["Alfie, Biscuit and Dot", "Coco, Dot and Enzo", "Alfie, Coco and Fig"] {
+    expect sniff(tab) == "Peek at {names}"
+    tab.click("Peek")
+  }
+
+  tab
+}
+
+test "the fourth sniff asks first, and costs nothing if it's declined" {
+  tab = after_three_sniffs()
+  for answer in ["Not yet", "escape", "enter"] {
+    if answer == "escape" { tab.press("s") } else { tab.click("Sniff") }
+    expect tab.is_visible("Sniff a fourth time?") and advice_in(tab) == ""
+    expect tab.is_visible("Four or more sniffs leave you one bone at most.")
+    if answer == "Not yet" { tab.click(answer) } else { tab.press(answer) }
+    expect tally_in(tab) == "3 peeks, 3 sniffs" and advice_in(tab) == ""
+  }
+}
+
+test "sniffs alone win one bone, and the prize says why" {
+  tab = after_three_sniffs()
+  tab.click("Sniff")
+  tab.click("Sniff anyway")
+  for call in "A/D A/B F/C E/C D/C".words() {
+    expect marked_arrow(tab) == advice_in(tab) and advice_in(tab) == label_of(call)
+    make_calls(tab, call)
+    tab.click("Sniff")
+  }
+
+  expect advice_in(tab) == "Drop the hedge"
+  reveal_result(tab)
+  expect tab.is_visible("Good dogs!") and tab.is_visible("You earned 1 bone")
+  tab.reload()
+  expect tab.is_visible("9 sniffs") and tab.texts(css(".hoard")) == ["1 bone"]
+  expect tab.texts(css(".sniffs")) == ["9 sniffs cost you the second bone"]
+  expect tab.texts(css(".prize li"))[1] == "Missed: …in under four sniffs…"
+}
+
+test "the prize doesn't blame sniffs for a bone that they didn't cost" {
+  (sniffs, calls, open_calls, bones) =
+    each((3, "F/C A/D A/B E/C D/C", "", "2 bones"), (4, "F/C A/D A/B E/C C/D", "C/D D/C", "1 bone"))
+  tab = after_three_sniffs()
+  if sniffs == 4 {
+    for button in ["Sniff", "Sniff anyway"] { tab.click(button) }
+  }
+
+  make_calls(tab, calls)
+  reveal_result(tab)
+  make_calls(tab, open_calls)
+  wait(5s)
+  expect tab.is_visible("You earned {bones}") and tab.texts(css(".sniffs")) == ["{sniffs} sniffs"]
+  expect tab.has_text(css(".prize"), "…sight unseen…")
+}
+
+test "the answer does nothing if another tab has played on since the fourth sniff asked" {
+  (asker, other) = (after_three_sniffs(), open_tab("/"))
+  asker.click("Sniff")
+  make_calls(other, "A/D")
+  if each(false, true) { other.click("Undo") }
+  asker.click("Sniff anyway")
+  expect [asker, other].all(tab => tally_in(tab) == "3 peeks, 3 sniffs" and advice_in(tab) == "")
+}
+
+test "two tabs that both say yes to the fourth sniff pay once" {
+  tabs = [after_three_sniffs(), open_tab("/")]
+  for button in ["Sniff", "Sniff anyway"] {
+    for tab in tabs { tab.click(button) }
+  }
+
+  expect tabs.all(tab => tally_in(tab) == "3 peeks, 4 sniffs")
 }

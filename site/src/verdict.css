@@ -34,6 +34,7 @@ ul { display: grid; grid-template-columns: repeat(3, 1fr); gap: 6px; margin: 10p
 li { margin: 0; color: #776b5e; font-size: 13px; line-height: 1.25 }
 li :global(.bone) { display: block; width: 72px; margin: 0 auto 4px }
 .earned { color: inherit; font-weight: 700 }
+.sniffs { margin: 0 0 10px }
 
 .hoard { display: flex; align-items: center; gap: 4px; margin: 0 6px 0 0; font-weight: 700 }
 .hoard :global(.bone) { width: 36px }

@@ -6,7 +6,10 @@ import ./rules/braid { Dog, passes_of }
 import ./stage { Act }
 
 // What each of the three bones is for.
-const feats: List<Text> = ["Untangled…", "…sight unseen…", "…within par"]
+fn feats(is_lost_to_sniffs: Bool) -> List<Text> {
+  second = if is_lost_to_sniffs { "…in under four sniffs…" } else { "…sight unseen…" }
+  ["Untangled…", second, "…within par"]
+}
 
 table headline(act: Act) -> Str {
   :hiding or :revealing => "Down comes the hedge…"
@@ -37,11 +40,12 @@ pub view Verdict() {
 // This hangs over the park, where there's no longer anything to cover up.
 pub view Prize() {
   live bones = round.game.bones()
+  live is_lost_to_sniffs = @bones == 1 and round.game.calls_in_the_open == 0
 
   <div class="prize">
     <h2>"You earned {@bones.with_noun("bone", "bones")}"</h2>
     <ul>
-      for at, feat in feats key at {
+      for at, feat in feats(@is_lost_to_sniffs) key at {
         <li class.earned={at < @bones}>
           <Bone is_earned={at < @bones}/> if at >= @bones {
             <span class="sr-only">"Missed: "</span>
@@ -49,6 +53,12 @@ pub view Prize() {
         </li>
       }
     </ul>
+    if round.game.sniffs > 0 {
+      <p class="sniffs">
+        <strong>{round.game.sniffs.with_noun("sniff", "sniffs")}</strong>
+        if @is_lost_to_sniffs { " cost you the second bone" }
+      </p>
+    }
     if round.puzzle.step(1) is some(next) {
       <button class="primary" autofocus={stage.has_just_won} on.click={round.open(next)}>
         "Next tangle"

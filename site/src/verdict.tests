@@ -13,7 +13,7 @@ test "the right calls win, in any order that works" {
   expect tab.is_visible("Good dogs!") and tab.is_visible("You earned 3 bones")
   expect crossings_in(tab, ".braid") == "" and seating(tab) == "ABCDEF"
   expect crossings_in(tab, ".verdict") == "A/B D/C A/D E/C F/C"
-  expect tab.is_disabled("Call Alfie over Biscuit")
+  expect tab.is_disabled("Call Alfie over Biscuit") and tab.count(css(".sniffs")) == 0
 }
 
 test "calls win even if a leash has to slide across a crossing before anything more lifts off" {
