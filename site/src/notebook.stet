@@ -86,7 +86,7 @@ view View(trio: Trio) {
   </li>
 }
 
-fn caption(crossings: Int, ticked: Progress?) -> Text {
+pub fn caption(crossings: Int, ticked: Progress?) -> Text {
   if ticked is some(progress) {
     if progress.hangs_straight() { return "Hangs straight" }
     if progress.slides_straight { return "Slides straight" }

@@ -4,7 +4,7 @@ h2 { margin: 0; font-size: 1.6rem; font-weight: 700; line-height: 1.15 }
   display: grid;
   grid-template-columns: 1fr minmax(0, 42%);
   align-items: center;
-  gap: 12px;
+  gap: 0 12px;
   padding: 12px 12px 10px 22px;
   border: 1px solid #ddd2b6;
   border-radius: 14px;
@@ -13,6 +13,7 @@ h2 { margin: 0; font-size: 1.6rem; font-weight: 700; line-height: 1.15 }
 }
 
 .verdict p { margin: 8px 0 0 }
+.after-miss { grid-column: 1 / -1 }
 figure { margin: 0 }
 figcaption { margin: 0; color: inherit; font-size: 13px; text-align: center }
 

@@ -1,6 +1,7 @@
 // What the page says once the hedge is down, and the bones that it hands out.
 import ./drawing/bone { Bone }
 import ./drawing/diagram { Diagram }
+import ./lesson { Lesson }
 import ./round
 import ./rules/braid { Dog, passes_of }
 import ./stage { Act }
@@ -34,6 +35,10 @@ pub view Verdict() {
       <Diagram dogs={Dog.all} passes={passes_of(round.game.tangle)}/>
       <figcaption>"What the hedge hid"</figcaption>
     </figure>
+    // A screen reader only announces a status that was already there, so this one starts empty.
+    <div class="after-miss" role="status">
+      if stage.act == :snagged { <Lesson/> }
+    </div>
   </div>
 }
 

@@ -73,6 +73,9 @@ pub fn Game.new(take tangle: List<Crossing>, par: Size) -> Game {
 // Everything between the rail and the dogs.
 pub fn Game.braid(self) -> List<Crossing> { @tangle + @calls }
 
+// The calls that were made while the hedge was up.
+pub fn Game.unseen_calls(self) -> [Crossing] { @calls[..@calls.size - @calls_in_the_open] }
+
 // Looking at the same three leashes again costs nothing.
 pub fn Game.peek(edit self, trio: Trio) {
   claim identical(self, Game { ..old self, peeks: @peeks, advice: @advice })

@@ -5,7 +5,7 @@ import ./judge { is_untangled }
 import ./moves { Move, Moves, can_be_straightened, is_straightened_by, one_more_move }
 import ./proofs/cutting { kept, kept_before, what_is_kept_comes_straight }
 import ./proofs/wide { moves_work_among_spare_leashes, widened }
-import ./trio { Trio }
+import ./trio { Trio, all_trios }
 
 part proofs/progress
 
@@ -54,6 +54,12 @@ pub fn progress_of(trio: Trio, tangle: [Crossing], calls: [Crossing]) -> Progres
 pub fn Progress.is_straight(self) -> Bool { @undone == @crossings and @added == 0 }
 
 pub fn Progress.hangs_straight(self) -> Bool { @is_straight() and not @slides_straight }
+
+// The first view that these calls leave neither hanging nor sliding straight, preferring the peeks.
+pub fn first_warning(tangle: [Crossing], peeks: [Trio], calls: [Crossing]) -> Trio? {
+  crooked = all_trios.filter(trio => not progress_of(trio, tangle, calls).is_straight())
+  crooked.first_where(trio => peeks.has(trio)) else crooked.first()
+}
 
 // The braid that three leashes make when the others vanish and the lanes close up. Nothing is
 // pulled tight.

@@ -1,0 +1,33 @@
+// What went wrong in a miss. It goes by the calls at the drop, whatever has been called since.
+import ./drawing/diagram { Diagram }
+import ./notebook { caption }
+import ./round
+import ./rules/progress { first_warning, progress_of }
+import ./rules/trio { Trio }
+
+pub view Lesson() {
+  live warning = first_warning(round.game.tangle, round.game.peeks, round.game.unseen_calls())
+
+  <div class="lesson">
+    match @warning {
+      some(trio) => <Warning trio={trio}/>
+      none => <p>"No three leashes show what's wrong"</p>
+    }
+  </div>
+}
+
+view Warning(trio: Trio) {
+  live progress = progress_of(trio, round.game.tangle, round.game.unseen_calls())
+
+  <p>
+    if round.game.peeks.has(trio) {
+      "Your view of {trio.names()} wasn't straight"
+    } else {
+      "A peek at {trio.names()} would have warned you"
+    }
+  </p>
+  <figure>
+    <Diagram dogs={trio.dogs()} passes={trio.view_of(round.game.tangle)} ticks={@progress.undone}/>
+    <figcaption>"At the drop: " <span>{caption(@progress.crossings, @progress)}</span></figcaption>
+  </figure>
+}
