@@ -47,9 +47,17 @@ pub view Help() {
     <dialog.Dialog class="help" aria-label="Help" on.close={@is_open = false}>
       <h2 tabindex="-1" autofocus>"Six dogs, one tangle"</h2>
       <Guide/>
+      <h3>"Bones"</h3>
       <p>
-        "You get a bone for untangling the leashes, a second for doing it before the hedge drops, and a third for doing that with no more peeks than par."
+        "You get a bone for untangling the leashes, a second for doing it before the hedge drops, and a third for doing that with no more peeks and sniffs than par."
       </p>
+      <h3>"Stuck? Sniff"</h3>
+      <ul>
+        <li>"A sniff says what to do next: peek, undo, call or drop the hedge."</li>
+        <li>"Each counts against par as a peek does. Four or more leave one bone at most."</li>
+        <li>"Sniffs show one sure way to win. Other ways may win too."</li>
+      </ul>
+      <h3>"Reading your notebook"</h3>
       <p>
         "On longer walks, two leashes may cross in one view and not in another, because a third was holding them together. So now and then a good call adds a crossing to a view, and a later one takes it away."
       </p>

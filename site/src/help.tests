@@ -33,6 +33,21 @@ test "the help explains both lines and both captions, and says when a win is cer
   }
 }
 
+test "the help explains sniffs, what they cost, and that theirs isn't the only way" {
+  tab = open_tab("/")
+  tab.click("How to play")
+  for words in [
+    "A sniff says what to do next", "counts against par as a peek does",
+    "Four or more leave one bone at most", "one sure way", "Other ways may win too",
+  ] {
+    expect tab.has_text(css("dialog"), words)
+  }
+
+  tab.press("s")
+  tab.press("escape")
+  expect tab.is_visible("0 peeks")
+}
+
 test "the keys pick, peek and undo" {
   tab = open_tab("/")
   make_calls(tab, "F/C")
