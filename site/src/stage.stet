@@ -109,7 +109,10 @@ fn pull_tight() {
 // This starts from whatever is showing, so a glide can be interrupted by another at any moment.
 fn glide_to(take end: List<Knot>, duration_ms: F64) {
   start = copy @weave.knots
-  if start != end and not Window.matches_media("(prefers-reduced-motion: reduce)") {
+
+  // Drawing a long braid is slow, and a peek or a sniff doesn't move it.
+  if start == end { return }
+  if not Window.matches_media("(prefers-reduced-motion: reduce)") {
     began = await Window.next_frame()
     loop {
       fraction = (await Window.next_frame() - began) / duration_ms
