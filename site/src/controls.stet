@@ -46,7 +46,9 @@ pub view Toolbar() {
   <div class="toolbar" tabindex="-1">
     <p class="call-count">{round.game.calls.size.with_noun("call", "calls")}</p>
     if round.game.phase == :hidden {
-      <button class="sniff" disabled={not round.game.can_sniff()} on.click={sniff()}>"Sniff"</button>
+      <button class="sniff" disabled={not round.game.can_sniff()} on.click={sniff()}>
+        "Sniff"
+      </button>
       <button class="ghost" disabled={@cannot_undo} on.click={round.take_back()}>"Undo"</button>
       <button class="ghost" disabled={@cannot_undo} on.click={undo_all()}>"Undo all"</button>
       <button class="primary" on.click={drop_hedge()}>"Drop the hedge"</button>

@@ -29,9 +29,7 @@ pub view Notebook() {
         {@peeks.size.with_noun("peek", "peeks")}
         if round.game.sniffs > 0 { ", {round.game.sniffs.with_noun("sniff", "sniffs")}" }
       </h2>
-      <span class="badge par" class.warning={round.game.is_over_par()}>
-        "Par {round.game.par}"
-      </span>
+      <span class="badge par" class.warning={round.game.is_over_par()}>"Par {round.game.par}"</span>
       <span class="found" role="status">
         "{@found} of {round.game.tangle.size} crossings found"
       </span>

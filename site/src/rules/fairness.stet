@@ -20,10 +20,15 @@ part proofs/lookalikes
 // One view for each of some trios.
 pub type Views = List<List<Pass>>
 
+// These trios' views all hang straight.
+pub spec fn are_clear(trios: [Trio], braid: [Crossing]) -> Bool {
+  every trio in trios { trio.seen(braid).size == 0 }
+}
+
 // These trios' views are all clear, and yet the six leashes are tangled.
 pub spec fn misleads(trios: [Trio], braid: [Crossing]) -> Bool {
   opaque
-  (every trio in trios { trio.seen(braid).size == 0 }) and not can_be_straightened(braid)
+  are_clear(trios, braid) and not can_be_straightened(braid)
 }
 
 // This lets `every` go over lists of calls of any length.

@@ -1,12 +1,12 @@
 // The search for misleading calls takes two shortcuts, and neither can miss any.
 part of fairness
 
-spec fn are_views_of(views: [List<Pass>], trios: [Trio], braid: [Crossing]) -> Bool {
+pub spec fn are_views_of(views: [List<Pass>], trios: [Trio], braid: [Crossing]) -> Bool {
   views.size == trios.size and every at, trio in trios { views[at] == trio.seen(braid) }
 }
 
 // No call is more than one gap to the left of the one before it.
-spec fn is_in_order(last_gap: Int, calls: [Crossing]) -> Bool {
+pub spec fn is_in_order(last_gap: Int, calls: [Crossing]) -> Bool {
   (calls.size == 0 or calls[0].gap >= last_gap - 1)
     and every at in 1..calls.size { calls[at].gap >= calls[at - 1].gap - 1 }
 }
@@ -50,24 +50,24 @@ proof fn how_to_search(trios: [Trio], braid: [Crossing], size: Int, last_gap: In
   }
 }
 
-proof fn clearing_takes_a_call_for_each_crossing(
+pub proof fn clearing_takes_a_call_for_each_crossing(
   trios: [Trio],
   braid: [Crossing],
   calls: [Crossing],
 ) {
   decreases calls.size
-  claim if misleads(trios, braid + calls) { found_by(trios, braid) <= calls.size }
+  claim if are_clear(trios, braid + calls) { found_by(trios, braid) <= calls.size }
 
   if calls.first() is some(first) {
     clearing_takes_a_call_for_each_crossing(trios, braid + [first], calls[1..])
     a_call_clears_one_crossing(trios, braid, first, 36)
-  } else if misleads(trios, braid + calls) {
+  } else if are_clear(trios, braid + calls) {
     clear_views_show_nothing(trios, braid)
   }
 }
 
 proof fn clear_views_show_nothing(trios: [Trio], braid: [Crossing]) {
-  require misleads(trios, braid)
+  require are_clear(trios, braid)
   claim found_by(trios, braid) == 0
 
   prove every pair in 0..36 { most_seen_by(trios, braid, pair) == 0 }
@@ -109,7 +109,7 @@ proof fn one_order_is_enough(trios: [Trio], tangle: [Crossing]) {
 }
 
 // Sorts calls by letting those that share no leash slip past each other.
-spec fn ordered(
+pub spec fn ordered(
   trios: [Trio],
   above: [Crossing],
   calls: [Crossing],
@@ -117,7 +117,9 @@ spec fn ordered(
 ) -> [Crossing] {
   decreases calls.size
   claim result.size == calls.size and is_in_order(0, result)
+  claim calls.size == 0 or result[0].gap <= calls[0].gap
   claim misleads(trios, above + result + below) == misleads(trios, above + calls + below)
+  claim are_clear(trios, above + result + below) == are_clear(trios, above + calls + below)
 
   last = calls.last() else return calls
   earlier = calls[..calls.size - 1]
@@ -136,8 +138,11 @@ spec fn inserted(
   decreases sorted.size
   claim result.size == sorted.size + 1 and is_in_order(0, result)
   claim result.last() == call or result.last() == sorted.last()
+  claim result[0].gap <= (sorted.first() else call).gap
   claim misleads(trios, above + result + below)
     == misleads(trios, above + sorted + ([call] + below))
+  claim are_clear(trios, above + result + below)
+    == are_clear(trios, above + sorted + ([call] + below))
 
   if sorted.last() is some(last) and call.gap < last.gap - 1 {
     earlier = sorted[..sorted.size - 1]
@@ -158,6 +163,7 @@ proof fn slipping_past_shows_nowhere(
 ) {
   require b.gap < a.gap - 1
   claim misleads(trios, above + [a, b] + below) == misleads(trios, above + [b, a] + below)
+  claim are_clear(trios, above + [a, b] + below) == are_clear(trios, above + [b, a] + below)
 
   one_more_move(Move { above, from: [a, b], to: [b, a], below })
   one_more_move(Move { above, from: [b, a], to: [a, b], below })
@@ -170,7 +176,7 @@ proof fn slipping_past_shows_nowhere(
   }
 }
 
-proof fn no_view_has_four_leashes(trio: Trio, above: [Crossing], a: Crossing, b: Crossing) {
+pub proof fn no_view_has_four_leashes(trio: Trio, above: [Crossing], a: Crossing, b: Crossing) {
   require b.gap < a.gap - 1
   claim trio.seen(above + [a, b]) == trio.seen(above + [b, a])
 
@@ -178,7 +184,7 @@ proof fn no_view_has_four_leashes(trio: Trio, above: [Crossing], a: Crossing, b:
   prove not (trio.sees(traced_pass(above, a)) and trio.sees(traced_pass(above, b)))
 }
 
-proof fn same_view_from_there_on(
+pub proof fn same_view_from_there_on(
   trio: Trio,
   one: [Crossing],
   other: [Crossing],

@@ -26,14 +26,20 @@ proof fn how_to_find(trios: [Trio], braid: [Crossing], size: Int) {
   }
 
   if is_lost {
-    prove every trio in trios { trio.seen(braid).size == 0 } by {
-      if trio.seen(braid).last() is some(pass) {
-        prove crossings_of(pair_of(pass), trio.seen(braid)) > 0
-        shortfalls_add_up(36, _ => 0, pair => most_seen_by(trios, braid, pair))
-      }
-    }
-
+    nothing_found_means_clear(trios, braid)
     these_mislead(trios, braid, Calls { list: [] })
+  }
+}
+
+pub proof fn nothing_found_means_clear(trios: [Trio], braid: [Crossing]) {
+  claim if found_by(trios, braid) <= 0 { are_clear(trios, braid) }
+
+  if found_by(trios, braid) > 0 { return }
+  prove every trio in trios { trio.seen(braid).size == 0 } by {
+    if trio.seen(braid).last() is some(pass) {
+      prove crossings_of(pair_of(pass), trio.seen(braid)) > 0
+      shortfalls_add_up(36, _ => 0, pair => most_seen_by(trios, braid, pair))
+    }
   }
 }
 
