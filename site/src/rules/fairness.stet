@@ -151,6 +151,7 @@ fn can_mislead(
   last_gap: Int,
 ) -> Bool {
   proved require are_views_of(views, trios, braid)
+  decreases calls_left
   claim if not result { none_mislead(trios, braid, calls_left, last_gap) }
   claim if result { some_mislead(trios, braid, calls_left) }
 

@@ -1,5 +1,5 @@
 // One round: peeks, sniffs and calls while the hedge is up, and then the verdict.
-import ./advice { Advice, advice_for }
+import ./advice { Advice, advice_for, brings_a_win_nearer }
 import ./braid { Crossing, rail_order, traced_lineup }
 import ./judge { is_untangled }
 import ./moves { can_be_straightened }
@@ -96,7 +96,9 @@ pub fn Game.sniff(edit self) {
   // A sniff never plays for the player.
   claim identical(self, Game { ..old self, sniffs: @sniffs, advice: @advice })
   claim if old @phase == :hidden and old @advice is none {
-    @sniffs == old @sniffs + 1 and @advice is not none
+    @sniffs == old @sniffs + 1
+      and @advice is some(advice)
+      and brings_a_win_nearer(advice, @tangle, @peeks, @calls)
   } else {
     identical(self, old self)
   }

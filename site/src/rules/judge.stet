@@ -49,9 +49,19 @@ pub fn shape_of(braid: [Crossing]) -> Shape {
 
 // Whether the leashes are untangled after none of the calls, after the first, and so on.
 pub fn wins_along(tangle: [Crossing], calls: [Crossing]) -> List<Bool> {
+  claim result.size == calls.size + 1
+  claim every made, is_win in result { is_win == can_be_straightened(tangle + calls[..made]) } by {
+    rest_means_untangled(tangle + calls[..made])
+  }
+
   var shape = shape_of(tangle), wins: List<Bool> = [shape.is_at_rest()]
-  for call in calls {
+  for at, call in calls {
+    invariant shape.lanes.map(exact) == stretched(at_rest(), tangle + calls[..at])
+    invariant wins.size == at + 1
+    invariant every made in 0..=at { wins[made] == ends_at_rest(tangle + calls[..made]) }
+
     shape.add(call)
+    prove shape.is_at_rest() == ends_at_rest(tangle + calls[..at + 1])
     wins.push(shape.is_at_rest())
   }
 
@@ -59,12 +69,16 @@ pub fn wins_along(tangle: [Crossing], calls: [Crossing]) -> List<Bool> {
 }
 
 fn Shape.add(edit self, crossing: Crossing) {
+  claim @lanes.map(exact) == step((old @lanes).map(exact), crossing)
+
   (left, right) = cross(@lanes[crossing.gap], @lanes[crossing.gap + 1], crossing.is_left_over)
   @lanes[crossing.gap] = left
   @lanes[crossing.gap + 1] = right
 }
 
 fn Shape.is_at_rest(self) -> Bool {
+  claim result == (@lanes.map(exact) == at_rest())
+
   @lanes.all(lane => lane.x.to_int() == 0 and lane.y.to_int() == 1)
 }
 

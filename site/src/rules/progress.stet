@@ -57,8 +57,18 @@ pub fn Progress.hangs_straight(self) -> Bool { @is_straight() and not @slides_st
 
 // The first view that these calls leave neither hanging nor sliding straight, preferring the peeks.
 pub fn first_warning(tangle: [Crossing], peeks: [Trio], calls: [Crossing]) -> Trio? {
+  claim (result is none) == every trio in all_trios { not is_crooked(trio, tangle + calls) }
+  claim if result is some(named) { is_crooked(named, tangle + calls) }
+  claim if result is some(named) and not peeks.has(named) {
+    every trio in all_trios { not (peeks.has(trio) and is_crooked(trio, tangle + calls)) }
+  }
+
   crooked = all_trios.filter(trio => not progress_of(trio, tangle, calls).is_straight())
-  crooked.first_where(trio => peeks.has(trio)) else crooked.first()
+  crooked.min_by(trio => not peeks.has(trio))
+}
+
+spec fn is_crooked(trio: Trio, braid: [Crossing]) -> Bool {
+  not can_be_straightened(cut_out(trio, braid))
 }
 
 // The braid that three leashes make when the others vanish and the lanes close up. Nothing is

@@ -42,11 +42,31 @@ pub fn loose_pairs(braid: [Crossing]) -> List<(Int, Int)> {
   pairs
 }
 
+// What's left of some calls once the pairs that cancel have been lifted off, as they were made.
+pub spec fn tightened(calls: [Crossing]) -> [Crossing] {
+  claim result.size <= calls.size
+
+  last = calls.last() else return []
+  kept = tightened(calls[..calls.size - 1])
+  nearest = kept.find_last_where(other => (other.gap - last.gap).abs() < 2)
+  if nearest is some(at) and kept[at] == last.opposite() {
+    kept[..at] + kept[at + 1..]
+  } else {
+    kept + [last]
+  }
+}
+
 // What's left of none of the calls, of the first, and so on, once the pairs that cancel are lifted
 // off. It's none where more than `most` are left.
 pub fn tightened_along(calls: [Crossing], most: Size) -> List<List<Crossing>?> {
+  claim result.size == calls.size + 1
+  claim every made, stage in result { is_stage(stage, calls[..made], most) }
+
   var kept = List<Crossing>(), stages: List<List<Crossing>?> = [some([])]
-  for call in calls {
+  for at, call in calls {
+    invariant kept == tightened(calls[..at]) and stages.size == at + 1
+    invariant every made, stage in stages { is_stage(stage, calls[..made], most) }
+
     kept.push(call)
     if undone_by(kept, kept.size - 1) is some(upper) {
       _ = kept.pop()
@@ -57,4 +77,12 @@ pub fn tightened_along(calls: [Crossing], most: Size) -> List<List<Crossing>?> {
   }
 
   stages
+}
+
+spec fn is_stage(stage: List<Crossing>?, calls: [Crossing], most: Int) -> Bool {
+  if stage is some(kept) {
+    kept == tightened(calls) and kept.size <= most
+  } else {
+    tightened(calls).size > most
+  }
 }

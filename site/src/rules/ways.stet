@@ -35,6 +35,7 @@ fn ways_from(
   last_gap: Int,
 ) -> List<List<Crossing>> {
   proved require are_views_of(views, trios, braid)
+  decreases calls_left
   claim every way in result { way.size == calls_left and are_clear(trios, braid + way) }
   claim if has_way(trios, braid, calls_left, last_gap) { result.size > 0 }
   claim every call in all_crossings {

@@ -1,12 +1,12 @@
 // Undoing a braid that has the tangle's views clears the tangle's views too.
 part of fairness
 
-proof fn enough_for(trios: [Trio], tangle: [Crossing], calls: Calls) {
+pub proof fn enough_for(trios: [Trio], tangle: [Crossing], calls: Calls) {
   require views_are_enough(trios, tangle), calls.list.size <= tangle.size
   claim not misleads(trios, tangle + calls.list)
 }
 
-proof fn going_back_restores_a_view(trio: Trio, above: [Crossing], braid: [Crossing]) {
+pub proof fn going_back_restores_a_view(trio: Trio, above: [Crossing], braid: [Crossing]) {
   claim trio.seen(above + braid + way_back(braid)) == trio.seen(above)
 
   if braid.last() is some(last) {
@@ -18,7 +18,7 @@ proof fn going_back_restores_a_view(trio: Trio, above: [Crossing], braid: [Cross
   }
 }
 
-proof fn a_loop_shows_in_no_view(trio: Trio, above: [Crossing], crossing: Crossing) {
+pub proof fn a_loop_shows_in_no_view(trio: Trio, above: [Crossing], crossing: Crossing) {
   claim trio.seen(above + [crossing, crossing.opposite()]) == trio.seen(above)
 }
 

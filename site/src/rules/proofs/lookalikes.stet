@@ -55,7 +55,7 @@ proof fn one_call_sooner(trios: [Trio], braid: [Crossing], call: Crossing, size:
   }
 }
 
-proof fn enough_views_leave_no_lookalike(trios: [Trio], tangle: [Crossing]) {
+pub proof fn enough_views_leave_no_lookalike(trios: [Trio], tangle: [Crossing]) {
   require found_by(trios, tangle) == tangle.size, views_are_enough(trios, tangle)
   claim not has_lookalike(trios, tangle)
 
