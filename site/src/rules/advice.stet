@@ -114,6 +114,7 @@ pub spec fn brings_a_win_nearer(
 // It's only none for a tangle that's never dealt, which even twenty views leave in doubt.
 pub fn advice_for(tangle: [Crossing], peeks: [Trio], calls: [Crossing]) -> Advice? {
   claim terminates
+  claim never panics except ["deep recursion"]
   claim if found_by(all_trios, tangle) == tangle.size and views_are_enough(all_trios, tangle) {
     result is not none
   } by {

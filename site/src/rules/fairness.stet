@@ -164,7 +164,7 @@ fn can_mislead(
   lineup = lineup_after(braid)
 
   // Calls that share no leash can be made in either order, so only one order is tried.
-  all_crossings.filter(call => call.gap >= last_gap - 1).any(call => {
+  all_crossings.filter(call => call.gap + 1 >= last_gap).any(call => {
     next_views = after_pass(trios, copy views, call.pass(lineup))
     can_mislead(trios, braid + [call], next_views, calls_left - 1, call.gap)
   })

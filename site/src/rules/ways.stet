@@ -61,7 +61,7 @@ fn ways_from(
       }
     }
 
-    if call.gap < last_gap - 1 { continue }
+    if call.gap + 1 < last_gap { continue }
     next_views = after_pass(trios, copy views, call.pass(lineup))
     rests = ways_from(trios, braid + [call], next_views, calls_left - 1, call.gap)
     ways.append(rests.map(rest => [call] + rest))
