@@ -37,6 +37,7 @@ After a miss, a free lesson names and draws the first view, alphabetically, that
 
 - **A tangle may come round again** under another number, and earns its bones again. Stroll No. 23 is No. 13, for one.
 - **Two saves at the same moment may lose one,** since browsers have no lock on their storage.
+- **A sniff is only as safe as the browser's storage.** If that's full, the page says so, and a reload loses sniffs along with the other unsaved moves. A tab that's still running the version from before sniffs drops them when it saves.
 - **Straight views promise nothing after more calls than crossings,** even if only one braid fits.
 
 ## The rules, and how they're checked
@@ -63,17 +64,21 @@ It also throws a tangle away if a view could be tugged tighter than it's drawn. 
 
 **The notebook never promises a win that isn't there.** It's proved that if only one braid fits, and all your views hang straight after no more calls than the tangle has crossings, dropping the hedge wins. Other calls may win as well. Winning calls are proved to leave every view hanging or sliding straight.
 
-**A round keeps honest score.** All of this is proved. A new peek counts once, and nothing gives one back. A call leaves the peeks alone, Undo takes back just the last call, and Undo all takes back every one. A hedge that's down stays down, and then no peek or undo counts. Nothing changes a round that's won, and the three bones are given exactly as described above.
+**Doing just what the sniffs say ends in a win,** whatever you've done before with the hedge up. It's proved that there's advice for any peeks and calls on a tangle that's dealt, that the hedge is only to be dropped on a win, and that following any other advice lowers a count of the sniffs to go, which starts at 36 or less. It's proved that a sniff says to peek exactly until the count is full and only one braid fits, that its trio is unseen, and that while the count isn't full, no trio raises it more. Rules 3 to 5 are proved in full. Which two calls cancel is a definition, in slack.stet. That, the ties between trios, and rule 2's choice of trio are only tested, against slow methods. So are the advice's words. Its speed is only measured: 0.3 seconds in Chromium on a desktop machine, for the slowest peeks that were found on the first 20,000 Squirrels, and 0.2 after a thousand calls.
+
+**A round keeps honest score.** All of this is proved. A new peek counts once, and nothing gives one back. A sniff counts once and makes no move, no move gives one back, and there's no new advice without one. Advice stays or goes as described above. A call leaves the peeks alone, Undo takes back just the last call, and Undo all takes back every one. A hedge that's down stays down, and then no peek, sniff or undo counts. Nothing changes a round that's won, and the three bones are given exactly as described above. It's only tested that sniffs and their advice come through a reload or another tab.
+
+**The lesson names a view that wasn't straight.** This is proved, and so is that it's one of your peeks if any of those would do, and that there's none only if all twenty hung or slid straight. It's only tested that it's the first such view, and that it goes by the calls at the drop.
 
 **A number's tangle never changes.** This is only tested. Each walk's first two thousand are pinned by a fingerprint, and fifteen tangles are written out, up to the very last number. So is a diary as the first version saved it.
 
-Everything else is only tested: the pictures, sharing a round between tabs, the total of bones, the question before Undo all, dragging and the keys. Page tests read the braids back from the SVG's coordinates, and play a round of each walk against the slow methods in pencil.tests.
+Everything else is only tested: the pictures, sharing a round between tabs, the total of bones, the three questions, dragging and the keys. Page tests read the braids back from the SVG's coordinates, and play a round of each walk against the slow methods in pencil.tests.
 
 ## The code
 
 | In site/src | What it has |
 |-|-|
-| rules/ | Braids, views, the judge, the generator, a round and what's saved. All the claims are here |
+| rules/ | Braids, views, the judge, the generator, a sniff's advice, a round and what's saved. All the claims are here |
 | rules/proofs/ | The longer proofs. The page never runs them |
 | drawing/ | How a braid is laid out, and the dogs, the hedge and the park |
 | round.stet | The round that's being played |
@@ -84,4 +89,4 @@ The longest proof is that nothing else wins. Any braid can be worked until it's 
 
 Links and saved rounds name a tangle by its number, so changing the generator would spoil them.
 
-The page uses Stet's look, icons, dialog, tooltips and shortcuts, and the drag helper from extra/sortable. It leaves three parts that might have fit. `Sortable` reorders a list and reports only the drop, but a dog has to pull its leash along in an SVG. extra/undo keeps whole copies, which would take peeks back along with calls. The walks are the look's segmented buttons and not tabs, since they have no panel of their own.
+The page uses Stet's look, icons, dialog, tooltips and shortcuts, and the drag helper from extra/sortable. It leaves four parts that might have fit. `Sortable` reorders a list and reports only the drop, but a dog has to pull its leash along in an SVG. extra/undo keeps whole copies, which would take peeks back along with calls. The walks are the look's segmented buttons and not tabs, since they have no panel of their own. A sniff's advice isn't a toast, since it belongs to the round, and has to count down, outlast a reload and stay by the controls that follow it.
