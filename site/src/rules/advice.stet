@@ -1,15 +1,14 @@
 // What a sniff says.
-import ./braid { Crossing, all_crossings, traced_lineup }
+import ./braid { Crossing }
 import ./fairness {
-  Calls, a_loop_shows_in_no_view, are_clear, braids_that_fit,
-  clearing_takes_a_call_for_each_crossing, enough_for, enough_views_leave_no_lookalike,
-  going_back_restores_a_view, has_lookalike, no_view_has_four_leashes, same_view_from_there_on,
-  views_are_enough,
+  Calls, are_clear, braids_that_fit, clearing_takes_a_call_for_each_crossing, enough_for,
+  enough_views_leave_no_lookalike, going_back_restores_a_view, has_lookalike,
+  no_view_has_four_leashes, same_view_from_there_on, views_are_enough,
 }
-import ./found { crossings_found, found_by, most_seen_by, nothing_is_found_twice }
+import ./found { crossings_found, found_by, most_seen_by }
 import ./judge { shape_of, wins_along }
 import ./moves { Move, can_be_straightened, one_more_move }
-import ./outcomes { a_slide_moves_no_dog, way_back }
+import ./outcomes { way_back }
 import ./slack { tightened, tightened_along }
 import ./trio { Trio, all_trios }
 import ./ways { ways_to_clear }

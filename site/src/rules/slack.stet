@@ -65,7 +65,6 @@ pub fn tightened_along(calls: [Crossing], most: Size) -> List<List<Crossing>?> {
   var kept = List<Crossing>(), stages: List<List<Crossing>?> = [some([])]
   for at, call in calls {
     invariant kept == tightened(calls[..at]) and stages.size == at + 1
-    invariant every made, stage in stages { is_stage(stage, calls[..made], most) }
 
     kept.push(call)
     if undone_by(kept, kept.size - 1) is some(upper) {

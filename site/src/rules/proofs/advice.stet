@@ -12,9 +12,7 @@ proof fn a_loop_changes_nothing(above: [Crossing], call: Crossing, below: [Cross
 
   one_more_move(Move { above, from: pair, to: [], below })
   one_more_move(Move { above, from: [], to: pair, below })
-  a_slide_moves_no_dog(above, pair, [])
   prove every trio: Trio { trio.seen(above + pair + below) == trio.seen(above + below) } by {
-    a_loop_shows_in_no_view(trio, above, call)
     same_view_from_there_on(trio, above + pair, above, below)
   }
 }
@@ -30,10 +28,10 @@ proof fn slipping_past_changes_nothing(
 
   one_more_move(Move { above, from: [a, b], to: [b, a], below })
   one_more_move(Move { above, from: [b, a], to: [a, b], below })
-  a_slide_moves_no_dog(above, [a, b], [b, a])
   prove every trio: Trio {
     trio.seen(above + [a, b] + below) == trio.seen(above + [b, a] + below)
   } by {
+    // The two crossings have four leashes between them, so a view has one of them at most.
     if b.gap < a.gap {
       no_view_has_four_leashes(trio, above, a, b)
     } else {
@@ -110,7 +108,6 @@ proof fn only_what_is_counted_matters(tangle: [Crossing], peeks: [Trio], calls: 
   }
 
   tightening_changes_nothing(tangle, calls, [])
-  tightened_calls_clear_alike(tangle, peeks, calls, [], to_go)
 }
 
 // With a full count there's no call to spare, so it's enough to list the ways of one length.
@@ -178,8 +175,6 @@ proof fn all_twenty_settle_it(tangle: [Crossing], peeks: [Trio]) {
   claim if all_trios.all(trio => peeks.has(trio)) { is_settled(tangle, peeks) }
 
   if not all_trios.all(trio => peeks.has(trio)) { return }
-  nothing_is_found_twice(all_trios, tangle)
-  nothing_is_found_twice(peeks, tangle)
   prove every pair in 0..36 {
     most_seen_by(all_trios, tangle, pair) <= most_seen_by(peeks, tangle, pair)
   }

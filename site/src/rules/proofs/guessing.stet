@@ -18,7 +18,7 @@ pub proof fn going_back_restores_a_view(trio: Trio, above: [Crossing], braid: [C
   }
 }
 
-pub proof fn a_loop_shows_in_no_view(trio: Trio, above: [Crossing], crossing: Crossing) {
+proof fn a_loop_shows_in_no_view(trio: Trio, above: [Crossing], crossing: Crossing) {
   claim trio.seen(above + [crossing, crossing.opposite()]) == trio.seen(above)
 }
 

@@ -63,7 +63,6 @@ proof fn one_order_finds_a_way(trios: [Trio], braid: [Crossing], calls: [Crossin
   }
 
   sorted = ordered(trios, braid, calls, [])
-  is_a_way(trios, braid, 0, Calls { list: sorted })
   if sorted.first() is some(first) {
     is_a_way(trios, braid + [first], first.gap, Calls { list: sorted[1..] })
   }
