@@ -4,11 +4,11 @@ Six dogs have braided their leashes behind a hedge. You can only see the braid t
 
 1. **Peek.** Pick three dogs, and see their leashes pulled tight as if the others had vanished. Once you've found every crossing, the notebook says whether only one braid fits your peeks, or more than one.
 2. **Call.** Drag a dog over its neighbor, or press its arrow. Your views tick off what your calls undo, unless you turn that off. A view *hangs straight* when no crossing is left in it, and *slides straight* when some are left that can be worked out. Undo all asks first if there are four calls or more.
-3. **Drop the hedge,** and watch the leashes pull tight. If they're still tangled, you're shown a view that would have warned you, and you can finish in the open.
+3. **Drop the hedge,** and watch the leashes pull tight. If they're still tangled, you're shown a view that would have warned you, and you can finish in the open, where Undo still works.
 
 You get a bone for untangling them, a second for doing it before the hedge drops with fewer than four sniffs, and a third for doing that with no more peeks and sniffs than par. The four walks have 5, 8, 11 and 14 crossings, and a par of 4, 6, 8 and 10, which was chosen by feel. A tangle's number means the same to everyone, so send its address to a friend. Rounds are saved in the browser, and a hedge that has dropped stays down. A new visit opens the round that you last made a move in, or if that's won, the next that isn't.
 
-Two tabs on one tangle play the same round. If a tab has missed a move, its own next move is dropped, and it catches up. If the calls change while Undo all is asking about them, it undoes nothing. If another tab plays on in the round while "Drop the hedge already?" or "Sniff a fourth time?" is showing, the answer does nothing.
+Two tabs on one tangle play the same round. If a tab has missed a move, its own next move is dropped, and it catches up. If the calls change or the hedge drops while Undo all is asking, it undoes nothing. If another tab plays on in the round while "Drop the hedge already?" or "Sniff a fourth time?" is showing, the answer does nothing.
 
 It's written in Stet, whose pages are experimental. It has been tried only in Chromium.
 
@@ -31,7 +31,13 @@ A sniff never plays for you. It picks its three dogs, or marks its arrow once no
 
 Each sniff counts against par as a peek does, and nothing gives one back. Four or more leave one bone at most, so the fourth asks first.
 
-After a miss, a free lesson names and draws the first view, alphabetically, that neither hung nor slid straight at the drop, preferring those that you'd peeked at. It's ticked off by the calls at the drop, even if the notebook's ticks are off, and it stays until you win.
+## After a miss
+
+Undo, Undo all and Ctrl+Z take back calls from before the drop as well as after, all the way to the tangle as it was dealt. Nothing can be undone while the hedge is coming down, or once the round is won. The hedge stays down, and no peek or sniff comes back.
+
+An Undo that leaves the leashes untangled wins, as a call would, and earns one bone, since the drop was a miss. Undo all goes straight back to the deal, even past calls that would have won.
+
+A free lesson names and draws the first view, alphabetically, that neither hung nor slid straight at the drop, preferring those that you'd peeked at. It's ticked off by the calls at the drop, even if they've been undone since or the notebook's ticks are off, and it stays until you win. "See why", under the park, scrolls to the verdict and the lesson.
 
 ## Limits
 
