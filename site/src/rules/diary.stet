@@ -27,7 +27,7 @@ pub Diary is Json
 pub fn Diary.new() -> Diary { Diary {} }
 
 pub fn Diary.record(edit self, puzzle: Puzzle, game: Game) {
-  unseen = game.calls.size - game.calls_in_the_open
+  unseen = game.unseen_calls().size
   @entries.retain(entry => entry.puzzle != puzzle)
   @entries.push(Entry {
     puzzle,

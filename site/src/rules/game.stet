@@ -18,7 +18,8 @@ pub type Game {
   pub readonly peeks: List<Trio> = [],
   pub readonly calls: List<Crossing> = [],
   pub readonly phase: Phase = :hidden,
-  pub readonly calls_in_the_open: Int = 0,
+  // The calls at the drop, if they left the leashes tangled.
+  pub readonly missed_calls: List<Crossing>? = none,
   pub readonly sniffs: Size = 0,
   // What the last sniff said, for as long as that shows.
   pub readonly advice: Advice? = none,
@@ -29,11 +30,11 @@ pub type Game {
   claim every later in 0..@peeks.size {
     every earlier in 0..later { @peeks[earlier] != @peeks[later] }
   }
-  // A call only counts as made in the open if the hedge had dropped on leashes that were tangled.
-  claim 0 <= @calls_in_the_open <= @calls.size
-  claim if @calls_in_the_open > 0 {
-    @phase != :hidden
-      and not can_be_straightened(@tangle + @calls[..@calls.size - @calls_in_the_open])
+  // Only a drop on tangled leashes is a miss, and there's no play in the open without one.
+  claim if @missed_calls is some(missed) {
+    @phase != :hidden and not can_be_straightened(@tangle + missed)
+  } else {
+    @phase != :exposed
   }
   // Advice only shows while it can be followed.
   claim if @advice is some(advice) {
@@ -47,15 +48,15 @@ pub type Game {
   claim every method {
     @tangle == old @tangle and @par == old @par and (old @peeks).is_prefix_of(@peeks)
   }
-  // A hedge that's down stays down. From then on no peek, sniff or undo counts, and every call is
-  // counted as made in the open.
+  // A hedge that's down stays down. From then on no peek, sniff or undo counts, and nothing
+  // changes what the calls were at the drop.
   claim every method {
     if old @phase != :hidden {
       @phase != :hidden
         and @peeks == old @peeks
         and @sniffs == old @sniffs
         and (old @calls).is_prefix_of(@calls)
-        and @calls_in_the_open - old @calls_in_the_open == @calls.size - old @calls.size
+        and @missed_calls == old @missed_calls
     }
   }
   // Nothing spoils a win.
@@ -73,8 +74,10 @@ pub fn Game.new(take tangle: List<Crossing>, par: Size) -> Game {
 // Everything between the rail and the dogs.
 pub fn Game.braid(self) -> List<Crossing> { @tangle + @calls }
 
-// The calls that were made while the hedge was up.
-pub fn Game.unseen_calls(self) -> [Crossing] { @calls[..@calls.size - @calls_in_the_open] }
+// The calls as they last stood with the hedge up.
+pub fn Game.unseen_calls(self) -> [Crossing] {
+  if @missed_calls is some(missed) { missed } else { @calls }
+}
 
 // Looking at the same three leashes again costs nothing.
 pub fn Game.peek(edit self, trio: Trio) {
@@ -137,10 +140,7 @@ pub fn Game.call(edit self, crossing: Crossing) {
   if @phase == :won { return }
   if @advice is not some(:peek(_)) { @advice = none }
   @calls.push(crossing)
-  if @phase == :exposed {
-    @calls_in_the_open += 1
-    @phase = verdict(@tangle + @calls)
-  }
+  if @phase == :exposed { @phase = verdict(@tangle + @calls) }
 }
 
 pub fn Game.can_take_back(self) -> Bool { @phase == :hidden and not @calls.is_empty() }
@@ -176,10 +176,19 @@ spec fn after_undoing(advice: Advice?, calls_left: Int) -> Advice? {
 
 pub fn Game.drop_hedge(edit self) {
   claim @phase == if can_be_straightened(@tangle + @calls) { Phase.won } else { Phase.exposed }
-  claim identical(self, Game { ..old self, phase: @phase, advice: none })
+  claim identical(self, Game {
+    ..old self,
+    phase: @phase,
+    missed_calls: @missed_calls,
+    advice: none,
+  })
 
+  claim @unseen_calls() == old @unseen_calls()
+
+  if @phase != :hidden { return }
   @advice = none
   @phase = verdict(@tangle + @calls)
+  if @phase == :exposed { @missed_calls = @calls }
 }
 
 fn verdict(braid: [Crossing]) -> Phase {
@@ -200,12 +209,11 @@ pub fn Game.bones(self) -> Int {
   }
 
   // A second bone takes calls that had already untangled the leashes when the hedge dropped.
-  spec unseen_calls = @calls[..@calls.size - @calls_in_the_open]
   claim (result >= 2)
-    == (@phase != :hidden and can_be_straightened(@tangle + unseen_calls) and @sniffs < 4)
+    == (@phase != :hidden and can_be_straightened(@tangle + @unseen_calls()) and @sniffs < 4)
   claim (result == 3) == (result >= 2 and @peeks.size + @sniffs <= @par)
 
   if @phase != :won { return 0 }
-  if @calls_in_the_open > 0 or @sniffs > most_sniffs_for_two_bones { return 1 }
+  if @missed_calls is not none or @sniffs > most_sniffs_for_two_bones { return 1 }
   if @is_over_par() { 2 } else { 3 }
 }

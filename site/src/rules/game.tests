@@ -22,6 +22,14 @@ test "a miss can be finished in the open, for one bone" {
   expect game.phase == :won and game.bones() == 1
 }
 
+test "the calls at the drop are kept, whatever is called or dropped afterward" {
+  var game = after_calls("3 -5")
+  game.drop_hedge()
+  game.call(braid_of("2")[0])
+  game.drop_hedge()
+  expect game.unseen_calls() == braid_of("3 -5") and game.calls == braid_of("3 -5 2")
+}
+
 test "a peek over par costs a bone, and a repeated one doesn't" {
   (second, bones) = each(("ABC", 3), ("ABD", 2))
   var game = after_calls("-4 -1 -2 -1")
