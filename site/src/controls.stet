@@ -10,6 +10,8 @@ import ./stage
 
 const most_calls_undone_unasked = 3
 
+live can_undo = stage.takes_calls and round.game.can_take_back()
+
 // Each dog has an arrow for each neighbor that it can jump.
 pub view Arrows() {
   <div class="arrows" role="group" aria-label="Calls">
@@ -41,16 +43,14 @@ view Arrow(lane: Int, is_rightward: Bool) {
 }
 
 pub view Toolbar() {
-  live cannot_undo = not round.game.can_take_back()
-
   <div class="toolbar" tabindex="-1">
     <p class="call-count">{round.game.calls.size.with_noun("call", "calls")}</p>
     if round.game.phase == :hidden {
       <button class="sniff" disabled={not round.game.can_sniff()} on.click={sniff()}>
         "Sniff"
       </button>
-      <button class="ghost" disabled={@cannot_undo} on.click={round.take_back()}>"Undo"</button>
-      <button class="ghost" disabled={@cannot_undo} on.click={undo_all()}>"Undo all"</button>
+      <button class="ghost" disabled={not @can_undo} on.click={undo()}>"Undo"</button>
+      <button class="ghost" disabled={not @can_undo} on.click={undo_all()}>"Undo all"</button>
       <button class="primary" on.click={drop_hedge()}>"Drop the hedge"</button>
     } else if stage.act == :snagged {
       <p>"Not free yet. Keep calling!"</p>
@@ -74,10 +74,14 @@ pub action sniff() {
   sniffing.bring_into_sight()
 }
 
+pub fn undo() {
+  if @can_undo { round.take_back() }
+}
+
 action undo_all() {
   skip if running
 
-  calls = copy round.game.calls
+  (calls, phase) = (copy round.game.calls, copy round.game.phase)
   is_meant = calls.size <= most_calls_undone_unasked
     or await dialog.confirm(
       "Undo all {calls.size} calls?",
@@ -86,8 +90,8 @@ action undo_all() {
       is_destructive: true,
     )
 
-  // Another tab may have played on meanwhile, and the answer wasn't about its calls.
-  if is_meant and round.game.calls == calls { round.take_all_back() }
+  // Another tab may have played on meanwhile, and the answer wasn't about its calls or its drop.
+  if is_meant and round.game.calls == calls and round.game.phase == phase { round.take_all_back() }
 }
 
 // With fewer calls than crossings, the press was probably a slip.

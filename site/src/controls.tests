@@ -79,6 +79,15 @@ test "Undo all leaves calls alone that another tab has changed since it asked" {
   expect asker.is_visible("5 calls") and other.is_visible("5 calls")
 }
 
+test "Undo all leaves the calls alone if another tab has dropped the hedge since it asked" {
+  (asker, other) = (open_tab("/"), open_tab("/"))
+  make_calls(asker, "F/C A/D A/B E/C C/D")
+  asker.click("Undo all")
+  other.click("Drop the hedge")
+  asker.click("Undo them")
+  expect asker.is_visible("5 calls") and other.is_visible("5 calls")
+}
+
 test "the hedge stays up if another tab has played on since it asked" {
   (asker, other) = (open_tab("/"), open_tab("/"))
   make_calls(asker, "F/C")

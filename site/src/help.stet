@@ -29,7 +29,7 @@ pub fn hear_key(event: KeyEvent) {
     :pick(dog) => round.toggle_pick(dog)
     :peek => round.peek()
     :sniff => controls.sniff()
-    :undo => round.take_back()
+    :undo => controls.undo()
     :help => @is_open = true
   }
 }

@@ -55,12 +55,12 @@ test "the keys pick, peek and undo" {
   expect crossings_in(tab, ".view") == "A/B A/D" and tab.is_visible("0 calls")
 }
 
-test "the keys do nothing behind the help, or once the hedge is down" {
+test "the keys do nothing behind the help, and can't peek once the hedge is down" {
   tab = open_tab("/")
   for key in ["?", "a", "escape"] { tab.press(key) }
   expect tab.is_visible("Pick 3")
   make_calls(tab, "F/C A/D A/B E/C C/D")
   reveal_result(tab)
   for key in ["a", "b", "c", "p", "ctrl+z"] { tab.press(key) }
-  expect tab.is_visible("0 peeks") and tab.is_visible("5 calls")
+  expect tab.is_visible("0 peeks") and tab.is_visible("4 calls")
 }

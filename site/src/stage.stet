@@ -27,7 +27,7 @@ var pairs_lifted = 0
 // What round.times_opened was when the park last started afresh.
 var opening_shown: Int? = none
 
-// Calls wait during the reveal, or the buttons would give its ending away.
+// Calls and undos wait during the reveal, or the buttons would give its ending away.
 pub live takes_calls = @act != :revealing and round.game.phase != :won
 
 task follow_round {
@@ -92,6 +92,9 @@ fn fell_hedge() {
 
 fn pull_tight() {
   pair_count = loose_pairs(round.game.braid()).size
+
+  // The pairs are in the order of the calls that lifted them, so an undo brings back the last ones.
+  @pairs_lifted = min(@pairs_lifted, pair_count)
   await glide_to(at_rest(round.game).knots, jump_ms)
 
   // Even the quickest pull takes two frames, so if there are many pairs, each lifts several.

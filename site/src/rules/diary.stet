@@ -17,6 +17,9 @@ data Entry {
   bones: u8,
   sniffs: Size = 0,
   advice: Advice? = none,
+  // The calls at the drop, once some of them have been undone. Every call then counts as open, so
+  // an older version, which drops this field, still reads the round as a miss.
+  missed_calls: List<Crossing>? = none,
 }
 
 // The entry that was played last is at the end.
@@ -27,7 +30,8 @@ pub Diary is Json
 pub fn Diary.new() -> Diary { Diary {} }
 
 pub fn Diary.record(edit self, puzzle: Puzzle, game: Game) {
-  unseen = game.unseen_calls().size
+  is_drop_undone = not game.calls.starts_with(game.unseen_calls())
+  unseen = if is_drop_undone { 0 } else { game.unseen_calls().size }
   @entries.retain(entry => entry.puzzle != puzzle)
   @entries.push(Entry {
     puzzle,
@@ -37,6 +41,7 @@ pub fn Diary.record(edit self, puzzle: Puzzle, game: Game) {
     bones: u8(game.bones()),
     sniffs: game.sniffs,
     advice: game.advice,
+    missed_calls: if is_drop_undone { game.missed_calls } else { none },
   })
 }
 
@@ -45,11 +50,11 @@ pub fn Diary.resume(self, puzzle: Puzzle) -> Game {
   var game = Game(puzzle.tangle(), puzzle.walk.par)
   entry = @entries.first_where(entry => entry.puzzle == puzzle) else return game
   for trio in entry.peeks { game.peek(trio) }
-  for crossing in entry.unseen_calls { game.call(crossing) }
+  for crossing in (entry.missed_calls else entry.unseen_calls) { game.call(crossing) }
   game.recall_sniffs(entry.sniffs, entry.advice)
   if entry.open_calls is some(calls) {
     game.drop_hedge()
-    for crossing in calls { game.call(crossing) }
+    game.recall_calls(entry.unseen_calls + calls)
   }
 
   game

@@ -41,6 +41,22 @@ test "a round comes back from storage just as it was left" (deeds: List<Deed>) {
   expect loaded.bones_apart_from(Puzzle { walk: :stroll, number: 4 }) == game.bones()
 }
 
+// The miss has one call too many, so an undo can win it.
+test "a miss comes back from storage, even if an older version has saved it since" (
+  extra: Crossing,
+  deeds: List<Deed>,
+) {
+  puzzle = Puzzle { walk: :stroll, number: 3 }
+  var diary = Diary(), game = diary.resume(puzzle)
+  for deed in [Deed.solve, :call(extra), :drop_hedge] + deeds {
+    play(edit game, deed)
+    diary.record(puzzle, game)
+    expect json.decode<Diary>(json.encode(diary)).resume(puzzle) == game
+    older = Diary { entries: [Entry { ..diary.entries[0], missed_calls: none }] }.resume(puzzle)
+    expect older.calls == game.calls and older.phase == game.phase and older.bones() == game.bones()
+  }
+}
+
 test "whatever has been done with the hedge up, doing what the sniffs say wins" (
   puzzle: Puzzle,
   deeds: List<Deed>,

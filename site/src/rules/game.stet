@@ -48,14 +48,13 @@ pub type Game {
   claim every method {
     @tangle == old @tangle and @par == old @par and (old @peeks).is_prefix_of(@peeks)
   }
-  // A hedge that's down stays down. From then on no peek, sniff or undo counts, and nothing
-  // changes what the calls were at the drop.
+  // A hedge that's down stays down. From then on no peek or sniff counts, and nothing changes what
+  // the calls were at the drop.
   claim every method {
     if old @phase != :hidden {
       @phase != :hidden
         and @peeks == old @peeks
         and @sniffs == old @sniffs
-        and (old @calls).is_prefix_of(@calls)
         and @missed_calls == old @missed_calls
     }
   }
@@ -143,27 +142,43 @@ pub fn Game.call(edit self, crossing: Crossing) {
   if @phase == :exposed { @phase = verdict(@tangle + @calls) }
 }
 
-pub fn Game.can_take_back(self) -> Bool { @phase == :hidden and not @calls.is_empty() }
+// Puts back the calls of a saved miss, all at once. Undoing them one by one could stop at a win
+// that Undo all had gone past.
+pub fn Game.recall_calls(edit self, take calls: List<Crossing>) {
+  claim identical(self, Game { ..old self, calls: @calls, phase: @phase })
+  claim if old @phase == :exposed { @calls == calls } else { identical(self, old self) }
 
+  if @phase != :exposed { return }
+  @calls = calls
+  @phase = verdict(@tangle + @calls)
+}
+
+pub fn Game.can_take_back(self) -> Bool { @phase != :won and not @calls.is_empty() }
+
+// In the open, this wins if the last call was all that kept the leashes tangled.
 pub fn Game.take_back(edit self) {
-  claim identical(self, Game { ..old self, calls: @calls, advice: @advice })
-  claim if @phase == :hidden { @calls == (old @calls)[..max(old @calls.size - 1, 0)] }
+  claim identical(self, Game { ..old self, calls: @calls, phase: @phase, advice: @advice })
+  claim (@phase == :hidden) == (old @phase == :hidden)
+  claim if old @phase != :won { @calls == (old @calls)[..max(old @calls.size - 1, 0)] }
   claim @advice == after_undoing(old @advice, @calls.size)
 
   if not @can_take_back() { return }
   _ = @calls.pop()
   @advice = still_open(@advice, @peeks, @calls)
+  if @phase == :exposed { @phase = verdict(@tangle + @calls) }
 }
 
 // The peeks stay, since what's been seen can't be unseen.
 pub fn Game.take_all_back(edit self) {
-  claim identical(self, Game { ..old self, calls: @calls, advice: @advice })
-  claim if @phase == :hidden { @calls.is_empty() }
+  claim identical(self, Game { ..old self, calls: @calls, phase: @phase, advice: @advice })
+  claim (@phase == :hidden) == (old @phase == :hidden)
+  claim if old @phase != :won { @calls.is_empty() }
   claim @advice == after_undoing(old @advice, @calls.size)
 
   if not @can_take_back() { return }
   @calls.clear()
   @advice = still_open(@advice, @peeks, @calls)
+  if @phase == :exposed { @phase = verdict(@tangle) }
 }
 
 // Advice outlasts the undoing of the calls that it names, and of no others.
@@ -211,6 +226,9 @@ pub fn Game.bones(self) -> Int {
   // A second bone takes calls that had already untangled the leashes when the hedge dropped.
   claim (result >= 2)
     == (@phase != :hidden and can_be_straightened(@tangle + @unseen_calls()) and @sniffs < 4)
+
+  // However a miss is mended, it never earns what a clean drop does.
+  claim if @missed_calls is not none { result <= 1 }
   claim (result == 3) == (result >= 2 and @peeks.size + @sniffs <= @par)
 
   if @phase != :won { return 0 }

@@ -40,14 +40,38 @@ test "a peek over par costs a bone, and a repeated one doesn't" {
   expect game.bones() == bones
 }
 
-test "calls can be taken back only while the hedge is up" {
-  var game = after_calls("3 -5")
+test "calls can be taken back with the hedge up or down, whenever they were made" {
+  var game = after_calls("3 4 2 -5")
   game.take_back()
-  expect game.calls == braid_of("3")
+  expect game.calls == braid_of("3 4 2")
+  game.drop_hedge()
+  game.call(braid_of("1")[0])
+  for left in ["3 4 2", "3 4"] {
+    game.take_back()
+    expect game.calls == braid_of(left)
+  }
+
+  game.take_all_back()
+  game.take_back()
+  expect game.calls.is_empty() and game.phase == :exposed
+  expect game.unseen_calls() == braid_of("3 4 2")
+}
+
+test "an undo that leaves a miss untangled wins one bone, and then nothing can be taken back" {
+  var game = after_calls("-4 -1 -2 -1 3")
   game.drop_hedge()
   game.take_back()
+  expect game.phase == :won and game.bones() == 1
+  game.take_back()
   game.take_all_back()
-  expect game.calls == braid_of("3")
+  expect game.calls == braid_of("-4 -1 -2 -1")
+}
+
+test "Undo all doesn't stop at calls that would have won" {
+  var game = after_calls("-4 -1 -2 -1 3")
+  game.drop_hedge()
+  game.take_all_back()
+  expect game.calls.is_empty() and game.phase == :exposed
 }
 
 test "taking every call back keeps the peeks" {
