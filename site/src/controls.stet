@@ -49,13 +49,18 @@ pub view Toolbar() {
       <button class="sniff" disabled={not round.game.can_sniff()} on.click={sniff()}>
         "Sniff"
       </button>
-      <button class="ghost" disabled={not @can_undo} on.click={undo()}>"Undo"</button>
-      <button class="ghost" disabled={not @can_undo} on.click={undo_all()}>"Undo all"</button>
+      <UndoButtons/>
       <button class="primary" on.click={drop_hedge()}>"Drop the hedge"</button>
     } else if stage.act == :snagged {
       <p>"Not free yet. Keep calling!"</p>
+      <UndoButtons/>
     }
   </div>
+}
+
+view UndoButtons() {
+  <button class="ghost" disabled={not @can_undo} on.click={undo()}>"Undo"</button>
+  <button class="ghost" disabled={not @can_undo} on.click={undo_all()}>"Undo all"</button>
 }
 
 // Only the sniff that gives up the second bone asks first.

@@ -1,6 +1,6 @@
 // Undoing after a miss. The first tangle is D/C E/C A/B A/D F/C, and its dogs sit as BDAEFC.
-import test_tabs { BrowserTab, becomes_true, css, open_tab, wait }
-import ./player { crossings_in, make_calls, peek_at, seating }
+import test_tabs { BrowserTab, css, open_tab, wait }
+import ./player { crossings_in, make_calls, peek_at, seating, tally_in }
 
 with test_tabs
 
@@ -21,6 +21,118 @@ fn miss(tab: BrowserTab, calls: Str) {
 fn standing(tab: BrowserTab) -> (Text, Text) {
   wait(3s)
   (tab.texts(css(".call-count"))[0], seating(tab))
+}
+
+test "Undo takes back a call that was made in the open, until the round is won" {
+  tab = open_tab("/")
+  peek_at(tab, "ABD")
+  miss(tab, "")
+  expect tab.is_disabled("Undo") and tab.is_disabled("Undo all")
+  make_calls(tab, "F/C A/D B/A")
+  expect tab.texts(css(".caption")) == ["1 undone, 1 added"]
+  tab.click("Undo")
+  expect standing(tab) == ("2 calls", "BADECF") and tab.texts(css(".caption")) == ["1 of 2 undone"]
+  make_calls(tab, "A/B E/C D/C")
+
+  // The park is still pulling the last crossings out.
+  expect tab.is_disabled("Undo") and tab.is_disabled("Undo all")
+  for _ in 0..2 {
+    tab.press("ctrl+z")
+    expect standing(tab) == ("5 calls", "ABCDEF") and tab.is_visible("Good dogs!")
+    expect not tab.is_visible("Undo") and not tab.is_visible("Undo all")
+  }
+}
+
+test "Undo takes back calls from before the drop, and the crossings that they lifted come back" {
+  tab = open_tab("/")
+  peek_at(tab, "ABD CDE")
+  miss(tab, "F/C A/D A/B C/E C/D")
+  expect crossings_in(tab, ".braid") == "D/C E/C C/E C/D"
+  expect tab.texts(css(".caption"))[0] == "0 undone, 2 added"
+  for _ in 0..2 { tab.click("Undo") }
+  expect standing(tab) == ("3 calls", "ABDECF") and crossings_in(tab, ".braid") == "D/C E/C"
+  expect tab.texts(css(".caption"))[0] == "2 crossings"
+  tab.press("ctrl+z")
+  for _ in 0..2 {
+    expect standing(tab) == ("2 calls", "BADECF") and crossings_in(tab, ".braid") == "A/B D/C E/C"
+    expect tab.count(css(".hedge.fallen")) == 1
+    tab.reload()
+  }
+}
+
+test "Undo all asks, goes back to the deal, and gives back no hedge, peek or sniff" {
+  tab = open_tab("/?walk=walkies&tangle=4")
+  peek_at(tab, "DEF ABF")
+  tab.click("Sniff")
+  miss(tab, "F/A F/C B/A D/E F/D E/F")
+  before = tab.screen()
+  tab.click("Undo all")
+  expect tab.is_visible("Undo all 6 calls?")
+  tab.click("Keep them")
+  expect tab.screen() == before
+  for button in ["Undo all", "Undo them"] { tab.click(button) }
+  for _ in 0..2 {
+    for key in ["s", "a", "b", "c", "p"] { tab.press(key) }
+    expect standing(tab) == ("0 calls", "BFACED") and tab.count(css(".braid .bridge")) == 8
+    expect crossings_in(tab, ".braid") == crossings_in(tab, ".verdict > figure")
+    expect tally_in(tab) == "2 peeks, 1 sniff" and tab.count(css(".hedge.fallen")) == 1
+    expect not tab.is_visible("Sniff") and not tab.is_visible("Peek")
+    expect tab.is_disabled("Undo") and tab.is_disabled("Undo all")
+    tab.reload()
+  }
+}
+
+test "Undo all doesn't ask about three calls in the open either" {
+  tab = open_tab("/")
+  miss(tab, "F/C A/D")
+  make_calls(tab, "B/A")
+  tab.click("Undo all")
+  expect standing(tab) == ("0 calls", "BDAEFC") and tab.count(css("dialog")) == 0
+}
+
+test "Undo all goes past calls that would have won, and a reload doesn't stop at them" {
+  tab = open_tab("/")
+  miss(tab, "F/C A/D A/B E/C D/C E/F")
+  for button in ["Undo all", "Undo them"] { tab.click(button) }
+  for _ in 0..2 {
+    expect standing(tab) == ("0 calls", "BDAEFC") and tab.is_visible("Still tangled!")
+    tab.reload()
+  }
+}
+
+test "two tabs take turns undoing one miss" {
+  tabs = [open_tab("/"), open_tab("/")]
+  miss(tabs[0], "F/C A/D B/A")
+  tabs[0].click("Undo")
+  for tab in tabs { expect standing(tab) == ("2 calls", "BADECF") }
+  tabs[1].click("Undo")
+  for tab in tabs { expect standing(tab) == ("1 call", "BDAECF") }
+}
+
+test "a tab that missed an undo catches up, and undoes nothing more" {
+  (player, sleeper) = (open_tab("/", browser: "other"), open_tab("/"))
+  for tab in [player, sleeper] { miss(tab, "F/C A/D B/A") }
+  player.click("Undo")
+  sleeper.store(:local, "diary", player.stored(:local, "diary"), is_heard: false)
+  sleeper.click(each("Undo", "Undo all"))
+  expect standing(sleeper) == ("2 calls", "BADECF")
+  expect sleeper.stored(:local, "diary") == player.stored(:local, "diary")
+}
+
+// This has F/C A/D before the drop and B/A after. Players have text like it in their browsers, so
+// it mustn't be rewritten to suit a change.
+const earlier_miss = `{"entries":[{"puzzle":{"walk":"stroll","number":1},"peeks":[],`
+  + `"unseen_calls":[{"gap":4,"is_left_over":true},{"gap":1,"is_left_over":false}],`
+  + `"open_calls":[{"gap":0,"is_left_over":true}],"bones":0,"sniffs":1}]}`
+
+test "a miss that an earlier version saved can be undone" {
+  tab = open_tab("/")
+  tab.store(:local, "diary", earlier_miss)
+  tab.reload()
+  expect standing(tab) == ("3 calls", "ABDECF")
+  for _ in 0..2 { tab.click("Undo") }
+  tab.reload()
+  expect standing(tab) == ("1 call", "BDAECF") and tally_in(tab) == "0 peeks, 1 sniff"
 }
 
 test "nothing is undone until the hedge is down and the verdict is in" {
