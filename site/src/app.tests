@@ -95,6 +95,47 @@ test "on any screen, advice to undo and call is in sight along with the dogs and
   expect not tab.overflows_horizontally(css(".toolbar"))
 }
 
+fn after_a_long_miss(width: Int, height: Int) -> BrowserTab {
+  tab = open_tab("/?walk=squirrel&tangle=3")
+  tab.resize(width, height)
+  make_calls(tab, "F/C E/A A/E C/E D/B D/A C/D D/E E/D F/E E/F D/C C/D A/B")
+  reveal_result(tab)
+  tab.scroll_by(css("h1"), 0, 2000)
+  tab
+}
+
+test "on any screen, all that's under the park after a miss shows in full" {
+  set_time_limit(120s)
+  tab = after_a_long_miss(390, 800)
+  expect tab.texts(css(".toolbar :is(p, button)"))
+    == ["14 calls", "Not free yet. Keep calling!", "See why", "Undo", "Undo all"]
+  for (width, height) in screens + [(390, 800), (360, 740), (381, 740), (901, 400)] {
+    tab.resize(width, height)
+    tab.scroll_by(css("h1"), 0, 2000)
+    expect is_in_sight(tab, ".toolbar", height)
+    for part in ["html", ".board", ".toolbar", ".not-free"] {
+      expect not tab.overflows_horizontally(css(part))
+    }
+  }
+}
+
+test "on a phone, See why brings the verdict and the lesson into sight" {
+  set_time_limit(120s)
+  (width, height) = each((390, 800), (320, 568))
+  tab = after_a_long_miss(width, height)
+  expect not is_in_sight(tab, ".verdict h2", height)
+  tab.click("See why")
+  expect tab.texts(css(".verdict h2")) == ["Still tangled!"] and tab.is_focused(css(".verdict"))
+  expect is_in_sight(tab, ".verdict h2", height) and is_in_sight(tab, ".lesson", height)
+}
+
+test "in a window that's shorter than the verdict, See why starts at its top" {
+  set_time_limit(120s)
+  tab = after_a_long_miss(844, 390)
+  tab.click("See why")
+  expect is_in_sight(tab, ".verdict h2", 390)
+}
+
 test "random presses and reloads never break the page" {
   set_time_limit(120s)
   tab = open_tab(each("/", "/?walk=zoomies&tangle=7"))

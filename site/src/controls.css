@@ -44,6 +44,11 @@
 .call-count { margin: 0 auto 0 0; padding-right: 4px; font-weight: 700; line-height: 1.1 }
 .sniff { margin-right: auto }
 
+/* A sentence to a line keeps the toolbar to one row, which is all that a wide window leaves room for. */
+.not-free { display: flex; align-items: center; gap: 8px; margin-right: auto; padding-inline: 4px }
+.not-free p { width: min-content; margin: 0; line-height: 1.2 }
+.not-free span { white-space: nowrap }
+
 /* On the narrowest phones, this and the count take two lines each. */
 .toolbar .primary { flex: 0 1 auto; padding-block: 4px; font-weight: 700; line-height: 1.1; white-space: normal }
 
@@ -51,4 +56,11 @@
   .arrows div { gap: 1px; padding-inline: 2% }
   .toolbar { gap: 0; padding-inline: 10px 8px; font-size: 14px }
   .toolbar button { padding-inline: 6px; font-size: inherit }
+}
+
+/* On a small phone, one row is too tight after a miss. */
+@media (max-width: 380px) {
+  .toolbar:has(.not-free) { flex-wrap: wrap; row-gap: 4px }
+  .not-free { order: -1; width: 100%; padding: 0 }
+  .not-free p { flex: 1 }
 }

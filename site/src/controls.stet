@@ -7,6 +7,7 @@ import ./rules/braid { jump_from }
 import ./rules/game { most_sniffs_for_two_bones }
 import ./sniffing
 import ./stage
+import ./verdict
 
 const most_calls_undone_unasked = 3
 
@@ -52,7 +53,10 @@ pub view Toolbar() {
       <UndoButtons/>
       <button class="primary" on.click={drop_hedge()}>"Drop the hedge"</button>
     } else if stage.act == :snagged {
-      <p>"Not free yet. Keep calling!"</p>
+      <div class="not-free">
+        <p><span>"Not free yet."</span> " " <span>"Keep calling!"</span></p>
+        <button on.click={verdict.bring_into_sight()}>"See why"</button>
+      </div>
       <UndoButtons/>
     }
   </div>

@@ -10,6 +10,7 @@ h2 { margin: 0; font-size: 1.6rem; font-weight: 700; line-height: 1.15 }
   border-radius: 14px;
   background: var(--paper);
   color: var(--ink);
+  scroll-margin: 10px;
 }
 
 .verdict p { margin: 8px 0 0 }

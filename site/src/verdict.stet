@@ -26,7 +26,7 @@ table comment(act: Act) -> Str {
 
 // This takes the picker's place.
 pub view Verdict() {
-  <div class="verdict">
+  <div class="verdict" id="verdict" tabindex="-1">
     <div role="status">
       <h2>{headline(stage.act)}</h2>
       <p>{comment(stage.act)}</p>
@@ -40,6 +40,12 @@ pub view Verdict() {
       if stage.act == :snagged { <Lesson/> }
     </div>
   </div>
+}
+
+// The focus goes along, so that a screen reader is taken there too.
+pub fn bring_into_sight() {
+  Window.scroll_to("verdict")
+  Window.focus("verdict")
 }
 
 // This hangs over the park, where there's no longer anything to cover up.
