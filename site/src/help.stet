@@ -57,6 +57,13 @@ pub view Help() {
         <li>"Each counts against par as a peek does. Four or more leave one bone at most."</li>
         <li>"Sniffs show one sure way to win. Other ways may win too."</li>
       </ul>
+      <h3>"Still tangled?"</h3>
+      <ul>
+        <li>"Keep calling, or undo any of your calls, even those from before the drop."</li>
+        <li>"Either way, freeing the leashes earns one bone."</li>
+        <li>"The hedge stays down, and no peek or sniff comes back."</li>
+        <li>"“See why” takes you to the verdict, and to any view that would have warned you."</li>
+      </ul>
       <h3>"Reading your notebook"</h3>
       <p>
         "On longer walks, two leashes may cross in one view and not in another, because a third was holding them together. So now and then a good call adds a crossing to a view, and a later one takes it away."

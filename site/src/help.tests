@@ -48,6 +48,17 @@ test "the help explains sniffs, what they cost, and that theirs isn't the only w
   expect tab.is_visible("0 peeks")
 }
 
+test "the help says what can be undone after a miss, and what can't" {
+  tab = open_tab("/")
+  tab.click("How to play")
+  for words in [
+    "even those from before the drop", "earns one bone", "The hedge stays down",
+    "no peek or sniff comes back", "See why",
+  ] {
+    expect tab.has_text(css("dialog"), words)
+  }
+}
+
 test "the keys pick, peek and undo" {
   tab = open_tab("/")
   make_calls(tab, "F/C")
