@@ -44,6 +44,7 @@ A free lesson names and draws the first view, alphabetically, that neither hung 
 - **A tangle may come round again** under another number, and earns its bones again. Stroll No. 23 is No. 13, for one.
 - **Two saves at the same moment may lose one,** since browsers have no lock on their storage.
 - **A sniff is only as safe as the browser's storage.** If that's full, the page says so, and a reload loses sniffs along with the other unsaved moves. A tab that's still running the version from before sniffs drops them when it saves.
+- **A tab that's still running the version from before Undo worked after a miss** forgets the calls at a drop when it saves, if any of them have been undone. The lesson then goes by no calls. That version also stops such a round at the first of its calls that would win, for one bone.
 - **Straight views promise nothing after more calls than crossings,** even if only one braid fits.
 
 ## The rules, and how they're checked
@@ -72,13 +73,13 @@ It also throws a tangle away if a view could be tugged tighter than it's drawn. 
 
 **Doing just what the sniffs say ends in a win,** whatever you've done before with the hedge up. It's proved that there's advice for any peeks and calls on a tangle that's dealt, that the hedge is only to be dropped on a win, and that following any other advice lowers a count of the sniffs to go, which starts at 36 or less. It's proved that a sniff says to peek exactly until the count is full and only one braid fits, that its trio is unseen, and that while the count isn't full, no trio raises it more. Rules 3 to 5 are proved in full. Which two calls cancel is a definition, in slack.stet. That, the ties between trios, and rule 2's choice of trio are only tested, against slow methods. So are the advice's words. Its speed is only measured: 0.3 seconds in Chromium on a desktop machine, for the slowest peeks that were found on the first 20,000 Squirrels, and 0.2 after a thousand calls.
 
-**A round keeps honest score.** All of this is proved. A new peek counts once, and nothing gives one back. A sniff counts once and makes no move, no move gives one back, and there's no new advice without one. Advice stays or goes as described above. A call leaves the peeks alone, Undo takes back just the last call, and Undo all takes back every one. A hedge that's down stays down, and then no peek, sniff or undo counts. Nothing changes a round that's won, and the three bones are given exactly as described above. It's only tested that sniffs and their advice come through a reload or another tab.
+**A round keeps honest score.** All of this is proved. A new peek counts once, and nothing gives one back. A sniff counts once and makes no move, no move gives one back, and there's no new advice without one. Advice stays or goes as described above. A call leaves the peeks alone. Until the round is won, with the hedge up or down, Undo takes back just the last call, and Undo all takes back every one. A hedge that's down stays down, and then no peek or sniff counts, and the calls at the drop are never forgotten. Nothing changes a round that's won, the three bones are given exactly as described above, and a miss never earns more than one. It's only tested that nothing is undone while the hedge is coming down, and that sniffs, their advice and undos come through a reload or another tab.
 
 **The lesson names a view that wasn't straight.** This is proved, and so is that it's one of your peeks if any of those would do, and that there's none only if all twenty hung or slid straight. It's only tested that it's the first such view, and that it goes by the calls at the drop.
 
 **A number's tangle never changes.** This is only tested. Each walk's first two thousand are pinned by a fingerprint, and fifteen tangles are written out, up to the very last number. So is a diary as the first version saved it.
 
-Everything else is only tested: the pictures, sharing a round between tabs, the total of bones, the three questions, dragging and the keys. Page tests read the braids back from the SVG's coordinates, and play a round of each walk against the slow methods in pencil.tests.
+Everything else is only tested: the pictures, sharing a round between tabs, the total of bones, the three questions, dragging, scrolling and the keys. Page tests read the braids back from the SVG's coordinates, and play a round of each walk against the slow methods in pencil.tests.
 
 ## The code
 
