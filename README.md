@@ -24,7 +24,7 @@ While the hedge is up, Sniff or the S key gives the first of these that applies.
 1. If the count isn't full, peek at the first unseen trio that raises it most.
 2. If more than one braid fits, peek at the first unseen trio that leaves the fewest.
 3. If your calls already win, drop the hedge.
-4. If they're *on the way*, make the leftmost call that keeps them so. They're on the way if further calls can leave all your views hanging straight, with no more calls in all than the tangle has crossings. Two calls already made that cancel don't count, even with other dogs' calls between them.
+4. If they're *on the way*, make the next call of such a way, the leftmost if there are several. They're on the way if further calls can leave all your views hanging straight, with no more calls in all than the tangle has crossings. Two calls already made that cancel don't count, even with other dogs' calls between them.
 5. Otherwise undo as few calls as it takes for 3 or 4 to apply.
 
 A sniff never plays for you. It picks its three dogs, or marks its arrow once nothing is left to undo. You can't sniff again while its advice shows, and a reload or another tab shows the same advice. Advice to peek stays until you peek at any new trio. Other advice counts down as you undo the calls that it names, by Undo or Undo all, and any other undo, a call or a new peek clears it. Dropping the hedge clears both kinds.
@@ -49,37 +49,59 @@ A free lesson names and draws the first view, alphabetically, that neither hung 
 
 ## The rules, and how they're checked
 
-The proofs are about the rules in site/src/rules. It's only tested that a round is given its own tangle and par, that it comes back the same from storage, and that the page passes the rules the right values and draws their answers.
+The proofs are about the rules in site/src/rules, and about one round while it's in memory. For every rule below, these steps are only tested:
 
-**A view keeps the true crossings of its three leashes, and removes only those that cancel.** It's proved that a view is those leashes' crossings with each other, in order and with the same leash on top, less the pairs in which one goes over another and straight back. It's proved that no such pair is left. The claims find whose leash is where by following it back to the rail, which the code doesn't do. It's also proved that a dog that's called goes on top, and lands where it was sent.
+- A round is given its own tangle and par.
+- It comes back the same after a reload, or in another tab. The limits above say when it doesn't, and then a peek or a sniff can be given back, or the hedge go back up.
+- The page passes the rules the right values, and shows their answers in the right words and pictures.
 
-**Any calls that really untangle the braid win, and nothing else does.** It's proved that once the hedge is down, the round is won exactly when the tangle and the calls can be worked straight by the three braid moves, in any number of steps. Those moves are a definition, in moves.stet. As a check on it, it's proved that a win leaves the dogs in the rail's order, that turning over any one crossing of a win loses, and that going back the way you came always wins.
+**A view keeps the true crossings of its three leashes, and removes only those that cancel.** It's proved that a view has those leashes' crossings with each other, in order and with the same leash on top. It loses just the pairs in which one leash goes over another and straight back, and no such pair is left. It's also proved that a dog that's called goes on top, and lands where it was sent.
 
-**No crossing in a tangle immediately undoes another.** This is proved, even for two that have other leashes' crossings between them, and so is the number of crossings.
+**Any calls that really untangle the braid win, and nothing else does.** This is proved, for any number of calls. Untangled means that the leashes can be worked straight without moving their ends, by the three standard braid moves in moves.stet. As a check on that definition, it's proved that a win leaves the dogs in the rail's order, that turning over any one crossing of a win loses, and that going back the way you came always wins.
 
-**No tangle is dealt straight, and all twenty views are enough to solve it.** These rules aren't in the brief. The generator checks them on every call, and weaves again until they hold. Its checks are proved to ensure that:
+**No crossing in a tangle immediately undoes another.** This is proved, even where other leashes cross each other in between. So is each walk's number of crossings.
+
+**No tangle is dealt straight, and all twenty views are enough to solve it.** The generator checks every tangle, and weaves again until one passes. Its checks are proved to ensure that:
 
 - the tangle can't be worked straight as it is;
 - the twenty views between them show every crossing;
 - if you find any braid with the same twenty views and no more crossings, undoing that one wins.
 
-It also throws a tangle away if a view could be tugged tighter than it's drawn. That check is only tested, on every view of up to nine crossings. It's only tested that the generator finishes, and that all six dogs are in the tangle. It isn't proved that par is enough.
+It also throws a tangle away if a view could be tugged tighter than it's drawn. That check is only tested, on every view of up to nine crossings. It's only tested that the generator finishes, and that all six dogs are in the tangle. It isn't proved that par is enough peeks.
 
-**The notebook tells the truth.** It's proved that a view hangs straight exactly when, with the calls so far, no crossing is left in it once the pairs that cancel are lifted. It slides straight exactly when some are left, but its three leashes could be worked straight if the others vanished. Otherwise they're left with just the unticked crossings and then the added ones. For the crossings found, it's proved that each two leashes count as often as they cross in the peek that shows most of their crossings. So the count is never too high, and it's full exactly when no two leashes have a crossing that the peeks miss. The captions' words are only tested.
+**The notebook tells the truth.** These are proved:
 
-**It says that more than one braid fits exactly when a really different one does.** A braid fits if it has as many crossings as the tangle and draws the same peeked views, even if it would never be dealt. It's different if undoing it doesn't undo the tangle. This is proved, and so is that there's an answer exactly when the count is full. The answer is worked out from the tangle and the peeks alone, and is also compared with two slow methods. Its speed is only measured: under a tenth of a second in Chromium, for the slowest peeks that were found on the first 20,000 Squirrels.
+- A view hangs straight exactly when your calls leave no crossing in it, once the pairs that cancel are lifted.
+- It slides straight exactly when some are left, but its three leashes could be worked straight if the others vanished.
+- In any other view, what's left is the crossings that aren't ticked, and then the ones that your calls added.
+- The count of crossings found is never too high, and it's full exactly when your peeks miss none. For each two leashes, it goes by the one peek that shows most of their crossings.
 
-**The notebook never promises a win that isn't there.** It's proved that if only one braid fits, and all your views hang straight after no more calls than the tangle has crossings, dropping the hedge wins. Other calls may win as well. Winning calls are proved to leave every view hanging or sliding straight.
+**It says that more than one braid fits exactly when a really different one does.** This is proved, and so is that it says how many fit as soon as the count is full, and not before. A braid fits if it has as many crossings as the tangle and draws the same views for your peeks, even if it would never be dealt. It's different if undoing it doesn't undo the tangle.
 
-**Doing just what the sniffs say ends in a win,** whatever you've done before with the hedge up. It's proved that there's advice for any peeks and calls on a tangle that's dealt, that the hedge is only to be dropped on a win, and that following any other advice lowers a count of the sniffs to go, which starts at 36 or less. It's proved that a sniff says to peek exactly until the count is full and only one braid fits, that its trio is unseen, and that while the count isn't full, no trio raises it more. Rules 3 to 5 are proved in full. Which two calls cancel is a definition, in slack.stet. That, the ties between trios, and rule 2's choice of trio are only tested, against slow methods. So are the advice's words. Its speed is only measured: 0.3 seconds in Chromium on a desktop machine, for the slowest peeks that were found on the first 20,000 Squirrels, and 0.2 after a thousand calls.
+**The notebook never promises a win that isn't there.** It's proved that dropping the hedge wins if only one braid fits, all your views hang straight, and you've made no more calls than the tangle has crossings. Other calls may win as well. Winning calls are proved to leave every view hanging or sliding straight.
 
-**A round keeps honest score.** All of this is proved. A new peek counts once, and nothing gives one back. A sniff counts once and makes no move, no move gives one back, and there's no new advice without one. Advice stays or goes as described above. A call leaves the peeks alone. Until the round is won, with the hedge up or down, Undo takes back just the last call, and Undo all takes back every one. A hedge that's down stays down, and then no peek or sniff counts, and the calls at the drop are never forgotten. Nothing changes a round that's won, the three bones are given exactly as described above, and a miss never earns more than one. It's only tested that nothing is undone while the hedge is coming down, and that sniffs, their advice and undos come through a reload or another tab.
+**Doing just what the sniffs say ends in a win,** whatever you've done before with the hedge up. It's proved that there's always advice, that it says to drop the hedge only on a win, and that at most 36 sniffs come before the one that says so.
 
-**The lesson names a view that wasn't straight.** This is proved, and so is that it's one of your peeks if any of those would do, and that there's none only if all twenty hung or slid straight. It's only tested that it's the first such view, and that it goes by the calls at the drop.
+**The advice follows the five rules under Sniffs.** It's proved that the advice is to peek at an unseen trio exactly until the count is full and only one braid fits, and that while the count isn't full, no trio raises it more. Rules 3 to 5 are proved too. These are only tested: which trio rule 2 picks, which of two equally good trios is first, that slack.stet rightly defines two calls that cancel, and that a round gives this very advice and not some other that also leads to a win.
+
+**A round keeps honest score.** These are proved:
+
+- A new peek or a sniff counts once, and no move gives one back.
+- A sniff makes no move for you, and there's no new advice without one. Advice stays or goes as described under Sniffs.
+- Until the round is won, with the hedge up or down, Undo takes back just the last call, and Undo all takes back every one.
+- A hedge that's down stays down. After that no peek or sniff counts, and the calls at the drop are remembered.
+- The three bones are given exactly as described at the top, and a miss never earns more than one.
+- Nothing changes a round that's won.
+
+It's only tested that nothing is undone while the hedge is coming down. That holds in the tab that dropped it. A reload or another tab skips the fall, and can undo at once.
+
+**The lesson names a view that wasn't straight.** This is proved. So is that it's one of your peeks if any of those would do, and that there's none only if all twenty hung or slid straight. It's only tested that it's the first such view, and that it goes by the calls at the drop.
 
 **A number's tangle never changes.** This is only tested. Each walk's first two thousand are pinned by a fingerprint, and fifteen tangles are written out, up to the very last number. So is a diary as the first version saved it.
 
-Everything else is only tested: the pictures, sharing a round between tabs, the total of bones, the three questions, dragging, scrolling and the keys. Page tests read the braids back from the SVG's coordinates, and play a round of each walk against the slow methods in pencil.tests.
+Everything else is only tested: the total of bones, the three questions, dragging, scrolling and the keys. Page tests read the braids back from the SVG's coordinates, and play a round of each walk against the slow methods in pencil.tests. Other tests compare the advice, and how many braids fit, with slow methods too.
+
+Speed is only measured, in Chromium on a desktop machine. For the slowest peeks that were found on the first 20,000 Squirrels, saying how many braids fit takes under a tenth of a second, and a sniff takes 0.3 seconds. After a thousand calls, a sniff takes 0.2.
 
 ## The code
 
