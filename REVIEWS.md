@@ -25,3 +25,36 @@ These were all seen, and the likeliest to hurt come first. README.md's limits al
 5. **Two saves at the same moment lose one, with no warning.** With two tabs on different tangles, scripted to call in the same millisecond, 18 calls were lost in 20 tries. One person could hardly do that by hand.
 6. **A repeated tangle pays again.** The same five calls win Stroll No. 13 and No. 23, for three bones each, with no peeks.
 7. **A second tab can undo while the hedge is falling in the first.** It skips the fall, so Ctrl+Z works there at once, and the first tab jumps to "Still tangled!" with one call fewer. README.md says that nothing can be undone while the hedge is coming down, which holds only within a tab.
+
+## 2027-01-08, at 8326826
+
+This one looked where the review above didn't. **It found one small bug,** which loses nothing.
+
+### The bug
+
+**On a phone, a miss can push the dogs, "Not free yet", "See why" and Undo off the bottom of the screen.**
+
+- **Input:** the ticket's case 6. At 390 by 800, on Squirrel! No. 3, call F/C E/A A/E C/E D/B D/A C/D D/E E/D F/E E/F D/C C/D A/B. Scroll just far enough to see "Drop the hedge", press it, and wait.
+- **Right answer:** "14 calls", "Not free yet. Keep calling!", "See why", Undo and Undo all "show in full", as the case says. They take the place of the button that was just pressed.
+- **What it did:** the park jumped down 345 pixels, which left that row at 1,075 to 1,135 on a screen of 800. None of the five was in sight, nor any dog or arrow. Scrolling further before the drop didn't help. They do all fit once you scroll down, which the test of this case does before it looks.
+- **With peeks it can be worse.** Play case 2 up to its drop, on the same screen and scrolled the same way. "Still tangled!" is then off the top, *and* that row is off the bottom, so only the lesson tells of the miss. The ticket asked for "See why" so that the verdict wouldn't go unseen. The same happens at 412 by 915, with case 6's calls after ABD ABE CEF BCE ACE CDE. With those six peeks at 390 by 800 or 390 by 660, the row stays put.
+
+### What was tried
+
+The page was the built one, in Chromium, with phones emulated. No other browser, real phone or screen reader was tried.
+
+- **A sniff's exact words and its marked arrow,** against a new model of the five rules, in 1,122 positions on 285 tangles. They always agreed, including on ties, and in the 206 positions that rule 2 decides.
+- **What README.md leaves unproved of the generator.** Par is enough on each walk's first 20,000 tangles, or 5,000 for Squirrel!. With the best choice of trios, at most 3, 5, 6 and 7 peeks leave only one braid, against pars of 4, 6, 8 and 10. No view of the first 20,000 Zoomies or Squirrels can be tugged tighter, and the longest has 11 crossings.
+- **Dragging with the animations running,** by mouse and by touch, before and after a miss: 1,350 random drags and undos in 27 rounds, with some drags cut short. Each made the right call or none, and the park came to rest just as a reload draws it.
+- **The painted pixels.** At 988 crossings in the park, the views and the verdict, the right leash's color was on top.
+- **Other setups:** the shortcut keys, Caps Lock, dark mode, forced colors, four other browser languages, blocked storage, storage cleared and put back during play, a frozen tab, double taps, and the site in a subfolder. Letter shortcuts do nothing on a Russian layout, though Ctrl+Z works. Nothing else was amiss.
+
+### For the owner to decide
+
+These were all seen, and the likeliest to hurt come first.
+
+1. **After one failed save, a tab may never save again, even once there's room.** Fill the storage, peek at ABD on Stroll No. 1, press "Dismiss", and free the space. Peek on No. 2 in a second tab. Now win No. 1 in the first: it says "You earned 3 bones", with no warning, and after a reload it's "0 bones" and a new round. Nor does that tab follow the other's moves. Without the second tab, the win is saved. This goes further than 3 above.
+2. **A browser that's killed forgets its last moves.** On Stroll No. 1, peek, wait seven seconds, sniff, and miss. Kill Chromium ten seconds later, and reopen it. The sniff is given back, and the hedge is up again. Quitting normally loses nothing. Stet's guide to storage says that a minute of saves can go this way, and README.md's limits don't mention it.
+3. **A screen reader isn't told what's left after a miss.** The verdict says "Now that you can see what's left", but the park's label gives only the seating. The views and "What the hedge hid" do have their crossings spelled out.
+4. **On a phone that's turned sideways, "See why" stops short of the lesson.** In case 6 at 844 by 390, the lesson's sentence starts 7 pixels from the bottom edge, so it takes another scroll.
+5. **The tab that dropped the hedge can undo during the fall too.** Press "Tangle after" and "Tangle before" while it's coming down. The hedge is drawn falling again, and Ctrl+Z works at once. README.md names only a reload and another tab.
