@@ -1,5 +1,5 @@
 import test_tabs { BrowserTab, css, open_tab }
-import ./player { make_calls, peek_at, reveal_result }
+import ./player { is_in_sight, make_calls, peek_at, reveal_result }
 
 with test_tabs
 
@@ -60,11 +60,6 @@ test "in any wide window, the dogs and their buttons stay in sight while the vie
 }
 
 const screens: List<(Int, Int)> = [(320, 568), (390, 664), (844, 390), (1093, 500), (1280, 800)]
-
-fn is_in_sight(tab: BrowserTab, selector: Str, height: Int) -> Bool {
-  box = tab.bounding_box(css(selector))
-  box.y >= 0.0 and box.y + box.height <= F64(height) + 0.5
-}
 
 test "on any screen, advice to peek is in sight along with the Peek button" {
   set_time_limit(120s)

@@ -99,3 +99,9 @@ pub fn reveal_result(tab: BrowserTab) {
   tab.click("Drop the hedge")
   wait(10s)
 }
+
+// Whether every match shows in full, in a window of this height.
+pub fn is_in_sight(tab: BrowserTab, selector: Str, height: Int) -> Bool {
+  tab.bounding_boxes(css(selector))
+    .all(box => box.y >= 0.0 and box.y + box.height <= F64(height) + 0.5)
+}
