@@ -1,6 +1,10 @@
 // What a phone shows as the hedge falls, and once the verdict is in.
-import test_tabs { BrowserTab, css, open_tab, wait }
+import json
+import test_tabs { BrowserTab, becomes_true, css, open_tab, wait }
 import ./player { is_in_sight, make_calls, peek_at }
+import ./rules/diary { Diary }
+import ./rules/tangle { Puzzle, Walk }
+import ./rules/trio { all_trios }
 
 with test_tabs
 
@@ -61,4 +65,45 @@ test "after a win on a phone, the prize is in sight" {
   wait(10s)
   expect tab.texts(css(".prize :is(h2, button)")) == ["You earned 3 bones", "Next tangle"]
   expect is_in_sight(tab, ".prize", 800) and tab.is_focused("Next tangle")
+}
+
+// The last is wide enough to have the park beside the views.
+const phones: List<(Int, Int)> = [
+  (320, 568), (360, 740), (390, 664), (430, 932), (568, 320), (844, 390), (932, 430),
+]
+
+test "on any phone, with any number of peeks, the dogs stay in sight from the drop to the verdict" {
+  set_time_limit(120s)
+  (width, height) = each(phones)
+  (walk, peeks) = each((Walk.stroll, 0), (Walk.squirrel, 1), (Walk.zoomies, 20))
+  puzzle = Puzzle { walk, number: 3 }
+  var diary = Diary(), game = diary.resume(puzzle)
+  for trio in all_trios[..peeks] { game.peek(trio) }
+  diary.record(puzzle, game)
+  tab = on_a_phone("/", width, height)
+  tab.store(:local, "diary", json.encode(diary))
+  tab.visit("/")
+  drop_hedge(tab, height)
+  while tab.is_visible("Down comes the hedge…") {
+    expect is_in_sight(tab, ".dog", height)
+    wait(500ms)
+  }
+
+  expect_a_miss_in_sight(tab, 0, height)
+}
+
+test "a player who scrolls away during the fall is left there, win or miss" {
+  set_time_limit(120s)
+  (width, height) = each((320, 568), (390, 800), (844, 390), (932, 430))
+  (last_calls, verdict) = each(("C/E C/D", "Still tangled!"), ("E/C D/C", "Good dogs!"))
+  tab = on_a_phone("/", width, height)
+  peek_at(tab, "ABD")
+  make_calls(tab, "F/C A/D A/B {last_calls}")
+  drop_hedge(tab, height)
+  wait(500ms)
+  tab.scroll_by(css("main"), 0, -5000)
+  title = tab.bounding_box(css("h1"))
+  expect becomes_true(10s, () => tab.is_visible(verdict))
+  wait(1s)
+  expect tab.bounding_box(css("h1")) == title and is_in_sight(tab, "h1", height)
 }
