@@ -35,6 +35,8 @@ Each sniff counts against par as a peek does, and nothing gives one back. Four o
 
 Undo, Undo all and Ctrl+Z take back calls from before the drop as well as after, all the way to the tangle as it was dealt. Nothing can be undone while the hedge is coming down, or once the round is won. The hedge stays down, and no peek or sniff comes back.
 
+On a phone, the page scrolls to keep the dogs in sight as the hedge falls, and again after a miss, along with their arrows and the row under them. If you've scrolled that row out of sight during the fall, you're left where you are, and on a win "Next tangle" doesn't take the focus.
+
 An Undo that leaves the leashes untangled wins, as a call would, and earns one bone, since the drop was a miss. Undo all goes straight back to the deal, even past calls that would have won.
 
 A free lesson names and draws the first view, alphabetically, that neither hung nor slid straight at the drop, preferring those that you'd peeked at. It's ticked off by the calls at the drop, even if they've been undone since or the notebook's ticks are off, and it stays until you win. "See why", under the park, scrolls to the verdict and the lesson.

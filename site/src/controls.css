@@ -39,7 +39,7 @@
   border-bottom-color: var(--ink);
 }
 
-.toolbar { display: flex; align-items: center; gap: 4px; min-height: 60px; padding: 8px 10px 8px 16px }
+.toolbar { display: flex; align-items: center; gap: 4px; min-height: 60px; padding: 8px 10px 8px 16px; scroll-margin: 4px }
 .toolbar button { padding-inline: 9px; white-space: nowrap }
 .call-count { margin: 0 auto 0 0; padding-right: 4px; font-weight: 700; line-height: 1.1 }
 .sniff { margin-right: auto }

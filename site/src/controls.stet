@@ -44,7 +44,7 @@ view Arrow(lane: Int, is_rightward: Bool) {
 }
 
 pub view Toolbar() {
-  <div class="toolbar" tabindex="-1">
+  <div class="toolbar" id="toolbar" tabindex="-1">
     <p class="call-count">{round.game.calls.size.with_noun("call", "calls")}</p>
     if round.game.phase == :hidden {
       <button class="sniff" disabled={not round.game.can_sniff()} on.click={sniff()}>

@@ -71,7 +71,7 @@ pub view Prize() {
       </p>
     }
     if round.puzzle.step(1) is some(next) {
-      <button class="primary" autofocus={stage.has_just_won} on.click={round.open(next)}>
+      <button class="primary" autofocus={stage.prize_takes_focus} on.click={round.open(next)}>
         "Next tangle"
       </button>
     }
