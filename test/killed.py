@@ -101,6 +101,17 @@ def a_miss_comes_back(profile, site):
         browser.expect("0 bones", "No. 1", "Still tangled!", "1 peek, 1 sniff", "2 calls")
 
 
+def a_win_and_the_next_round_come_back(profile, site):
+    with Browser(profile, site) as browser:
+        browser.call("F/C A/D A/B E/C D/C")
+        time.sleep(7)
+        browser.click("Drop the hedge", "Next tangle")
+        browser.peek("ABC")
+        time.sleep(2)
+    with Browser(profile, site) as browser:
+        browser.expect("3 bones", "No. 2", "1 peek", "0 calls")
+
+
 if not CHROMIUM:
     with open(os.environ["SKIP_FILE"], "w") as reason:
         reason.write("This needs Chromium.")
@@ -109,6 +120,6 @@ if not CHROMIUM:
 handler = functools.partial(QuietHandler, directory=os.environ["SITE"])
 server = http.server.ThreadingHTTPServer(("127.0.0.1", 0), handler)
 threading.Thread(target=server.serve_forever, daemon=True).start()
-for story in [a_miss_comes_back]:
+for story in [a_miss_comes_back, a_win_and_the_next_round_come_back]:
     with tempfile.TemporaryDirectory(ignore_cleanup_errors=True) as folder:
         story(folder, f"http://127.0.0.1:{server.server_port}/")

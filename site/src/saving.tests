@@ -86,3 +86,30 @@ test "keys change the diary exactly when they change the round" {
 
   expect (diary_of(tab) == diary) == (round_in(tab) == round)
 }
+
+// A killed browser is only sure to keep the area :unsent, which it puts back once a page is open.
+fn after_a_crash(killed: BrowserTab, address: Str) -> BrowserTab {
+  wait(2s)
+  tab = open_tab(address, browser: "reopened")
+  for key in killed.stored_keys(:unsent) { tab.store(:unsent, key, killed.stored(:unsent, key)) }
+  tab
+}
+
+test "whatever the last move was, a crash doesn't take it, and a new visit opens its round" {
+  set_time_limit(120s)
+  player = open_tab("/?walk=walkies&tangle=4")
+  player.set_frame_rate(2)
+  make_calls(player, "F/A F/C B/A D/E F/D E/F E/F E/F")
+  make(player, each(Move.all), "ABC")
+  tab = after_a_crash(player, each("/", "/?walk=walkies&tangle=4"))
+  expect tab.address() == player.address() and round_in(tab) == round_in(player)
+}
+
+test "what comes back after a crash doesn't take the player from a tangle that they chose" {
+  player = open_tab("/?walk=walkies&tangle=4")
+  peek_at(player, "ABC")
+  tab = after_a_crash(player, "/?walk=stroll&tangle=9")
+  expect tab.is_visible("No. 9")
+  tab.click("Walkies")
+  expect tab.is_visible("No. 4") and tab.is_visible("1 peek")
+}
