@@ -6,7 +6,7 @@ Six dogs have braided their leashes behind a hedge. You can only see the braid t
 2. **Call.** Drag a dog over its neighbor, or press its arrow. Your views tick off what your calls undo, unless you turn that off. A view *hangs straight* when no crossing is left in it, and *slides straight* when some are left that can be worked out. Undo all asks first if there are four calls or more.
 3. **Drop the hedge,** and watch the leashes pull tight. If they're still tangled, you're shown a view that would have warned you, and you can finish in the open, where Undo still works.
 
-You get a bone for untangling them, a second for doing it before the hedge drops with fewer than four sniffs, and a third for doing that with no more peeks and sniffs than par. The four walks have 5, 8, 11 and 14 crossings, and a par of 4, 6, 8 and 10, which was chosen by feel. A tangle's number means the same to everyone, so send its address to a friend. Rounds are saved in the browser, and a hedge that has dropped stays down. A new visit opens the round that you last made a move in, or if that's won, the next that isn't.
+You get a bone for untangling them, a second for doing it before the hedge drops with fewer than four sniffs, and a third for doing that with no more peeks and sniffs than par. The four walks have 5, 8, 11 and 14 crossings, and a par of 4, 6, 8 and 10, which was chosen by feel. A tangle's number means the same to everyone, so send its address to a friend. Rounds are saved in the browser, where they outlast a crash, and a hedge that has dropped stays down. A new visit opens the round that you last made a move in, or if that's won, the next that isn't.
 
 Two tabs on one tangle play the same round. If a tab has missed a move, its own next move is dropped, and it catches up. If the calls change or the hedge drops while Undo all is asking, it undoes nothing. If another tab plays on in the round while "Drop the hedge already?" or "Sniff a fourth time?" is showing, the answer does nothing.
 
@@ -14,6 +14,7 @@ It's written in Stet, whose pages are experimental. It has been tried only in Ch
 
     stet run --watch    # serves the page, and needs Node 22.15 or later
     stet test           # a few tests need Chromium
+    stet test --scripts # also kills a real Chromium, and needs Python 3
     stet prove
     stet release        # writes the site to site/dist
 
@@ -45,8 +46,10 @@ A free lesson names and draws the first view, alphabetically, that neither hung 
 
 - **A tangle may come round again** under another number, and earns its bones again. Stroll No. 23 is No. 13, for one.
 - **Two saves at the same moment may lose one,** since browsers have no lock on their storage.
-- **A sniff is only as safe as the browser's storage.** If that's full, the page says so, and a reload loses sniffs along with the other unsaved moves. A tab that's still running the version from before sniffs drops them when it saves.
-- **A tab that's still running the version from before Undo worked after a miss** forgets the calls at a drop when it saves, if any of them have been undone. The lesson then goes by no calls. That version also stops such a round at the first of its calls that would win, for one bone.
+- **A sniff is only as safe as the browser's storage.** If that's full, the page says so, and a reload loses sniffs along with the other unsaved moves.
+- **A browser that's killed may lose its last two seconds of moves.** Earlier ones come back a moment after the page opens, and a move that's made within that moment may be lost, or displace them.
+- **A tab that's still running a version from before saves outlasted a crash isn't kept in step.** It sees nothing that this version saves, so it can show a hedge that's down here as still up. What it saves counts here only in rounds that this version has never saved. In any other, its moves and bones are ignored, and neither tab says so. Once this version has saved a move, a new visit goes by its rounds first. A crash can still take the older tab's last minute.
+- **Still older tabs spoil the rounds that this version has never saved.** One from before sniffs drops their sniffs when it saves. One from before Undo worked after a miss forgets the calls at a drop, if any of them have been undone, and the lesson then goes by no calls. It also stops such a round at the first of its calls that would win, for one bone.
 - **Straight views promise nothing after more calls than crossings,** even if only one braid fits.
 
 ## The rules, and how they're checked

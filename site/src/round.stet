@@ -7,11 +7,17 @@ import ./rules/game { Game }
 import ./rules/tangle { Number, Puzzle, Walk }
 import ./rules/trio { trio_of }
 
-live saved = storage.slot("diary", Diary(), on.outside_change: catch_up())
+// Only the area :unsent outlasts a crash. Earlier versions saved in :local, which is now only read.
+live saved = storage.slot("diary", Diary(), area: :unsent, on.outside_change: catch_up())
+live earlier = storage.slot("diary", Diary(), on.outside_change: catch_up())
+live diary = @saved.value.over(@earlier.value)
 
-pub var puzzle = linked_puzzle() else @saved.value.place_in(@saved.value.latest_walk())
-pub var game = @saved.value.resume(@puzzle)
-pub live bones_from_other_rounds = @saved.value.bones_apart_from(@puzzle)
+pub var puzzle = linked_puzzle() else latest_place()
+pub var game = @diary.resume(@puzzle)
+pub live bones_from_other_rounds = @diary.bones_apart_from(@puzzle)
+
+// When this visit began, for as long as it's only the diary that has chosen its round.
+var arrived_at: Moment? = if linked_puzzle() is none { Clock.now() } else { none }
 
 // This goes up whenever the game is replaced, as opposed to played on.
 pub var times_opened = 0
@@ -34,6 +40,8 @@ fn linked_puzzle() -> Puzzle? {
   Puzzle { walk, number }
 }
 
+fn latest_place() -> Puzzle { @diary.place_in(@diary.latest_walk()) }
+
 task keep_address {
   restart on @puzzle
 
@@ -42,18 +50,23 @@ task keep_address {
 
 pub fn open(chosen: Puzzle) {
   @puzzle = chosen
-  @game = @saved.value.resume(chosen)
+  @game = @diary.resume(chosen)
+  @arrived_at = none
   @picked = advised_dogs(@game)
   @times_opened += 1
 }
 
 pub fn go_on(walk: Walk) {
-  if walk != @puzzle.walk { open(@saved.value.place_in(walk)) }
+  if walk != @puzzle.walk { open(@diary.place_in(walk)) }
 }
 
-// Another tab may have played on in this very round.
+// Another tab may have played on in this very round. Or moves from before this visit may have come
+// back after a crash, and it should have begun where they left off.
 fn catch_up() {
-  if @saved.value.resume(@puzzle) != @game { open(@puzzle) }
+  is_late_news =
+    @arrived_at is some(arrival) and @diary.last_played_at() is some(played) and played < arrival
+  place = if is_late_news { latest_place() } else { @puzzle }
+  if place != @puzzle or @diary.resume(place) != @game { open(place) }
 }
 
 // This tab may not have heard of another's save yet. A move was meant for the round on the screen,
@@ -66,9 +79,12 @@ fn play(move: fn(edit Game)) {
   // Saving makes this the round that a new visit opens, so a move that did nothing isn't saved.
   if played == shown { return }
 
-  is_current = @saved.change(diary => {
-    if diary.resume(which) != shown { return false }
-    diary.record(which, played)
+  @arrived_at = none
+  @earlier.read_again()
+  (beneath, now) = (@earlier.value, Clock.now())
+  is_current = @saved.change(newest => {
+    if newest.over(beneath).resume(which) != shown { return false }
+    newest.record(which, played, played_at: now)
     true
   })
 

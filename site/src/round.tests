@@ -1,4 +1,4 @@
-import test_tabs { BrowserTab, css, open_tab, wait }
+import test_tabs { BrowserTab, TabStorageArea, css, open_blank_tab, open_tab, wait }
 import ./player { crossings_in, reveal_result, make_calls, peek_at, seating }
 
 with test_tabs
@@ -80,7 +80,12 @@ test "two tabs on one tangle play the same round, and a tab on another keeps its
 test "a tab that missed a win doesn't erase it" {
   (winner, sleeper) = (open_tab("/", browser: "other"), open_tab("/"))
   win_first_stroll(winner)
-  sleeper.store(:local, "diary", winner.stored(:local, "diary") else "", is_heard: false)
+  sleeper.store(
+    each(TabStorageArea.unsent, TabStorageArea.local),
+    "diary",
+    winner.stored(:unsent, "diary"),
+    is_heard: false,
+  )
   make_calls(sleeper, "F/C")
   sleeper.reload()
   expect sleeper.texts(css(".hoard")) == ["3 bones"] and sleeper.is_visible("Good dogs!")
@@ -88,7 +93,7 @@ test "a tab that missed a win doesn't erase it" {
 
 test "the game can be played when storage is spoiled and full" {
   tab = open_tab("/")
-  tab.store(:local, "diary", "woof")
+  tab.store(each(TabStorageArea.unsent, TabStorageArea.local), "diary", "woof")
   tab.set_storage_full(true)
   tab.reload()
   win_first_stroll(tab)
@@ -113,4 +118,33 @@ test "rounds that the first version saved still open as they were left" {
   expect crossings_in(tab, ".braid") == "D/B"
   tab.visit("/?walk=stroll&tangle=1")
   expect tab.is_visible("You earned 1 bone") and tab.is_visible("7 calls")
+}
+
+// The version before saves outlasted a crash wrote this, for a win on No. 1 and a peek on No. 2.
+const diary_in_local = `{"entries":[{"puzzle":{"walk":"stroll","number":1},"peeks":[],`
+  + `"unseen_calls":[{"gap":4,"is_left_over":true},{"gap":1,"is_left_over":false},`
+  + `{"gap":0,"is_left_over":false},{"gap":3,"is_left_over":true},{"gap":2,"is_left_over":true}],`
+  + `"open_calls":[],"bones":3,"sniffs":0},{"puzzle":{"walk":"stroll","number":2},`
+  + `"peeks":[{"first":"alfie","second":"biscuit","third":"coco"}],`
+  + `"unseen_calls":[],"bones":0,"sniffs":0}]}`
+
+test "the rounds and bones from before saves outlasted a crash carry over" {
+  tab = open_blank_tab()
+  tab.store(:local, "diary", diary_in_local)
+  tab.visit("/")
+  expect tab.is_visible("No. 2") and tab.is_visible("1 peek")
+  expect tab.texts(css(".hoard")) == ["3 bones"]
+  peek_at(tab, "DEF")
+  tab.reload()
+  expect tab.is_visible("2 peeks") and tab.texts(css(".hoard")) == ["3 bones"]
+}
+
+test "an older tab's rounds count, apart from those that this version has saved" {
+  tab = open_tab("/?walk=stroll&tangle=2")
+  peek_at(tab, "ABD DEF")
+  tab.store(:local, "diary", diary_in_local)
+  for _ in 0..2 {
+    expect tab.is_visible("2 peeks") and tab.texts(css(".hoard")) == ["3 bones"]
+    tab.visit("/")
+  }
 }

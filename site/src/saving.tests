@@ -1,6 +1,6 @@
 // What a move may do to the diary. Each tab has a browser of its own here, so that a test decides
 // when one hears of the other's saves.
-import test_tabs { BrowserTab, css, open_blank_tab, open_tab, wait }
+import test_tabs { BrowserTab, css, open_tab, wait }
 import ./player { make_calls, peek_at, picked_in, reveal_result, seating }
 
 with test_tabs
@@ -24,7 +24,12 @@ fn make(tab: BrowserTab, move: Move, trio: Str) {
   wait(15s)
 }
 
-fn diary_of(tab: BrowserTab) -> Text? { tab.stored(:local, "diary") }
+fn diary_of(tab: BrowserTab) -> Text? { tab.stored(:unsent, "diary") }
+
+fn without_times(diary: Text?) -> Text {
+  parts = (diary else panic("a diary has been saved")).split_text(`"played_at":"`).list()
+  parts[0] + parts[1..].map(part => part.cut('"').1 else "").join("")
+}
 
 fn round_in(tab: BrowserTab) -> List<Text> {
   tab.texts(css(".notes h2, .caption, .call-count, .advice")) + [seating(tab)]
@@ -32,10 +37,10 @@ fn round_in(tab: BrowserTab) -> List<Text> {
 
 // Two tabs that both show the first tangle, with these calls made.
 fn twin_tabs(calls: Str) -> (BrowserTab, BrowserTab) {
-  (player, sleeper) = (open_tab("/", browser: "other"), open_blank_tab())
+  (player, sleeper) = (open_tab("/", browser: "other"), open_tab("/"))
   for tab in [player, sleeper] { tab.set_frame_rate(2) }
   make_calls(player, calls)
-  sleeper.store(:local, "diary", diary_of(player))
+  sleeper.store(:unsent, "diary", diary_of(player))
   sleeper.visit("/")
   (player, sleeper)
 }
@@ -45,7 +50,7 @@ test "a tab that's behind on a round catches up at its next move, and saves noth
   (player, sleeper) = twin_tabs(each(winning_calls, losing_calls))
   (missed, late) = (each(Move.all), each(Move.all))
   make(player, missed, "ABC")
-  sleeper.store(:local, "diary", diary_of(player), is_heard: false)
+  sleeper.store(:unsent, "diary", diary_of(player), is_heard: false)
   make(sleeper, late, "DEF")
   expect diary_of(sleeper) == diary_of(player)
   expect round_in(sleeper) == round_in(player) and picked_in(sleeper) == picked_in(player)
@@ -55,12 +60,12 @@ test "a tab that's only behind on another round plays on, and both rounds are ke
   (player, sleeper) = twin_tabs(winning_calls)
   player.click("Tangle after")
   peek_at(player, "ABC")
-  sleeper.store(:local, "diary", diary_of(player), is_heard: false)
+  sleeper.store(:unsent, "diary", diary_of(player), is_heard: false)
   move = each(Move.all)
   make(sleeper, move, "DEF")
   player.click("Tangle before")
   make(player, move, "DEF")
-  expect diary_of(sleeper) == diary_of(player)
+  expect without_times(diary_of(sleeper)) == without_times(diary_of(player))
   expect round_in(sleeper) == round_in(player)
 }
 

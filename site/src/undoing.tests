@@ -113,10 +113,10 @@ test "a tab that missed an undo catches up, and undoes nothing more" {
   (player, sleeper) = (open_tab("/", browser: "other"), open_tab("/"))
   for tab in [player, sleeper] { miss(tab, "F/C A/D B/A") }
   player.click("Undo")
-  sleeper.store(:local, "diary", player.stored(:local, "diary"), is_heard: false)
+  sleeper.store(:unsent, "diary", player.stored(:unsent, "diary"), is_heard: false)
   sleeper.click(each("Undo", "Undo all"))
   expect standing(sleeper) == ("2 calls", "BADECF")
-  expect sleeper.stored(:local, "diary") == player.stored(:local, "diary")
+  expect sleeper.stored(:unsent, "diary") == player.stored(:unsent, "diary")
 }
 
 // This has F/C A/D before the drop and B/A after. Players have text like it in their browsers, so

@@ -20,6 +20,8 @@ data Entry {
   // The calls at the drop, once some of them have been undone. Every call then counts as open, so
   // an older version, which drops this field, still reads the round as a miss.
   missed_calls: List<Crossing>? = none,
+  // When the last move was made. Earlier versions didn't say.
+  played_at: Moment? = none,
 }
 
 // The entry that was played last is at the end.
@@ -29,7 +31,7 @@ pub Diary is Json
 
 pub fn Diary.new() -> Diary { Diary {} }
 
-pub fn Diary.record(edit self, puzzle: Puzzle, game: Game) {
+pub fn Diary.record(edit self, puzzle: Puzzle, game: Game, played_at: Moment? = none) {
   is_drop_undone = not game.calls.starts_with(game.unseen_calls())
   unseen = if is_drop_undone { 0 } else { game.unseen_calls().size }
   @entries.retain(entry => entry.puzzle != puzzle)
@@ -42,7 +44,14 @@ pub fn Diary.record(edit self, puzzle: Puzzle, game: Game) {
     sniffs: game.sniffs,
     advice: game.advice,
     missed_calls: if is_drop_undone { game.missed_calls } else { none },
+    played_at,
   })
+}
+
+// These rounds, after those of the other diary that aren't among them.
+pub fn Diary.over(self, other: Diary) -> Diary {
+  puzzles = Set.of(@entries.map(entry => entry.puzzle))
+  Diary { entries: other.entries.filter(entry => not puzzles.has(entry.puzzle)) + @entries }
 }
 
 // Plays a round again up to where it was left, so what comes back has kept all of the rules.
@@ -59,6 +68,8 @@ pub fn Diary.resume(self, puzzle: Puzzle) -> Game {
 
   game
 }
+
+pub fn Diary.last_played_at(self) -> Moment? { @entries.last()?.played_at }
 
 pub fn Diary.latest_walk(self) -> Walk { @entries.last()?.puzzle.walk else :stroll }
 
