@@ -10,6 +10,8 @@ You get a bone for untangling them, a second for doing it before the hedge drops
 
 Two tabs on one tangle play the same round. If a tab has missed a move, its own next move is dropped, and it catches up. If the calls change or the hedge drops while Undo all is asking, it undoes nothing. If another tab plays on in the round while "Drop the hedge already?" or "Sniff a fourth time?" is showing, the answer does nothing.
 
+If a move can't be saved, as when the browser's storage is full, you can play on, and the park says "Your moves aren't being saved" until nothing is unsaved. Once there's room, the tab's next move saves all its unsaved moves, on any tangle, and keeps the rounds that other tabs have saved. If another tab has played on in one of those rounds, the saved round stands, and this tab's unsaved moves in it are dropped.
+
 It's written in Stet, whose pages are experimental. It has been tried only in Chromium.
 
     stet run --watch    # serves the page, and needs Node 22.15 or later
@@ -46,15 +48,15 @@ A free lesson names and draws the first view, alphabetically, that neither hung 
 
 - **A tangle may come round again** under another number, and earns its bones again. Stroll No. 23 is No. 13, for one.
 - **Two saves at the same moment may lose one,** since browsers have no lock on their storage.
-- **A sniff is only as safe as the browser's storage.** If that's full, the page says so, and a reload loses sniffs along with the other unsaved moves.
-- **A browser that's killed may lose its last two seconds of moves.** Earlier ones come back a moment after the page opens, and a move that's made within that moment may be lost, or displace them.
+- **Unsaved moves last only as long as their tab.** While the warning shows, a reload loses them, which can give back a sniff or put the hedge back up.
+- **A browser that's killed may lose its last two seconds of moves.** Earlier ones come back a moment after the page opens, and a move that's made within that moment may be lost, or displace them. They come from a second copy that the browser keeps, and the page isn't told if there was no room for that.
 - **A tab that's still running a version from before saves outlasted a crash isn't kept in step.** It sees nothing that this version saves, so it can show a hedge that's down here as still up. What it saves counts here only in rounds that this version has never saved. In any other, its moves and bones are ignored, and neither tab says so. Once this version has saved a move, a new visit goes by its rounds first. A crash can still take the older tab's last minute.
 - **Still older tabs spoil the rounds that this version has never saved.** One from before sniffs drops their sniffs when it saves. One from before Undo worked after a miss forgets the calls at a drop, if any of them have been undone, and the lesson then goes by no calls. It also stops such a round at the first of its calls that would win, for one bone.
 - **Straight views promise nothing after more calls than crossings,** even if only one braid fits.
 
 ## The rules, and how they're checked
 
-The proofs are about the rules in site/src/rules, and about one round while it's in memory. For every rule below, these steps are only tested:
+The proofs are about the rules in site/src/rules, and about rounds while they're in memory. For every rule below, these steps are only tested:
 
 - A round is given its own tangle and par.
 - It comes back the same after a reload, or in another tab. The limits above say when it doesn't, and then a peek or a sniff can be given back, or the hedge go back up.
@@ -100,6 +102,14 @@ It also throws a tangle away if a view could be tugged tighter than it's drawn. 
 
 It's only tested that nothing is undone while the hedge is coming down. That holds in the tab that dropped it. A reload or another tab skips the fall, and can undo at once.
 
+**A tab keeps its unsaved moves, and never saves over another tab's.** These are proved of what a tab holds in memory:
+
+- A round that has been saved differently since the tab last looked is shown, and saved again, just as it was found. No other round loses its unsaved moves.
+- A move leaves the other unsaved rounds as they are.
+- What a tab saves has every unsaved round, and every other saved one unchanged.
+
+It's only tested that the tab looks at storage before each save, that it warns until a save has succeeded, and that saves outlast a crash. For that, test/killed.py kills a real Chromium.
+
 **The lesson names a view that wasn't straight.** This is proved. So is that it's one of your peeks if any of those would do, and that there's none only if all twenty hung or slid straight. It's only tested that it's the first such view, and that it goes by the calls at the drop.
 
 **A number's tangle never changes.** This is only tested. Each walk's first two thousand are pinned by a fingerprint, and fifteen tangles are written out, up to the very last number. So is a diary as the first version saved it.
@@ -116,6 +126,7 @@ Speed is only measured, in Chromium on a desktop machine. For the slowest peeks 
 | rules/proofs/ | The longer proofs. The page never runs them |
 | drawing/ | How a braid is laid out, and the dogs, the hedge and the park |
 | round.stet | The round that's being played |
+| saving.stet | Reading and writing the browser's storage |
 | stage.stet | The animation, which follows the round and never changes it |
 | The rest | The page's views, starting from app.stet |
 
@@ -123,4 +134,4 @@ The longest proof is that nothing else wins. Any braid can be worked until it's 
 
 Links and saved rounds name a tangle by its number, so changing the generator would spoil them.
 
-The page uses Stet's look, icons, dialog, tooltips and shortcuts, and the drag helper from extra/sortable. It leaves four parts that might have fit. `Sortable` reorders a list and reports only the drop, but a dog has to pull its leash along in an SVG. extra/undo keeps whole copies, which would take peeks back along with calls. The walks are the look's segmented buttons and not tabs, since they have no panel of their own. A sniff's advice isn't a toast, since it belongs to the round, and has to count down, outlast a reload and stay by the controls that follow it.
+The page uses Stet's look, icons, dialog, tooltips and shortcuts, and the drag helper from extra/sortable. It leaves four parts that might have fit. `Sortable` reorders a list and reports only the drop, but a dog has to pull its leash along in an SVG. extra/undo keeps whole copies, which would take peeks back along with calls. The walks are the look's segmented buttons and not tabs, since they have no panel of their own. A sniff's advice isn't a toast, since it belongs to the round, and has to count down, outlast a reload and stay by the controls that follow it. Nor is the warning of unsaved moves, which mustn't cover a button or be dismissed.

@@ -24,8 +24,9 @@ h1 { flex: 1; margin: 0; font-size: clamp(1.4rem, 2.8vw, 2.3rem); font-weight: 7
   position: sticky;
   /* The smallest park is nearly 600px tall. In a shorter window, its top scrolls away and its buttons stay. */
   top: min(20px, 100dvh - 600px);
-  /* With `hidden`, a sniff's advice would stick to the board and not to the window. */
-  overflow: clip;
+  /* With `hidden`, a sniff's advice would stick to the board and not to the window. The warning of
+     unsaved moves reaches out above it. */
+  overflow-x: clip;
   border: 2px solid var(--ink);
   border-radius: 20px;
   background: var(--card);

@@ -13,6 +13,7 @@ import ./sniffing { CallAdvice, PeekAdvice }
 import ./stage
 import ./verdict { Hoard, Prize, Verdict }
 import ./walks { Walks }
+import ./warning { Warning }
 
 // This lets the built page be served from any folder.
 const config = site.Config { base: "./" }
@@ -38,7 +39,7 @@ view Page() {
       <Notebook/>
     </div>
     <section class="board" aria-label="The park">
-      <CallAdvice><Park/></CallAdvice>
+      <CallAdvice><Park/><Warning/></CallAdvice>
       if stage.act == :celebrating { <Prize/> }
       <controls.Arrows/>
       <controls.Toolbar/>

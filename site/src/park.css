@@ -3,6 +3,7 @@
   display: block;
   width: 100%;
   height: auto;
+  border-radius: 18px 18px 0 0;
   user-select: none;
 
   /* A sideways swipe leads a dog, and any other still scrolls the page. */

@@ -2,19 +2,16 @@
 import router
 import storage
 import ./rules/braid { Crossing, Dog, lineup_after }
-import ./rules/diary { Diary }
 import ./rules/game { Game }
 import ./rules/tangle { Number, Puzzle, Walk }
 import ./rules/trio { trio_of }
+import ./saving
 
-// Only the area :unsent outlasts a crash. Earlier versions saved in :local, which is now only read.
-live saved = storage.slot("diary", Diary(), area: :unsent, on.outside_change: catch_up())
-live earlier = storage.slot("diary", Diary(), on.outside_change: catch_up())
-live diary = @saved.value.over(@earlier.value)
+live other_tabs = storage.watch(saving.key, on.outside_change: catch_up())
 
 pub var puzzle = linked_puzzle() else latest_place()
-pub var game = @diary.resume(@puzzle)
-pub live bones_from_other_rounds = @diary.bones_apart_from(@puzzle)
+pub var game = saving.diary.resume(@puzzle)
+pub live bones_from_other_rounds = saving.diary.bones_apart_from(@puzzle)
 
 // When this visit began, for as long as it's only the diary that has chosen its round.
 var arrived_at: Moment? = if linked_puzzle() is none { Clock.now() } else { none }
@@ -40,7 +37,7 @@ fn linked_puzzle() -> Puzzle? {
   Puzzle { walk, number }
 }
 
-fn latest_place() -> Puzzle { @diary.place_in(@diary.latest_walk()) }
+fn latest_place() -> Puzzle { saving.diary.place_in(saving.diary.latest_walk()) }
 
 task keep_address {
   restart on @puzzle
@@ -50,45 +47,38 @@ task keep_address {
 
 pub fn open(chosen: Puzzle) {
   @puzzle = chosen
-  @game = @diary.resume(chosen)
+  @game = saving.diary.resume(chosen)
   @arrived_at = none
   @picked = advised_dogs(@game)
   @times_opened += 1
 }
 
 pub fn go_on(walk: Walk) {
-  if walk != @puzzle.walk { open(@diary.place_in(walk)) }
+  if walk != @puzzle.walk { open(saving.diary.place_in(walk)) }
 }
 
 // Another tab may have played on in this very round. Or moves from before this visit may have come
 // back after a crash, and it should have begun where they left off.
 fn catch_up() {
-  is_late_news =
-    @arrived_at is some(arrival) and @diary.last_played_at() is some(played) and played < arrival
+  saving.read_again()
+  is_late_news = @arrived_at is some(arrival)
+    and saving.diary.last_played_at() is some(played)
+    and played < arrival
   place = if is_late_news { latest_place() } else { @puzzle }
-  if place != @puzzle or @diary.resume(place) != @game { open(place) }
+  if place != @puzzle or saving.diary.resume(place) != @game { open(place) }
 }
 
-// This tab may not have heard of another's save yet. A move was meant for the round on the screen,
-// so if the saved one is different, the move is dropped and that round is shown.
+// A move was meant for the round on the screen, so if another tab has played on in it, the move is
+// dropped and that round is shown.
 fn play(move: fn(edit Game)) {
-  (which, shown) = (@puzzle, copy @game)
-  var played = copy shown
+  var played = copy @game
   move(edit played)
 
   // Saving makes this the round that a new visit opens, so a move that did nothing isn't saved.
-  if played == shown { return }
+  if played == @game { return }
 
   @arrived_at = none
-  @earlier.read_again()
-  (beneath, now) = (@earlier.value, Clock.now())
-  is_current = @saved.change(newest => {
-    if newest.over(beneath).resume(which) != shown { return false }
-    newest.record(which, played, played_at: now)
-    true
-  })
-
-  if is_current { @game = played } else { open(which) }
+  if saving.save_move(@puzzle, @game, played) { @game = played } else { open(@puzzle) }
 }
 
 pub fn toggle_pick(dog: Dog) {

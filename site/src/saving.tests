@@ -26,8 +26,8 @@ fn make(tab: BrowserTab, move: Move, trio: Str) {
 
 fn diary_of(tab: BrowserTab) -> Text? { tab.stored(:unsent, "diary") }
 
-fn without_times(diary: Text?) -> Text {
-  parts = (diary else panic("a diary has been saved")).split_text(`"played_at":"`).list()
+fn without_times(text: Text?) -> Text {
+  parts = (text else panic("a diary has been saved")).split_text(`"played_at":"`).list()
   parts[0] + parts[1..].map(part => part.cut('"').1 else "").join("")
 }
 
@@ -84,19 +84,19 @@ test "keys change the diary exactly when they change the round" {
   tab.click("Tangle after")
   peek_at(tab, "ABC")
   tab.click("Tangle before")
-  (round, diary) = (round_in(tab), diary_of(tab))
-  for key in each("ctrl+z", "p", "s", "a b p", "a b c p", "d e f p", "? escape").words() {
-    tab.press(key)
+  (shown, stored) = (round_in(tab), diary_of(tab))
+  for pressed in each("ctrl+z", "p", "s", "a b p", "a b c p", "d e f p", "? escape").words() {
+    tab.press(pressed)
   }
 
-  expect (diary_of(tab) == diary) == (round_in(tab) == round)
+  expect (diary_of(tab) == stored) == (round_in(tab) == shown)
 }
 
 // A killed browser is only sure to keep the area :unsent, which it puts back once a page is open.
 fn after_a_crash(killed: BrowserTab, address: Str) -> BrowserTab {
   wait(2s)
   tab = open_tab(address, browser: "reopened")
-  for key in killed.stored_keys(:unsent) { tab.store(:unsent, key, killed.stored(:unsent, key)) }
+  for name in killed.stored_keys(:unsent) { tab.store(:unsent, name, killed.stored(:unsent, name)) }
   tab
 }
 

@@ -24,6 +24,7 @@
 
 /* The advice hangs under the hedge's sign, and slides down the park if the hedge is scrolled away. */
 .over [role="status"] { position: sticky; top: 6px; place-self: start center; margin: 38% 10px 0 }
+.over:has(:global(.unsaved)) [role="status"] { top: 34px }
 .over .advice { box-shadow: 0 3px 0 rgb(0 0 0 / 0.25) }
 
 @media (max-width: 520px) {

@@ -1,6 +1,7 @@
 // Playing while the browser's storage is full.
+import random
 import test_tabs { BrowserTab, css, open_tab, wait }
-import ./player { make_calls, peek_at, reveal_result, seating, tally_in }
+import ./player { is_in_sight, make_calls, peek_at, reveal_result, seating, tally_in }
 import ./rules/notation { initials }
 import ./rules/trio { all_trios }
 
@@ -48,10 +49,80 @@ test "unsaved moves give way to another tab that has played on in their round" {
   }
 }
 
-type OfTwo = Int where 0 <= it <= 1
+test "a tab that didn't hear of the other's move catches up in place of its own, and saves the rest" {
+  (player, sleeper) = (open_tab("/", browser: "other"), open_tab("/?walk=stroll&tangle=2"))
+  sleeper.set_storage_full(true)
+  peek_at(sleeper, "ABC")
+  sleeper.click("Tangle before")
+  peek_at(sleeper, "DEF")
+  sleeper.set_storage_full(false)
+
+  // The other tab has played on even if it then undid its move.
+  make_calls(player, "A/D")
+  if each(false, true) { player.click("Undo") }
+  sleeper.store(:unsent, "diary", player.stored(:unsent, "diary"), is_heard: false)
+  make_calls(sleeper, "F/C")
+  for _ in 0..2 {
+    expect counts_in(sleeper) == counts_in(player) and not warns(sleeper)
+    sleeper.reload()
+  }
+
+  sleeper.click("Tangle after")
+  expect counts_in(sleeper) == "1 peek, 0 calls"
+}
+
+test "an unsaved win is warned of on the next tangle, and saved even if storage was cleared" {
+  tab = open_tab("/")
+  peek_at(tab, "ABD")
+  tab.set_storage_full(true)
+  make_calls(tab, "F/C A/D A/B E/C D/C")
+  reveal_result(tab)
+  tab.click("Next tangle")
+  tab.set_storage_full(false)
+  if each(false, true) { tab.store(:unsent, "diary", none) }
+  expect warns(tab) and tab.texts(css(".hoard")) == ["3 bones"]
+  peek_at(tab, "ABC")
+  expect not warns(tab)
+  tab.visit("/")
+  expect tab.is_visible("No. 2") and tab.texts(css(".hoard")) == ["3 bones"]
+}
+
+test "a diary that can't be read is set aside, and not saved over" {
+  tab = open_tab("/")
+  tab.store(:unsent, "diary", "woof")
+  peek_at(tab, "ABD")
+  tab.reload()
+  expect tally_in(tab) == "1 peek" and tab.stored(:unsent, "diary.unread") == "woof"
+}
+
+// Scrolls down the whole page. `controls` are those that the warning has to be in sight with.
+fn look_over(tab: BrowserTab, height: Int, controls: Str) {
+  tab.scroll_by(css("main"), 0, -5000)
+  for _ in 0..=(tab.bounding_box(css("main")).height.to_int_clamped(height, 5000) - height) / 40 {
+    box = tab.bounding_box(css(".unsaved"))
+    expect not tab.bounding_boxes(css("button, label")).any(button => button.overlaps(box))
+    if is_in_sight(tab, controls, height) { expect is_in_sight(tab, ".unsaved", height) }
+    tab.scroll_by(css("main"), 0, 40)
+  }
+}
+
+test "on any screen, the warning shows with the picker and with the dogs, and covers no button" {
+  set_time_limit(120s)
+  (width, height) = each((320, 568), (390, 800), (667, 375), (932, 430), (1280, 800))
+  tab = open_tab("/")
+  tab.resize(width, height)
+  tab.set_storage_full(true)
+  peek_at(tab, "ABD")
+  look_over(tab, height, ".picker")
+  make_calls(tab, "F/C A/D A/B E/C D/C")
+  look_over(tab, height, ".dog")
+  reveal_result(tab)
+  expect is_in_sight(tab, ".unsaved, .prize button", height)
+  look_over(tab, height, ".board")
+}
 
 // Before it plays, a tab goes to one of two tangles. The first tab peeks, and the second calls.
-data Turn { tab: OfTwo, round: OfTwo, is_full: Bool }
+data Turn { tab: Int, round: Int, is_full: Bool }
 
 data Counts { peeks: Int = 0, calls: Int = 0 }
 
@@ -59,17 +130,19 @@ fn Counts.words(self) -> Text {
   "{@peeks.with_noun("peek", "peeks")}, {@calls.with_noun("call", "calls")}"
 }
 
-fn go_to(tab: BrowserTab, round: OfTwo) {
+fn go_to(tab: BrowserTab, round: Int) {
   if tab.is_visible("No. {round + 1}") { return }
   tab.click(if round == 0 { "Tangle before" } else { "Tangle after" })
 }
 
-test "every move is saved or warned of, and none is saved over another tab's" (turns: [Turn; 6]) {
-  set_time_limit(300s)
+test "every move is saved or warned of, and none is saved over another tab's" {
+  set_time_limit(120s)
+  var rng = random.new(each(0..12))
   tabs = [open_tab("/"), open_tab("/")]
   for tab in tabs { tab.set_frame_rate(1) }
   var saved = [Counts {}; 2], unsaved = [Map<Int, Counts>(), Map<Int, Counts>()]
-  for turn in turns {
+  for _ in 0..12 {
+    turn = Turn { tab: rng.below(2), round: rng.below(2), is_full: rng.below(2) == 0 }
     tab = tabs[turn.tab]
     tab.set_storage_full(turn.is_full)
     go_to(tab, turn.round)

@@ -8,7 +8,7 @@ import ./trio { Trio }
 
 // An entry has what the player did and was told, and not the tangle, so the browser's storage gives
 // nothing away.
-data Entry {
+pub data Entry {
   puzzle: Puzzle,
   peeks: List<Trio>,
   unseen_calls: List<Crossing>,
@@ -31,6 +31,12 @@ pub Diary is Json
 
 pub fn Diary.new() -> Diary { Diary {} }
 
+pub fn Diary.is_empty(self) -> Bool { @entries.is_empty() }
+
+pub fn Diary.entry_for(self, puzzle: Puzzle) -> Entry? {
+  @entries.first_where(entry => entry.puzzle == puzzle)
+}
+
 pub fn Diary.record(edit self, puzzle: Puzzle, game: Game, played_at: Moment? = none) {
   is_drop_undone = not game.calls.starts_with(game.unseen_calls())
   unseen = if is_drop_undone { 0 } else { game.unseen_calls().size }
@@ -50,14 +56,28 @@ pub fn Diary.record(edit self, puzzle: Puzzle, game: Game, played_at: Moment? = 
 
 // These rounds, after those of the other diary that aren't among them.
 pub fn Diary.over(self, other: Diary) -> Diary {
+  claim every puzzle: Puzzle {
+    result.entry_for(puzzle) == (@entry_for(puzzle) else other.entry_for(puzzle))
+  }
+
   puzzles = Set.of(@entries.map(entry => entry.puzzle))
   Diary { entries: other.entries.filter(entry => not puzzles.has(entry.puzzle)) + @entries }
+}
+
+// These rounds, without any that `after` has and `before` didn't have just the same.
+pub fn Diary.apart_from_changes(self, before: Diary, after: Diary) -> Diary {
+  Diary {
+    entries: @entries.filter(entry => {
+      theirs = after.entry_for(entry.puzzle)
+      theirs is none or theirs == before.entry_for(entry.puzzle)
+    }),
+  }
 }
 
 // Plays a round again up to where it was left, so what comes back has kept all of the rules.
 pub fn Diary.resume(self, puzzle: Puzzle) -> Game {
   var game = Game(puzzle.tangle(), puzzle.walk.par)
-  entry = @entries.first_where(entry => entry.puzzle == puzzle) else return game
+  entry = @entry_for(puzzle) else return game
   for trio in entry.peeks { game.peek(trio) }
   for crossing in (entry.missed_calls else entry.unseen_calls) { game.call(crossing) }
   game.recall_sniffs(entry.sniffs, entry.advice)
