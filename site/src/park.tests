@@ -1,6 +1,9 @@
 // What a screen reader is told of the park.
+import random
 import test_tabs { BrowserTab, css, open_tab, wait }
-import ./player { make_calls }
+import ./player { crossings_in, make_calls, reveal_result }
+import ./rules/braid { Dog }
+import ./rules/tangle { Walk }
 
 with test_tabs
 
@@ -32,4 +35,51 @@ test "the park names the crossings that are left, from a miss's verdict until th
 
   make_calls(tab, "E/C D/C")
   expect description(tab) == at_home
+}
+
+// The crossings that the description names, such as "A/B C/A".
+fn crossings_named(tab: BrowserTab) -> Text {
+  whole = description(tab)
+  (_, some(story)) = whole.cut_text(". From the rail down: ") else {
+    expect whole.size == at_home.size
+    return ""
+  }
+
+  var short = story.replace(" over ", "/").replace(", then", "")
+  for dog in Dog.all { short = short.replace(dog.title, dog.initial) }
+  short
+}
+
+test "on any walk, it names no crossing before the verdict, and after it just those that it draws" {
+  set_time_limit(120s)
+  (walk, number) = (each(Walk.all), each(1, 2))
+  tab = open_tab("/?walk={walk.name}&tangle={number}")
+  tab.set_frame_rate(10)
+  var rng = random.stream(number, Int(walk))
+  for move in "call call undo call drop call undo undo call call".words() {
+    match move {
+      "call" => tab.click(css(".arrows > :nth-child({rng.between(2, 5)}) > :nth-child({number})"))
+      "undo" => tab.click("Undo")
+      else => for button in ["Drop the hedge", "Drop it"] { tab.click(button) }
+    }
+
+    while tab.is_visible("Down comes the hedge…") {
+      expect crossings_named(tab) == ""
+      wait(500ms)
+    }
+
+    wait(2s)
+    expect crossings_named(tab)
+      == if tab.is_visible("Still tangled!") { crossings_in(tab, ".braid") } else { "" }
+  }
+}
+
+test "it names none once the round is won, even while crossings have yet to slide free" {
+  tab = open_tab("/")
+  tab.set_frame_rate(10)
+  make_calls(tab, "B/D A/B A/D B/D F/C E/C")
+  reveal_result(tab)
+  expect crossings_named(tab) != ""
+  make_calls(tab, "D/C")
+  expect tab.count(css(".braid .bridge")) > 0 and description(tab) == at_home
 }
