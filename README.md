@@ -42,6 +42,8 @@ On a phone, the page scrolls to keep the dogs in sight as the hedge falls, and a
 
 An Undo that leaves the leashes untangled wins, as a call would, and earns one bone, since the drop was a miss. Undo all goes straight back to the deal, even past calls that would have won.
 
+Once the verdict is in, the park's description for a screen reader names the crossings that it shows when pulled tight, from the rail down, and follows calls and undos. Before the verdict, and once the round is won, it gives only the seating.
+
 A free lesson names and draws the first view, alphabetically, that neither hung nor slid straight at the drop, preferring those that you'd peeked at. It's ticked off by the calls at the drop, even if they've been undone since or the notebook's ticks are off, and it stays until you win. "See why", under the park, scrolls to the verdict and the lesson.
 
 ## Limits
@@ -114,7 +116,7 @@ It's only tested that the tab looks at storage before each save, that it warns u
 
 **A number's tangle never changes.** This is only tested. Each walk's first two thousand are pinned by a fingerprint, and fifteen tangles are written out, up to the very last number. So is a diary as the first version saved it.
 
-Everything else is only tested: the total of bones, the three questions, dragging, scrolling and the keys. Page tests read the braids back from the SVG's coordinates, and play a round of each walk against the slow methods in pencil.tests. Other tests compare the advice, and how many braids fit, with slow methods too.
+Everything else is only tested: the total of bones, the three questions, the park's description and that it gives nothing away, dragging, scrolling and the keys. Page tests read the braids back from the SVG's coordinates, and play a round of each walk against the slow methods in pencil.tests. Other tests compare the advice, and how many braids fit, with slow methods too.
 
 Speed is only measured, in Chromium on a desktop machine. For the slowest peeks that were found on the first 20,000 Squirrels, saying how many braids fit takes under a tenth of a second, and a sniff takes 0.3 seconds. After a thousand calls, a sniff takes 0.2.
 

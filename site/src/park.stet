@@ -1,5 +1,6 @@
 // The picture of the park.
 import math { pi }
+import ./drawing/diagram { story_of }
 import ./drawing/dogs { SittingDog }
 import ./drawing/hedge { Flurry, Hedge }
 import ./drawing/knots { lane_at }
@@ -9,6 +10,8 @@ import ./drawing/scenes
 import ./leading { Handles }
 import ./round
 import ./rules/braid { Dog }
+import ./rules/game { Game }
+import ./rules/slack { loose_pairs }
 import ./stage
 
 const nose_y = 582.0
@@ -16,12 +19,13 @@ const jump_height = 58.0
 
 pub view Park() {
   live names = round.lineup.map(dog => dog.title).join(", ")
+  live whats_left = if stage.act == :snagged { crossings_left(round.game) } else { "" }
 
   <svg
     class="park"
     viewBox="0 0 {scenery.width} {scenery.height}"
     role="img"
-    aria-label="From left to right: {@names}"
+    aria-label="From left to right: {@names}{@whats_left}"
   >
     <scenery.Backdrop/>
     if stage.act == :hiding { <Leashes weave={scenes.above_hedge()}/> }
@@ -32,6 +36,13 @@ pub view Park() {
     for dog in stage.weave.back_to_front() key dog { <DogOnLeash dog={dog}/> }
     if stage.takes_calls { <Handles/> }
   </svg>
+}
+
+// This goes by where the park comes to rest, so it doesn't change with every frame.
+fn crossings_left(game: Game) -> Text {
+  if game.phase != :exposed { return "" }
+  tight = scenes.pulled(game, loose_pairs(game.braid()))
+  ". From the rail down: {story_of(tight.passes_downward())}"
 }
 
 view DogOnLeash(dog: Dog) {

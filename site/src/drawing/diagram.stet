@@ -57,6 +57,9 @@ fn band_for(dogs: [Dog], passes: [Pass]) -> Band {
 fn describe(dogs: [Dog], passes: [Pass]) -> Text {
   names = dogs.map(dog => dog.title).join(", ")
   if passes.is_empty() { return "{names}: no crossings" }
-  story = passes.map(pass => "{pass.over.title} over {pass.under.title}").join(", then ")
-  "{names}, from the rail down: {story}"
+  "{names}, from the rail down: {story_of(passes)}"
+}
+
+pub fn story_of(passes: [Pass]) -> Text {
+  passes.map(pass => "{pass.over.title} over {pass.under.title}").join(", then ")
 }

@@ -1,5 +1,5 @@
 // Draws a braid, whether it's the one in the park or a view of three leashes.
-import ../rules/braid { Dog }
+import ../rules/braid { Dog, Pass }
 import ./knots { Knot, lane_at, mix }
 
 const points_in_a_knot = 20
@@ -39,6 +39,14 @@ pub fn Weave.back_to_front(self) -> List<Dog> { @dogs.sorted_by(dog => @is_going
 
 pub fn Weave.is_going_over(self, dog: Dog) -> Bool {
   @knots.any(knot => knot.pass.over == dog and knot.pull < 1.0)
+}
+
+// The passes as they're drawn, from the top down, and each row from left to right.
+pub fn Weave.passes_downward(self) -> List<Pass> {
+  @knots
+    .map(knot => (knot.top, @x_at(knot.pass.over, knot.top), knot.pass))
+    .sorted_by(placed => (placed.0, placed.1))
+    .map(placed => placed.2)
 }
 
 fn Weave.path_through(self, dog: Dog, heights: [F64]) -> Text {
