@@ -107,3 +107,16 @@ test "a player who scrolls away during the fall is left there, win or miss" {
   wait(1s)
   expect tab.bounding_box(css("h1")) == title and is_in_sight(tab, "h1", height)
 }
+
+test "on a phone that's turned sideways, See why shows the verdict and the lesson's sentence" {
+  set_time_limit(120s)
+  (width, height) = each((844, 390), (667, 375))
+  tab = on_a_phone("/?walk=squirrel&tangle=3", width, height)
+  make_calls(tab, long_miss)
+  drop_hedge(tab, height)
+  wait(10s)
+  tab.click("See why")
+  expect tab.texts(css(".verdict h2, .lesson p"))
+    == ["Still tangled!", "A peek at Dot, Enzo and Fig would have warned you"]
+  expect is_in_sight(tab, ".verdict h2, .lesson p", height)
+}
