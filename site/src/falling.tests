@@ -120,3 +120,25 @@ test "on a phone that's turned sideways, See why shows the verdict and the lesso
     == ["Still tangled!", "A peek at Dot, Enzo and Fig would have warned you"]
   expect is_in_sight(tab, ".verdict h2, .lesson p", height)
 }
+
+test "in a window of any height, See why shows as much as fits, and the sentence above all" {
+  set_time_limit(120s)
+  width = each(320, 667, 932)
+  tab = on_a_phone(each("/", "/?walk=squirrel&tangle=3"), width, 400)
+  drop_hedge(tab, 400)
+  wait(10s)
+  for height in 200..=680 by 40 {
+    tab.resize(width, height)
+    tab.click("See why")
+    (headline, sentence) =
+      (tab.bounding_box(css(".verdict h2")), tab.bounding_box(css(".lesson p")))
+    expect is_in_sight(tab, ".lesson p", height) and tab.is_focused(css(".verdict"))
+    if sentence.y + sentence.height - headline.y + 2.0 <= F64(height) {
+      expect is_in_sight(tab, ".verdict h2", height)
+    }
+
+    if tab.bounding_box(css(".verdict")).height + 2.0 <= F64(height) {
+      expect is_in_sight(tab, ".verdict", height)
+    }
+  }
+}
