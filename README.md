@@ -44,7 +44,7 @@ An Undo that leaves the leashes untangled wins, as a call would, and earns one b
 
 Once the verdict is in, the park's description for a screen reader names the crossings that it shows when pulled tight, from the rail down, and follows calls and undos. Before the verdict, and once the round is won, it gives only the seating.
 
-A free lesson names and draws the first view, alphabetically, that neither hung nor slid straight at the drop, preferring those that you'd peeked at. It's ticked off by the calls at the drop, even if they've been undone since or the notebook's ticks are off, and it stays until you win. "See why", under the park, scrolls to the verdict and the lesson.
+A free lesson names and draws the first view, alphabetically, that neither hung nor slid straight at the drop, preferring those that you'd peeked at. It's ticked off by the calls at the drop, even if they've been undone since or the notebook's ticks are off, and it stays until you win. "See why", under the park, scrolls to the verdict and the lesson. If they don't fit the window, it shows "Still tangled!" and the lesson's sentence, and if even those don't, the sentence.
 
 ## Limits
 

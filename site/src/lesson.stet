@@ -11,7 +11,7 @@ pub view Lesson() {
   <div class="lesson">
     match @warning {
       some(trio) => <Warning trio={trio}/>
-      none => <p>"No three leashes show what's wrong"</p>
+      none => <p id="why">"No three leashes show what's wrong"</p>
     }
   </div>
 }
@@ -19,7 +19,7 @@ pub view Lesson() {
 view Warning(trio: Trio) {
   live progress = progress_of(trio, round.game.tangle, round.game.unseen_calls())
 
-  <p>
+  <p id="why">
     if round.game.peeks.has(trio) {
       "Your view of {trio.names()} wasn't straight"
     } else {

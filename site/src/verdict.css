@@ -14,7 +14,11 @@ h2 { margin: 0; font-size: 1.6rem; font-weight: 700; line-height: 1.15 }
 }
 
 .verdict p { margin: 8px 0 0 }
-.after-miss { grid-column: 1 / -1 }
+
+/* The margins take in the verdict's lower edge, and any fraction of a pixel that a scroll leaves. */
+.after-miss { grid-column: 1 / -1; scroll-margin-bottom: 12px }
+.verdict :global(:is(h2, p)) { scroll-margin: 1px }
+
 figure { margin: 0 }
 figcaption { margin: 0; color: inherit; font-size: 13px; text-align: center }
 

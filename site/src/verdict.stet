@@ -28,7 +28,7 @@ table comment(act: Act) -> Str {
 pub view Verdict() {
   <div class="verdict" id="verdict" tabindex="-1">
     <div role="status">
-      <h2>{headline(stage.act)}</h2>
+      <h2 id="headline">{headline(stage.act)}</h2>
       <p>{comment(stage.act)}</p>
     </div>
     <figure>
@@ -36,7 +36,7 @@ pub view Verdict() {
       <figcaption>"What the hedge hid"</figcaption>
     </figure>
     // A screen reader only announces a status that was already there, so this one starts empty.
-    <div class="after-miss" role="status">
+    <div class="after-miss" id="after-miss" role="status">
       if stage.act == :snagged { <Lesson/> }
     </div>
   </div>
@@ -44,8 +44,11 @@ pub view Verdict() {
 
 // The focus goes along, so that a screen reader is taken there too.
 pub fn bring_into_sight() {
-  Window.scroll_to("verdict")
   Window.focus("verdict")
+  Window.scroll_to("verdict")
+
+  // If the window is too short for it all, each of these matters more than the one before.
+  for part in ["after-miss", "headline", "why"] { Window.scroll_into_view(part) }
 }
 
 // This hangs over the park, where there's no longer anything to cover up.
