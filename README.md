@@ -10,7 +10,7 @@ You get a bone for untangling them, a second for doing it before the hedge drops
 
 Two tabs on one tangle play the same round. If a tab has missed a move, its own next move is dropped, and it catches up. If the calls change or the hedge drops while Undo all is asking, it undoes nothing. If another tab plays on in the round while "Drop the hedge already?" or "Sniff a fourth time?" is showing, the answer does nothing.
 
-If a move can't be saved, as when the browser's storage is full, you can play on, and the park says "Your moves aren't being saved" until nothing is unsaved. Once there's room, the tab's next move saves all its unsaved moves, on any tangle, and keeps the rounds that other tabs have saved. If another tab has played on in one of those rounds, the saved round stands, and this tab's unsaved moves in it are dropped.
+If a move can't be saved, as when the browser's storage is full, you can play on, and the park says "Your moves aren't being saved" until nothing is unsaved. Once there's room, the tab's next move saves all its unsaved moves, on any tangle, and keeps the rounds that other tabs have saved. If another tab has played on in one of those rounds, the saved round stands, and this tab's unsaved moves in it are dropped. "Tick off my calls" isn't a move, and gets Stet's usual notice if it can't be saved.
 
 It's written in Stet, whose pages are experimental. It has been tried only in Chromium.
 
@@ -114,11 +114,11 @@ It's only tested that the tab looks at storage before each save, that it warns u
 
 **The lesson names a view that wasn't straight.** This is proved. So is that it's one of your peeks if any of those would do, and that there's none only if all twenty hung or slid straight. It's only tested that it's the first such view, and that it goes by the calls at the drop.
 
-**A number's tangle never changes.** This is only tested. Each walk's first two thousand are pinned by a fingerprint, and fifteen tangles are written out, up to the very last number. So is a diary as the first version saved it.
+**A number's tangle never changes.** This is only tested. Each walk's first two thousand are pinned by a fingerprint, and fifteen tangles are written out, up to the very last number. So are diaries as earlier versions saved them.
 
 Everything else is only tested: the total of bones, the three questions, the park's description and that it gives nothing away, dragging, scrolling and the keys. Page tests read the braids back from the SVG's coordinates, and play a round of each walk against the slow methods in pencil.tests. Other tests compare the advice, and how many braids fit, with slow methods too.
 
-Speed is only measured, in Chromium on a desktop machine. For the slowest peeks that were found on the first 20,000 Squirrels, saying how many braids fit takes under a tenth of a second, and a sniff takes 0.3 seconds. After a thousand calls, a sniff takes 0.2.
+Speed is only measured, in Chromium on a desktop machine. For the slowest peeks that were found on the first 20,000 Squirrels, saying how many braids fit takes under a tenth of a second, and a sniff takes 0.3 seconds. After a thousand calls, a sniff takes 0.2. With 3,000 saved rounds, a move takes about 0.03.
 
 ## The code
 
