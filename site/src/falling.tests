@@ -1,7 +1,7 @@
 // What a phone shows as the hedge falls, and once the verdict is in.
 import json
 import test_tabs { BrowserTab, becomes_true, css, open_tab, wait }
-import ./player { is_in_sight, make_calls, peek_at }
+import ./player { drop_hedge, is_in_sight, make_calls, peek_at, reveal_result }
 import ./rules/diary { Diary }
 import ./rules/tangle { Puzzle, Walk }
 import ./rules/trio { all_trios }
@@ -14,17 +14,14 @@ const dogs_and_buttons = ".dog, .arrows button, .toolbar :is(p, button)"
 fn on_a_phone(address: Str, width: Int, height: Int) -> BrowserTab {
   tab = open_tab(address)
   tab.resize(width, height)
-  tab.set_frame_rate(10)
   tab
 }
 
-// Scrolls just far enough to see "Drop the hedge", and presses it.
-fn drop_hedge(tab: BrowserTab, height: Int) {
+// Scrolls just far enough to see "Drop the hedge".
+fn scroll_to_drop(tab: BrowserTab, height: Int) {
   tab.scroll_by(css("main"), 0, -5000)
   button = tab.bounding_box("Drop the hedge")
   tab.scroll_by(css("main"), 0, (button.y + button.height - F64(height)).ceil())
-  tab.click("Drop the hedge")
-  if tab.is_visible("Drop it") { tab.click("Drop it") }
 }
 
 fn expect_a_miss_in_sight(tab: BrowserTab, calls: Int, height: Int) {
@@ -39,8 +36,8 @@ test "after a miss on a phone, the dogs and all that's under them are in sight" 
   tab = on_a_phone("/", width, height)
   peek_at(tab, "ABD CDE ACF")
   make_calls(tab, "F/C A/D A/B C/E C/D")
-  drop_hedge(tab, height)
-  wait(10s)
+  scroll_to_drop(tab, height)
+  reveal_result(tab)
   expect_a_miss_in_sight(tab, 5, height)
 }
 
@@ -51,8 +48,8 @@ test "they're in sight after a long miss too" {
   tab = on_a_phone("/?walk=squirrel&tangle=3", width, height)
   peek_at(tab, peeks)
   make_calls(tab, long_miss)
-  drop_hedge(tab, height)
-  wait(10s)
+  scroll_to_drop(tab, height)
+  reveal_result(tab)
   expect_a_miss_in_sight(tab, 14, height)
 }
 
@@ -61,8 +58,8 @@ test "after a win on a phone, the prize is in sight" {
   tab = on_a_phone("/", 390, 800)
   peek_at(tab, "ABD CDE ACF")
   make_calls(tab, "F/C A/D A/B E/C D/C")
-  drop_hedge(tab, 800)
-  wait(10s)
+  scroll_to_drop(tab, 800)
+  reveal_result(tab)
   expect tab.texts(css(".prize :is(h2, button)")) == ["You earned 3 bones", "Next tangle"]
   expect is_in_sight(tab, ".prize", 800) and tab.is_focused("Next tangle")
 }
@@ -83,7 +80,8 @@ test "on any phone, with any number of peeks, the dogs stay in sight from the dr
   tab = on_a_phone("/", width, height)
   tab.store(:local, "diary", json.encode(diary))
   tab.visit("/")
-  drop_hedge(tab, height)
+  scroll_to_drop(tab, height)
+  drop_hedge(tab)
   while tab.is_visible("Down comes the hedge…") {
     expect is_in_sight(tab, ".dog", height)
     wait(500ms)
@@ -99,7 +97,8 @@ test "a player who scrolls away during the fall is left there, win or miss" {
   tab = on_a_phone("/", width, height)
   peek_at(tab, "ABD")
   make_calls(tab, "F/C A/D A/B {last_calls}")
-  drop_hedge(tab, height)
+  scroll_to_drop(tab, height)
+  drop_hedge(tab)
   wait(500ms)
   tab.scroll_by(css("main"), 0, -5000)
   title = tab.bounding_box(css("h1"))
@@ -113,8 +112,8 @@ test "on a phone that's turned sideways, See why shows the verdict and the lesso
   (width, height) = each((844, 390), (667, 375))
   tab = on_a_phone("/?walk=squirrel&tangle=3", width, height)
   make_calls(tab, long_miss)
-  drop_hedge(tab, height)
-  wait(10s)
+  scroll_to_drop(tab, height)
+  reveal_result(tab)
   tab.click("See why")
   expect tab.texts(css(".verdict h2, .lesson p"))
     == ["Still tangled!", "A peek at Dot, Enzo and Fig would have warned you"]
@@ -125,8 +124,8 @@ test "in a window of any height, See why shows as much as fits, and the sentence
   set_time_limit(120s)
   width = each(320, 667, 932)
   tab = on_a_phone(each("/", "/?walk=squirrel&tangle=3"), width, 400)
-  drop_hedge(tab, 400)
-  wait(10s)
+  scroll_to_drop(tab, 400)
+  reveal_result(tab)
   for height in 200..=680 by 40 {
     tab.resize(width, height)
     tab.click("See why")

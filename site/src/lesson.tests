@@ -1,16 +1,10 @@
 import test_tabs { BrowserTab, css, open_tab, wait }
-import ./player { crossings_in, make_calls, order_of, peek_at, reveal_result, tally_in }
+import ./player { crossings_in, drop_hedge, make_calls, order_of, peek_at, reveal_result, tally_in }
 
 with test_tabs
 
 // What a screen reader announces of the lesson, apart from its picture.
 fn lesson_in(tab: BrowserTab) -> Text { tab.texts(css("[role=status] .lesson p")).join(" and ") }
-
-fn drop_early(tab: BrowserTab) {
-  tab.set_frame_rate(10)
-  for button in ["Drop the hedge", "Drop it"] { tab.click(button) }
-  wait(10s)
-}
 
 test "a miss draws the view that would have warned, which isn't a peek, and ends the sniffing" {
   set_time_limit(120s)
@@ -29,7 +23,7 @@ test "a miss draws the view that would have warned, which isn't a peek, and ends
 test "the lesson prefers a view that was peeked at, and stays as it was until the win" {
   tab = open_tab("/")
   peek_at(tab, "CDE")
-  drop_early(tab)
+  reveal_result(tab)
   for calls in ["", "F/C E/C A/D D/C"] {
     make_calls(tab, calls)
     wait(5s)
@@ -54,7 +48,7 @@ test "the lesson takes trios alphabetically, and passes over those that were str
   tab = open_tab("/")
   peek_at(tab, peeks)
   make_calls(tab, calls)
-  drop_early(tab)
+  reveal_result(tab)
   expect lesson_in(tab) == lesson
 }
 
@@ -62,16 +56,15 @@ test "the lesson's view is ticked off by the calls at the drop" {
   tab = open_tab("/")
   peek_at(tab, "ABD")
   make_calls(tab, "A/D")
-  drop_early(tab)
+  reveal_result(tab)
   expect crossings_in(tab, ".lesson") == "A/B A/D" and tab.count(css(".lesson .tick")) == 1
   expect tab.texts(css(".lesson figcaption")) == ["At the drop: 1 of 2 undone"]
 }
 
 test "the lesson waits for the verdict, and owns up when every view hung or slid straight" {
   tab = open_tab("/?walk=squirrel&tangle=8")
-  tab.set_frame_rate(10)
   make_calls(tab, "C/B A/F A/C B/A A/E D/A C/B E/C D/C B/E D/B B/C E/D D/E")
-  tab.click("Drop the hedge")
+  drop_hedge(tab)
   wait(1s)
   expect tab.count(css(".lesson")) == 0
   wait(10s)
@@ -81,7 +74,7 @@ test "the lesson waits for the verdict, and owns up when every view hung or slid
 
 test "going from a miss to a round whose hedge is up never shows that round's lesson" {
   tab = open_tab("/")
-  drop_early(tab)
+  reveal_result(tab)
   always(
     () => tab.is_visible("No. 1") == (tab.count(css(".lesson")) == 1),
     () => tab.click("Tangle after"),

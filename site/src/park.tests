@@ -1,7 +1,7 @@
 // What a screen reader is told of the park.
 import random
 import test_tabs { BrowserTab, css, open_tab, wait }
-import ./player { crossings_in, make_calls, reveal_result }
+import ./player { crossings_in, drop_hedge, make_calls, reveal_result }
 import ./rules/braid { Dog }
 import ./rules/tangle { Walk }
 
@@ -16,7 +16,7 @@ test "the park names the crossings that are left, from a miss's verdict until th
   tab.set_frame_rate(10)
   make_calls(tab, "F/C A/D A/B C/E C/D")
   expect description(tab) == at_home
-  tab.click("Drop the hedge")
+  drop_hedge(tab)
   while not tab.is_visible("Still tangled!") {
     expect description(tab) == at_home
     wait(200ms)
@@ -60,7 +60,7 @@ test "on any walk, it names no crossing before the verdict, and after it just th
     match move {
       "call" => tab.click(css(".arrows > :nth-child({rng.between(2, 5)}) > :nth-child({number})"))
       "undo" => tab.click("Undo")
-      else => for button in ["Drop the hedge", "Drop it"] { tab.click(button) }
+      else => drop_hedge(tab)
     }
 
     while tab.is_visible("Down comes the hedge…") {

@@ -93,10 +93,23 @@ pub fn advice_in(tab: BrowserTab) -> Text { tab.texts(css("[role=status] .advice
 // The notebook's count, such as "6 peeks, 1 sniff".
 pub fn tally_in(tab: BrowserTab) -> Text { tab.texts(css(".notebook h2"))[0] }
 
-// Drops the hedge, and waits for the leashes to be pulled tight.
-pub fn reveal_result(tab: BrowserTab) {
+// The number that a text such as "5 calls" starts with.
+fn count_in(tab: BrowserTab, selector: Str) -> Int {
+  tab.texts(css(selector))[0].cut(' ').0.to_int() else panic("a count starts with a number")
+}
+
+// Starts the fall. The hedge has to ask first exactly when there are fewer calls than crossings.
+pub fn drop_hedge(tab: BrowserTab) {
+  is_early = count_in(tab, ".call-count") < count_in(tab, ".sign .count")
   tab.set_frame_rate(10)
   tab.click("Drop the hedge")
+  expect tab.is_visible("Drop it") == is_early
+  if is_early { tab.click("Drop it") }
+}
+
+// Drops the hedge, and waits for the verdict.
+pub fn reveal_result(tab: BrowserTab) {
+  drop_hedge(tab)
   wait(10s)
 }
 

@@ -1,5 +1,5 @@
 import test_tabs { BrowserTab, TabStorageArea, css, open_blank_tab, open_tab, wait }
-import ./player { crossings_in, reveal_result, make_calls, peek_at, seating }
+import ./player { crossings_in, make_calls, peek_at, reveal_result, seating }
 
 with test_tabs
 

@@ -1,7 +1,7 @@
 // What a move may do to the diary. Each tab has a browser of its own here, so that a test decides
 // when one hears of the other's saves.
 import test_tabs { BrowserTab, css, open_tab, wait }
-import ./player { make_calls, peek_at, picked_in, reveal_result, seating }
+import ./player { drop_hedge, make_calls, peek_at, picked_in, reveal_result, seating }
 
 with test_tabs
 

@@ -1,5 +1,7 @@
 import test_tabs { BrowserTab, css, open_tab, wait }
-import ./player { advice_in, label_of, make_calls, peek_at, picked_in, reveal_result, tally_in }
+import ./player {
+  advice_in, drop_hedge, label_of, make_calls, peek_at, picked_in, reveal_result, tally_in,
+}
 
 with test_tabs
 
@@ -46,7 +48,7 @@ test "advice to peek outlasts a view that's been seen, but not a new one or the 
   if each(true, false) {
     for key in ["b", "e", "f", "p"] { tab.press(key) }
   } else {
-    for button in ["Drop the hedge", "Drop it"] { tab.click(button) }
+    drop_hedge(tab)
   }
 
   expect advice_in(tab) == ""

@@ -1,6 +1,6 @@
 import json
 import test_tabs { BrowserTab, becomes_true, css, open_blank_tab }
-import ./player { crossings_in }
+import ./player { crossings_in, drop_hedge }
 import ./rules/braid { Crossing, all_crossings }
 import ./rules/diary { Diary }
 import ./rules/notation { braid_of, retraced }
@@ -26,8 +26,7 @@ test "however far the player strayed, the verdict comes in ten seconds and all t
   detour = List.filled_by(each(0, 10, 11, 26, 100), n => all_crossings[n * 3 % 10])
   (twist, verdict, left) = each(("", "Good dogs!", ""), ("1 1", "Still tangled!", "A/B B/A"))
   tab = after_calls(detour + retraced(first_stroll.tangle() + detour) + braid_of(twist))
-  tab.set_frame_rate(10)
-  tab.click("Drop the hedge")
+  drop_hedge(tab)
   expect becomes_true(10s, () => tab.is_visible(verdict))
   expect crossings_in(tab, ".braid") == left
 }

@@ -1,19 +1,12 @@
 // Undoing after a miss. The first tangle is D/C E/C A/B A/D F/C, and its dogs sit as BDAEFC.
 import test_tabs { BrowserTab, css, open_tab, wait }
-import ./player { crossings_in, make_calls, peek_at, seating, tally_in }
+import ./player { crossings_in, drop_hedge, make_calls, peek_at, reveal_result, seating, tally_in }
 
 with test_tabs
 
-fn drop_hedge(tab: BrowserTab) {
-  tab.set_frame_rate(10)
-  tab.click("Drop the hedge")
-  if tab.is_visible("Drop it") { tab.click("Drop it") }
-}
-
 fn miss(tab: BrowserTab, calls: Str) {
   make_calls(tab, calls)
-  drop_hedge(tab)
-  wait(10s)
+  reveal_result(tab)
   expect tab.is_visible("Still tangled!")
 }
 

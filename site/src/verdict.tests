@@ -1,6 +1,6 @@
 // The first tangle is D/C E/C A/B A/D F/C, which leaves the dogs sitting as BDAEFC.
 import test_tabs { css, open_tab, wait }
-import ./player { crossings_in, reveal_result, make_calls, peek_at, seating }
+import ./player { crossings_in, make_calls, peek_at, reveal_result, seating }
 import ./rules/notation { initials }
 import ./rules/trio { all_trios }
 

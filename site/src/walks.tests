@@ -1,5 +1,5 @@
 import test_tabs { css, open_tab, wait }
-import ./player { crossings_in, reveal_result, make_calls, peek_at, pick, seating }
+import ./player { crossings_in, make_calls, peek_at, pick, reveal_result, seating }
 
 with test_tabs
 
