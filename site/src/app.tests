@@ -1,5 +1,6 @@
 import test_tabs { BrowserTab, css, open_tab }
 import ./player { is_in_sight, make_calls, peek_at, reveal_result }
+import ./samples { lookalike_calls, third_squirrel, winning_calls }
 
 with test_tabs
 
@@ -7,7 +8,7 @@ test "the page fits a phone from the first peek to the prize" {
   tab = open_tab("/")
   tab.resize(each(320, 390), 800)
   peek_at(tab, "ABC ABD ABE ABF")
-  make_calls(tab, "F/C A/D A/B E/C D/C")
+  make_calls(tab, winning_calls)
   expect not tab.overflows_horizontally(css("html"))
     and not tab.overflows_horizontally(css(".board"))
 
@@ -91,9 +92,9 @@ test "on any screen, advice to undo and call is in sight along with the dogs and
 }
 
 fn after_a_long_miss(width: Int, height: Int) -> BrowserTab {
-  tab = open_tab("/?walk=squirrel&tangle=3")
+  tab = open_tab(third_squirrel)
   tab.resize(width, height)
-  make_calls(tab, "F/C E/A A/E C/E D/B D/A C/D D/E E/D F/E E/F D/C C/D A/B")
+  make_calls(tab, lookalike_calls)
   reveal_result(tab)
   tab.scroll_by(css("h1"), 0, 2000)
   tab

@@ -1,6 +1,7 @@
 // The first tangle is D/C E/C A/B A/D F/C, which leaves the dogs sitting as BDAEFC.
 import test_tabs { css, open_tab, wait }
 import ./player { crossings_in, make_calls, peek_at, seating }
+import ./samples { wrong_last_call }
 
 with test_tabs
 
@@ -81,7 +82,7 @@ test "Undo all leaves calls alone that another tab has changed since it asked" {
 
 test "Undo all leaves the calls alone if another tab has dropped the hedge since it asked" {
   (asker, other) = (open_tab("/"), open_tab("/"))
-  make_calls(asker, "F/C A/D A/B E/C C/D")
+  make_calls(asker, wrong_last_call)
   asker.click("Undo all")
   other.click("Drop the hedge")
   asker.click("Undo them")

@@ -5,10 +5,13 @@ import ./player { drop_hedge, is_in_sight, make_calls, peek_at, reveal_result }
 import ./rules/diary { Diary }
 import ./rules/tangle { Puzzle, Walk }
 import ./rules/trio { all_trios }
+import ./samples {
+  enough_peeks, lookalike_calls, lookalike_peeks, third_squirrel, winning_calls,
+  wrong_last_two_calls,
+}
 
 with test_tabs
 
-const long_miss = "F/C E/A A/E C/E D/B D/A C/D D/E E/D F/E E/F D/C C/D A/B"
 const dogs_and_buttons = ".dog, .arrows button, .toolbar :is(p, button)"
 
 fn on_a_phone(address: Str, width: Int, height: Int) -> BrowserTab {
@@ -34,8 +37,8 @@ test "after a miss on a phone, the dogs and all that's under them are in sight" 
   set_time_limit(120s)
   (width, height) = each((390, 800), (375, 667))
   tab = on_a_phone("/", width, height)
-  peek_at(tab, "ABD CDE ACF")
-  make_calls(tab, "F/C A/D A/B C/E C/D")
+  peek_at(tab, enough_peeks)
+  make_calls(tab, wrong_last_two_calls)
   scroll_to_drop(tab, height)
   reveal_result(tab)
   expect_a_miss_in_sight(tab, 5, height)
@@ -43,11 +46,10 @@ test "after a miss on a phone, the dogs and all that's under them are in sight" 
 
 test "they're in sight after a long miss too" {
   set_time_limit(120s)
-  (width, height, peeks) =
-    each((390, 800, ""), (320, 568, ""), (412, 915, "ABD ABE CEF BCE ACE CDE"))
-  tab = on_a_phone("/?walk=squirrel&tangle=3", width, height)
+  (width, height, peeks) = each((390, 800, ""), (320, 568, ""), (412, 915, lookalike_peeks))
+  tab = on_a_phone(third_squirrel, width, height)
   peek_at(tab, peeks)
-  make_calls(tab, long_miss)
+  make_calls(tab, lookalike_calls)
   scroll_to_drop(tab, height)
   reveal_result(tab)
   expect_a_miss_in_sight(tab, 14, height)
@@ -56,8 +58,8 @@ test "they're in sight after a long miss too" {
 test "after a win on a phone, the prize is in sight" {
   set_time_limit(120s)
   tab = on_a_phone("/", 390, 800)
-  peek_at(tab, "ABD CDE ACF")
-  make_calls(tab, "F/C A/D A/B E/C D/C")
+  peek_at(tab, enough_peeks)
+  make_calls(tab, winning_calls)
   scroll_to_drop(tab, 800)
   reveal_result(tab)
   expect tab.texts(css(".prize :is(h2, button)")) == ["You earned 3 bones", "Next tangle"]
@@ -93,10 +95,10 @@ test "on any phone, with any number of peeks, the dogs stay in sight from the dr
 test "a player who scrolls away during the fall is left there, win or miss" {
   set_time_limit(120s)
   (width, height) = each((320, 568), (390, 800), (844, 390), (932, 430))
-  (last_calls, verdict) = each(("C/E C/D", "Still tangled!"), ("E/C D/C", "Good dogs!"))
+  (calls, verdict) = each((wrong_last_two_calls, "Still tangled!"), (winning_calls, "Good dogs!"))
   tab = on_a_phone("/", width, height)
   peek_at(tab, "ABD")
-  make_calls(tab, "F/C A/D A/B {last_calls}")
+  make_calls(tab, calls)
   scroll_to_drop(tab, height)
   drop_hedge(tab)
   wait(500ms)
@@ -110,8 +112,8 @@ test "a player who scrolls away during the fall is left there, win or miss" {
 test "on a phone that's turned sideways, See why shows the verdict and the lesson's sentence" {
   set_time_limit(120s)
   (width, height) = each((844, 390), (667, 375))
-  tab = on_a_phone("/?walk=squirrel&tangle=3", width, height)
-  make_calls(tab, long_miss)
+  tab = on_a_phone(third_squirrel, width, height)
+  make_calls(tab, lookalike_calls)
   scroll_to_drop(tab, height)
   reveal_result(tab)
   tab.click("See why")
@@ -123,7 +125,7 @@ test "on a phone that's turned sideways, See why shows the verdict and the lesso
 test "in a window of any height, See why shows as much as fits, and the sentence above all" {
   set_time_limit(120s)
   width = each(320, 667, 932)
-  tab = on_a_phone(each("/", "/?walk=squirrel&tangle=3"), width, 400)
+  tab = on_a_phone(each("/", third_squirrel), width, 400)
   scroll_to_drop(tab, 400)
   reveal_result(tab)
   for height in 200..=680 by 40 {

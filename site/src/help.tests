@@ -1,5 +1,6 @@
 import test_tabs { css, open_tab }
 import ./player { crossings_in, make_calls, peek_at, reveal_result }
+import ./samples { winning_calls, wrong_last_call }
 
 with test_tabs
 
@@ -13,7 +14,7 @@ test "the guide stays through the first round, and after that makes way for the 
   tab = open_tab("/")
   peek_at(tab, "ABC")
   expect tab.is_visible("Call the dogs back.")
-  make_calls(tab, "F/C A/D A/B E/C D/C")
+  make_calls(tab, winning_calls)
   reveal_result(tab)
   tab.click("Next tangle")
   peek_at(tab, "ABC")
@@ -70,7 +71,7 @@ test "the keys do nothing behind the help, and can't peek once the hedge is down
   tab = open_tab("/")
   for key in ["?", "a", "escape"] { tab.press(key) }
   expect tab.is_visible("Pick 3")
-  make_calls(tab, "F/C A/D A/B E/C C/D")
+  make_calls(tab, wrong_last_call)
   reveal_result(tab)
   for key in ["a", "b", "c", "p", "ctrl+z"] { tab.press(key) }
   expect tab.is_visible("0 peeks") and tab.is_visible("4 calls")

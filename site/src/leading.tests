@@ -1,6 +1,7 @@
 // The first tangle leaves the dogs sitting as BDAEFC.
 import test_tabs { BrowserTab, css, open_blank_tab, open_tab, wait }
 import ./player { crossings_in, make_calls, reveal_result, seating }
+import ./samples { winning_calls }
 
 with test_tabs
 
@@ -51,7 +52,7 @@ test "a call from the keyboard ends a drag" {
 
 test "dogs can be dragged in the open too" {
   tab = open_tab("/")
-  make_calls(tab, "F/C A/D A/B E/C D/C E/F")
+  make_calls(tab, "{winning_calls} E/F")
   reveal_result(tab)
   pull(tab, "enzo", -0.8)
   tab.pointer_up()

@@ -1,5 +1,8 @@
 import test_tabs { BrowserTab, css, open_tab, wait }
 import ./player { crossings_in, drop_hedge, make_calls, order_of, peek_at, reveal_result, tally_in }
+import ./samples {
+  eighth_squirrel, lookalike_calls, lookalike_peeks, sliding_calls, third_squirrel,
+}
 
 with test_tabs
 
@@ -8,9 +11,9 @@ fn lesson_in(tab: BrowserTab) -> Text { tab.texts(css("[role=status] .lesson p")
 
 test "a miss draws the view that would have warned, which isn't a peek, and ends the sniffing" {
   set_time_limit(120s)
-  tab = open_tab("/?walk=squirrel&tangle=3")
-  peek_at(tab, "ABD ABE CEF BCE ACE CDE")
-  make_calls(tab, "F/C E/A A/E C/E D/B D/A C/D D/E E/D F/E E/F D/C C/D A/B")
+  tab = open_tab(third_squirrel)
+  peek_at(tab, lookalike_peeks)
+  make_calls(tab, lookalike_calls)
   expect tab.is_visible("Sniff")
   reveal_result(tab)
   expect lesson_in(tab) == "A peek at Dot, Enzo and Fig would have warned you"
@@ -62,8 +65,8 @@ test "the lesson's view is ticked off by the calls at the drop" {
 }
 
 test "the lesson waits for the verdict, and owns up when every view hung or slid straight" {
-  tab = open_tab("/?walk=squirrel&tangle=8")
-  make_calls(tab, "C/B A/F A/C B/A A/E D/A C/B E/C D/C B/E D/B B/C E/D D/E")
+  tab = open_tab(eighth_squirrel)
+  make_calls(tab, sliding_calls)
   drop_hedge(tab)
   wait(1s)
   expect tab.count(css(".lesson")) == 0

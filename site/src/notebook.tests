@@ -1,6 +1,10 @@
 // The first tangle is D/C E/C A/B A/D F/C, which leaves the dogs sitting as BDAEFC.
 import test_tabs { BrowserTab, css, open_tab }
 import ./player { crossings_in, make_calls, order_of, peek_at, pick, reveal_result }
+import ./samples {
+  eighth_squirrel, lookalike_calls, lookalike_peeks, sliding_calls, third_squirrel,
+  third_squirrel_win,
+}
 
 with test_tabs
 
@@ -100,16 +104,12 @@ test "a busy view grows taller, and still draws every crossing" {
 const only_one = "Only one braid fits your peeks"
 const more_than_one = "More than one braid fits your peeks"
 
-// On Squirrel! No. 3, these peeks find every crossing, and these calls undo a lookalike.
-const six_peeks = "ABD ABE CEF BCE ACE CDE"
-const lookalike_calls = "F/C E/A A/E C/E D/B D/A C/D D/E E/D F/E E/F D/C C/D A/B"
-
 // What the notebook announces to a screen reader.
 fn findings(tab: BrowserTab) -> List<Text> { tab.texts(css(".notebook [role=status]")) }
 
 test "a full count warns when another braid fits, whatever else the player does" {
-  tab = open_tab("/?walk=squirrel&tangle=3")
-  peek_at(tab, six_peeks)
+  tab = open_tab(third_squirrel)
+  peek_at(tab, lookalike_peeks)
   expect tab.is_visible("14 of 14 crossings found") and tab.is_visible(more_than_one)
   warning: List<Text> = ["14 of 14 crossings found", more_than_one]
   for call in lookalike_calls.words() {
@@ -127,14 +127,14 @@ test "a full count warns when another braid fits, whatever else the player does"
 }
 
 test "neither line shows until the count is full" {
-  tab = open_tab("/?walk=squirrel&tangle=3")
+  tab = open_tab(third_squirrel)
   peek_at(tab, "ABD ABE CEF BCE ACE")
   expect findings(tab) == ["9 of 14 crossings found", ""]
 }
 
 test "once a peek rules the lookalike out, undoing the braid that's left wins" {
-  tab = open_tab("/?walk=squirrel&tangle=3")
-  peek_at(tab, six_peeks)
+  tab = open_tab(third_squirrel)
+  peek_at(tab, lookalike_peeks)
   make_calls(tab, lookalike_calls)
   peek_at(tab, "ABC")
   expect findings(tab) == ["14 of 14 crossings found", more_than_one]
@@ -144,7 +144,7 @@ test "once a peek rules the lookalike out, undoing the braid that's left wins" {
   tab.click("Undo all")
   expect tab.is_visible("Undo all 14 calls?")
   tab.click("Undo them")
-  make_calls(tab, "D/B E/A F/C A/E D/A C/E F/E C/D E/F D/E A/B E/D D/C C/D")
+  make_calls(tab, third_squirrel_win)
   expect tab.count(css(".caption", text: "Hangs straight")) == 8
   reveal_result(tab)
   expect tab.is_visible("You earned 3 bones")
@@ -153,7 +153,7 @@ test "once a peek rules the lookalike out, undoing the braid that's left wins" {
 const all_but_def = "ABC ABD ABE ABF ACD ACE ACF ADE ADF AEF BCD BCE BCF BDE BDF BEF CDE CDF CEF"
 
 test "nineteen views can leave two braids" {
-  tab = open_tab("/?walk=squirrel&tangle=3")
+  tab = open_tab(third_squirrel)
   peek_at(tab, all_but_def)
   expect findings(tab) == ["14 of 14 crossings found", more_than_one]
 }
@@ -177,9 +177,9 @@ test "a braid that can be drawn in two ways is still one braid" {
 
 test "views that only come free by sliding don't say that they hang straight" {
   set_time_limit(120s)
-  tab = open_tab("/?walk=squirrel&tangle=8")
+  tab = open_tab(eighth_squirrel)
   peek_at(tab, "{all_but_def} DEF")
-  make_calls(tab, "C/B A/F A/C B/A A/E D/A C/B E/C D/C B/E D/B B/C E/D D/E")
+  make_calls(tab, sliding_calls)
   expect findings(tab) == ["14 of 14 crossings found", only_one]
 
   // The newest view comes first, so ACE is the fifteenth and ABE the eighteenth.

@@ -4,6 +4,7 @@ import test_tabs { BrowserTab, css, open_tab, wait }
 import ./player { crossings_in, drop_hedge, make_calls, reveal_result }
 import ./rules/braid { Dog }
 import ./rules/tangle { Walk }
+import ./samples { wrong_last_two_calls }
 
 with test_tabs
 
@@ -14,7 +15,7 @@ fn description(tab: BrowserTab) -> Text { tab.name_of(css(".park")) }
 test "the park names the crossings that are left, from a miss's verdict until the win" {
   tab = open_tab("/")
   tab.set_frame_rate(10)
-  make_calls(tab, "F/C A/D A/B C/E C/D")
+  make_calls(tab, wrong_last_two_calls)
   expect description(tab) == at_home
   drop_hedge(tab)
   while not tab.is_visible("Still tangled!") {

@@ -1,10 +1,11 @@
 import test_tabs { BrowserTab, TabStorageArea, css, open_blank_tab, open_tab, wait }
 import ./player { crossings_in, make_calls, peek_at, reveal_result, seating }
+import ./samples { third_squirrel, winning_calls, wrong_third_call }
 
 with test_tabs
 
 fn win_first_stroll(tab: BrowserTab) {
-  make_calls(tab, "F/C A/D A/B E/C D/C")
+  make_calls(tab, winning_calls)
   reveal_result(tab)
 }
 
@@ -39,7 +40,7 @@ test "an undo with nothing to undo doesn't lose the player's place" {
 
 test "a reload doesn't put the hedge back up" {
   tab = open_tab("/")
-  make_calls(tab, "F/C A/D B/A E/C D/C")
+  make_calls(tab, wrong_third_call)
   tab.click("Drop the hedge")
   tab.reload()
   expect tab.is_visible("Still tangled!") and crossings_in(tab, ".braid") == "A/B B/A"
@@ -60,7 +61,7 @@ test "bones add up over the tangles, and a new visit starts at one that isn't wo
 
 test "the count of bones doesn't give the verdict away" {
   tab = open_tab("/")
-  make_calls(tab, "F/C A/D A/B E/C D/C")
+  make_calls(tab, winning_calls)
   tab.click("Drop the hedge")
   wait(1s)
   expect tab.texts(css(".hoard")) == ["0 bones"]
@@ -113,7 +114,7 @@ test "rounds that the first version saved still open as they were left" {
   tab = open_tab("/")
   tab.store(:local, "diary", first_diary)
   tab.visit("/")
-  expect tab.address() == "/?walk=squirrel&tangle=3" and tab.is_visible("1 peek")
+  expect tab.address() == third_squirrel and tab.is_visible("1 peek")
   expect crossings_in(tab, ".view") == "E/D D/E D/A A/E E/A"
   expect crossings_in(tab, ".braid") == "D/B"
   tab.visit("/?walk=stroll&tangle=1")

@@ -2,12 +2,9 @@
 // when one hears of the other's saves.
 import test_tabs { BrowserTab, css, open_tab, wait }
 import ./player { drop_hedge, make_calls, peek_at, picked_in, reveal_result, seating }
+import ./samples { winning_calls, wrong_last_call }
 
 with test_tabs
-
-// These are for the first tangle.
-const winning_calls = "F/C A/D A/B E/C D/C"
-const losing_calls = "F/C A/D A/B E/C C/D"
 
 type Move = peek | sniff | call | undo | undo_all | drop_hedge
 
@@ -47,7 +44,7 @@ fn twin_tabs(calls: Str) -> (BrowserTab, BrowserTab) {
 
 test "a tab that's behind on a round catches up at its next move, and saves nothing over it" {
   set_time_limit(120s)
-  (player, sleeper) = twin_tabs(each(winning_calls, losing_calls))
+  (player, sleeper) = twin_tabs(each(winning_calls, wrong_last_call))
   (missed, late) = (each(Move.all), each(Move.all))
   make(player, missed, "ABC")
   sleeper.store(:unsent, "diary", diary_of(player), is_heard: false)
@@ -76,7 +73,7 @@ test "keys change the diary exactly when they change the round" {
   reached = each(Reached.all)
   if reached != :untouched { peek_at(tab, "ABC") }
   if reached is :snagged | :won {
-    make_calls(tab, if reached == :won { winning_calls } else { losing_calls })
+    make_calls(tab, if reached == :won { winning_calls } else { wrong_last_call })
     reveal_result(tab)
   }
 

@@ -2,6 +2,7 @@ import test_tabs { BrowserTab, css, open_tab, wait }
 import ./player {
   advice_in, drop_hedge, label_of, make_calls, peek_at, picked_in, reveal_result, tally_in,
 }
+import ./samples { third_squirrel, third_squirrel_win, winning_calls, wrong_last_call }
 
 with test_tabs
 
@@ -17,7 +18,7 @@ fn marked_arrow(tab: BrowserTab) -> Text? {
 
 test "advice to peek picks its dogs, and stays until the next peek" {
   set_time_limit(120s)
-  tab = open_tab("/?walk=squirrel&tangle=3")
+  tab = open_tab(third_squirrel)
   peek_at(tab, "ABD ABE CEF BCE ACE")
   expect sniff(tab) == "Peek at Coco, Dot and Enzo" and picked_in(tab) == "CDE"
   expect tally_in(tab) == "5 peeks, 1 sniff" and tab.is_disabled("Sniff")
@@ -33,7 +34,7 @@ test "advice to peek picks its dogs, and stays until the next peek" {
   tab.press("s")
   expect advice_in(tab) == "Peek at Dot, Enzo and Fig"
   tab.click("Peek")
-  make_calls(tab, "D/B E/A F/C A/E D/A C/E F/E C/D E/F D/E A/B E/D D/C C/D")
+  make_calls(tab, third_squirrel_win)
   expect tally_in(tab) == "7 peeks, 2 sniffs"
   reveal_result(tab)
   expect tab.is_visible("You earned 3 bones")
@@ -198,7 +199,7 @@ test "sniffs alone win one bone, and the prize says why" {
 
 test "the prize doesn't blame sniffs for a bone that they didn't cost" {
   (sniffs, calls, open_calls, bones) =
-    each((3, "F/C A/D A/B E/C D/C", "", "2 bones"), (4, "F/C A/D A/B E/C C/D", "C/D D/C", "1 bone"))
+    each((3, winning_calls, "", "2 bones"), (4, wrong_last_call, "C/D D/C", "1 bone"))
   tab = after_three_sniffs()
   if sniffs == 4 {
     for button in ["Sniff", "Sniff anyway"] { tab.click(button) }

@@ -1,6 +1,7 @@
 // Undoing after a miss. The first tangle is D/C E/C A/B A/D F/C, and its dogs sit as BDAEFC.
 import test_tabs { BrowserTab, css, open_tab, wait }
 import ./player { crossings_in, drop_hedge, make_calls, peek_at, reveal_result, seating, tally_in }
+import ./samples { winning_calls, wrong_last_two_calls }
 
 with test_tabs
 
@@ -39,7 +40,7 @@ test "Undo takes back a call that was made in the open, until the round is won" 
 test "Undo takes back calls from before the drop, and the crossings that they lifted come back" {
   tab = open_tab("/")
   peek_at(tab, "ABD CDE")
-  miss(tab, "F/C A/D A/B C/E C/D")
+  miss(tab, wrong_last_two_calls)
   expect crossings_in(tab, ".braid") == "D/C E/C C/E C/D"
   expect tab.texts(css(".caption"))[0] == "0 undone, 2 added"
   for _ in 0..2 { tab.click("Undo") }
@@ -85,7 +86,7 @@ test "Undo all doesn't ask about three calls in the open either" {
 
 test "Undo all goes past calls that would have won, and a reload doesn't stop at them" {
   tab = open_tab("/")
-  miss(tab, "F/C A/D A/B E/C D/C E/F")
+  miss(tab, "{winning_calls} E/F")
   for button in ["Undo all", "Undo them"] { tab.click(button) }
   for _ in 0..2 {
     expect standing(tab) == ("0 calls", "BDAEFC") and tab.is_visible("Still tangled!")
@@ -146,7 +147,7 @@ test "nothing is undone until the hedge is down and the verdict is in" {
 test "an undo that untangles a miss wins one bone, which isn't blamed on sniffs" {
   tab = open_tab("/")
   tab.click("Sniff")
-  miss(tab, "F/C A/D A/B E/C D/C E/F")
+  miss(tab, "{winning_calls} E/F")
   for _ in 0..2 { tab.press("ctrl+z") }
   for _ in 0..2 {
     expect standing(tab) == ("5 calls", "ABCDEF") and crossings_in(tab, ".braid") == ""
@@ -160,7 +161,7 @@ test "an undo that untangles a miss wins one bone, which isn't blamed on sniffs"
 test "the lesson still goes by the calls at the drop once they've been undone" {
   tab = open_tab("/")
   peek_at(tab, "ABD CDE")
-  miss(tab, "F/C A/D A/B C/E C/D")
+  miss(tab, wrong_last_two_calls)
   for _ in 0..5 { tab.press("ctrl+z") }
   make_calls(tab, "B/D")
   for _ in 0..2 {

@@ -4,6 +4,7 @@ import test_tabs { BrowserTab, css, open_tab, wait }
 import ./player { is_in_sight, make_calls, peek_at, reveal_result, seating, tally_in }
 import ./rules/notation { initials }
 import ./rules/trio { all_trios }
+import ./samples { winning_calls }
 
 with test_tabs
 
@@ -75,7 +76,7 @@ test "an unsaved win is warned of on the next tangle, and saved even if storage 
   tab = open_tab("/")
   peek_at(tab, "ABD")
   tab.set_storage_full(true)
-  make_calls(tab, "F/C A/D A/B E/C D/C")
+  make_calls(tab, winning_calls)
   reveal_result(tab)
   tab.click("Next tangle")
   tab.set_storage_full(false)
@@ -114,7 +115,7 @@ test "on any screen, the warning shows with the picker and with the dogs, and co
   tab.set_storage_full(true)
   peek_at(tab, "ABD")
   look_over(tab, height, ".picker")
-  make_calls(tab, "F/C A/D A/B E/C D/C")
+  make_calls(tab, winning_calls)
   look_over(tab, height, ".dog")
   reveal_result(tab)
   expect is_in_sight(tab, ".unsaved, .prize button", height)

@@ -3,12 +3,13 @@ import test_tabs { css, open_tab, wait }
 import ./player { crossings_in, make_calls, peek_at, reveal_result, seating }
 import ./rules/notation { initials }
 import ./rules/trio { all_trios }
+import ./samples { eighth_squirrel, sliding_calls, winning_calls, wrong_third_call }
 
 with test_tabs
 
 test "the right calls win, in any order that works" {
   tab = open_tab("/")
-  make_calls(tab, each("F/C A/D A/B E/C D/C", "A/D A/B F/C E/C D/C", "B/D B/D F/C E/C A/D D/C A/B"))
+  make_calls(tab, each(winning_calls, "A/D A/B F/C E/C D/C", "B/D B/D F/C E/C A/D D/C A/B"))
   reveal_result(tab)
   expect tab.is_visible("Good dogs!") and tab.is_visible("You earned 3 bones")
   expect crossings_in(tab, ".braid") == "" and seating(tab) == "ABCDEF"
@@ -25,7 +26,7 @@ test "calls win even if a leash has to slide across a crossing before anything m
 
 test "the falling hedge shows the tangle and the calls, and keeps the verdict for last" {
   tab = open_tab("/")
-  make_calls(tab, "F/C A/D A/B E/C D/C")
+  make_calls(tab, winning_calls)
   tab.click("Drop the hedge")
   wait(1s)
   expect tab.count(css(".hedge.fallen")) == 1 and tab.count(css(".park .leash")) == 6
@@ -36,7 +37,7 @@ test "the falling hedge shows the tangle and the calls, and keeps the verdict fo
 
 test "sending the wrong dog over leaves a twist, which can be undone in the open for one bone" {
   tab = open_tab("/")
-  make_calls(tab, "F/C A/D B/A E/C D/C")
+  make_calls(tab, wrong_third_call)
   reveal_result(tab)
   expect tab.is_visible("Still tangled!") and seating(tab) == "ABCDEF"
   expect crossings_in(tab, ".braid") == "A/B B/A"
@@ -53,7 +54,7 @@ test "a player who made many calls and called them back isn't kept waiting for t
   tab = open_tab("/")
   tab.set_frame_rate(10)
   for _ in 0..50 { make_calls(tab, "B/D B/D") }
-  make_calls(tab, "F/C A/D A/B E/C D/C")
+  make_calls(tab, winning_calls)
   reveal_result(tab)
   expect tab.is_visible("You earned 3 bones")
 }
@@ -62,7 +63,7 @@ test "a fifth peek costs the third bone" {
   (peeks, bones) = each(("ABC ABD ABE ABF", 3), ("ABC ABD ABE ABF DEF", 2))
   tab = open_tab("/")
   peek_at(tab, peeks)
-  make_calls(tab, "F/C A/D A/B E/C D/C")
+  make_calls(tab, winning_calls)
   reveal_result(tab)
   expect tab.is_visible("You earned {bones} bones") and tab.count(css(".earned")) == bones
 }
@@ -89,8 +90,8 @@ test "even one call too few asks first" {
 
 // These calls free some leashes by sliding, and not by undoing the crossings that their view draws.
 test "views that only slide straight don't make a win certain, as the help says" {
-  tab = open_tab("/?walk=squirrel&tangle=8")
-  make_calls(tab, "C/B A/F A/C B/A A/E D/A C/B E/C D/C B/E D/B B/C E/D D/E")
+  tab = open_tab(eighth_squirrel)
+  make_calls(tab, sliding_calls)
   for trio in all_trios { peek_at(tab, initials(trio.dogs())) }
   expect tab.texts(css(".caption")).sorted()
     == List<Text>.filled(18, "Hangs straight") + List<Text>.filled(2, "Slides straight")

@@ -1,5 +1,6 @@
 import test_tabs { css, open_tab, wait }
 import ./player { crossings_in, make_calls, peek_at, pick, reveal_result, seating }
+import ./samples { winning_calls }
 
 with test_tabs
 
@@ -48,7 +49,7 @@ test "the very last tangle has none after it" {
 
 test "leaving in the middle of the reveal never shows the next tangle" {
   tab = open_tab("/")
-  make_calls(tab, "F/C A/D A/B E/C D/C")
+  make_calls(tab, winning_calls)
   tab.click("Drop the hedge")
   wait(3s)
   expect tab.is_visible("What the hedge hid")
