@@ -1,8 +1,7 @@
 // What a phone shows as the hedge falls, and once the verdict is in.
-import json
 import test_tabs { BrowserTab, becomes_true, css, open_tab, wait }
+import ./planting { open_after }
 import ./player { drop_hedge, is_in_sight, make_calls, peek_at, reveal_result }
-import ./rules/diary { Diary }
 import ./rules/tangle { Puzzle, Walk }
 import ./rules/trio { all_trios }
 import ./samples {
@@ -76,12 +75,8 @@ test "on any phone, with any number of peeks, the dogs stay in sight from the dr
   (width, height) = each(phones)
   (walk, peeks) = each((Walk.stroll, 0), (Walk.squirrel, 1), (Walk.zoomies, 20))
   puzzle = Puzzle { walk, number: 3 }
-  var diary = Diary(), game = diary.resume(puzzle)
-  for trio in all_trios[..peeks] { game.peek(trio) }
-  diary.record(puzzle, game)
-  tab = on_a_phone("/", width, height)
-  tab.store(:local, "diary", json.encode(diary))
-  tab.visit("/")
+  tab = open_after(puzzle, game => for trio in all_trios[..peeks] { game.peek(trio) })
+  tab.resize(width, height)
   scroll_to_drop(tab, height)
   drop_hedge(tab)
   while tab.is_visible("Down comes the hedge…") {

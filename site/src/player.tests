@@ -118,3 +118,16 @@ pub fn is_in_sight(tab: BrowserTab, selector: Str, height: Int) -> Bool {
   tab.bounding_boxes(css(selector))
     .all(box => box.y >= 0.0 and box.y + box.height <= F64(height) + 0.5)
 }
+
+// Makes some calls that lose, and drops the hedge.
+pub fn miss(tab: BrowserTab, calls: Str) {
+  make_calls(tab, calls)
+  reveal_result(tab)
+  expect tab.is_visible("Still tangled!")
+}
+
+// The count of calls, and where the dogs sit once they've settled.
+pub fn standing(tab: BrowserTab) -> (Text, Text) {
+  wait(3s)
+  (tab.texts(css(".call-count"))[0], seating(tab))
+}

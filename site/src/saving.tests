@@ -1,7 +1,8 @@
 // What a move may do to the diary. Each tab has a browser of its own here, so that a test decides
 // when one hears of the other's saves.
 import test_tabs { BrowserTab, css, open_tab, wait }
-import ./player { drop_hedge, make_calls, peek_at, picked_in, reveal_result, seating }
+import ./planting { diary_of, old_area, plant, sleep_through, todays_area }
+import ./player { make_calls, miss, peek_at, picked_in, reveal_result, seating, standing }
 import ./samples { winning_calls, wrong_last_call }
 
 with test_tabs
@@ -21,8 +22,6 @@ fn make(tab: BrowserTab, move: Move, trio: Str) {
   wait(15s)
 }
 
-fn diary_of(tab: BrowserTab) -> Text? { tab.stored(:unsent, "diary") }
-
 fn without_times(text: Text?) -> Text {
   parts = (text else panic("a diary has been saved")).split_text(`"played_at":"`).list()
   parts[0] + parts[1..].map(part => part.cut('"').1 else "").join("")
@@ -37,7 +36,7 @@ fn twin_tabs(calls: Str) -> (BrowserTab, BrowserTab) {
   (player, sleeper) = (open_tab("/", browser: "other"), open_tab("/"))
   for tab in [player, sleeper] { tab.set_frame_rate(2) }
   make_calls(player, calls)
-  sleeper.store(:unsent, "diary", diary_of(player))
+  plant(sleeper, diary_of(player))
   sleeper.visit("/")
   (player, sleeper)
 }
@@ -47,7 +46,7 @@ test "a tab that's behind on a round catches up at its next move, and saves noth
   (player, sleeper) = twin_tabs(each(winning_calls, wrong_last_call))
   (missed, late) = (each(Move.all), each(Move.all))
   make(player, missed, "ABC")
-  sleeper.store(:unsent, "diary", diary_of(player), is_heard: false)
+  sleep_through(sleeper, player)
   make(sleeper, late, "DEF")
   expect diary_of(sleeper) == diary_of(player)
   expect round_in(sleeper) == round_in(player) and picked_in(sleeper) == picked_in(player)
@@ -57,13 +56,33 @@ test "a tab that's only behind on another round plays on, and both rounds are ke
   (player, sleeper) = twin_tabs(winning_calls)
   player.click("Tangle after")
   peek_at(player, "ABC")
-  sleeper.store(:unsent, "diary", diary_of(player), is_heard: false)
+  sleep_through(sleeper, player)
   move = each(Move.all)
   make(sleeper, move, "DEF")
   player.click("Tangle before")
   make(player, move, "DEF")
   expect without_times(diary_of(sleeper)) == without_times(diary_of(player))
   expect round_in(sleeper) == round_in(player)
+}
+
+test "a tab that missed a win doesn't erase it" {
+  (winner, sleeper) = (open_tab("/", browser: "other"), open_tab("/"))
+  make_calls(winner, winning_calls)
+  reveal_result(winner)
+  sleep_through(sleeper, winner, area: each(todays_area, old_area))
+  make_calls(sleeper, "F/C")
+  sleeper.reload()
+  expect sleeper.texts(css(".hoard")) == ["3 bones"] and sleeper.is_visible("Good dogs!")
+}
+
+test "a tab that missed an undo catches up, and undoes nothing more" {
+  (player, sleeper) = (open_tab("/", browser: "other"), open_tab("/"))
+  for tab in [player, sleeper] { miss(tab, "F/C A/D B/A") }
+  player.click("Undo")
+  sleep_through(sleeper, player)
+  sleeper.click(each("Undo", "Undo all"))
+  expect standing(sleeper) == ("2 calls", "BADECF")
+  expect diary_of(sleeper) == diary_of(player)
 }
 
 type Reached = untouched | peeked | snagged | won
@@ -89,11 +108,14 @@ test "keys change the diary exactly when they change the round" {
   expect (diary_of(tab) == stored) == (round_in(tab) == shown)
 }
 
-// A killed browser is only sure to keep the area :unsent, which it puts back once a page is open.
+// A killed browser is only sure to keep today's area, which it puts back once a page is open.
 fn after_a_crash(killed: BrowserTab, address: Str) -> BrowserTab {
   wait(2s)
   tab = open_tab(address, browser: "reopened")
-  for name in killed.stored_keys(:unsent) { tab.store(:unsent, name, killed.stored(:unsent, name)) }
+  for name in killed.stored_keys(todays_area) {
+    tab.store(todays_area, name, killed.stored(todays_area, name))
+  }
+
   tab
 }
 

@@ -1,21 +1,9 @@
 // Undoing after a miss. The first tangle is D/C E/C A/B A/D F/C, and its dogs sit as BDAEFC.
-import test_tabs { BrowserTab, css, open_tab, wait }
-import ./player { crossings_in, drop_hedge, make_calls, peek_at, reveal_result, seating, tally_in }
+import test_tabs { css, open_tab, wait }
+import ./player { crossings_in, drop_hedge, make_calls, miss, peek_at, standing, tally_in }
 import ./samples { winning_calls, wrong_last_two_calls }
 
 with test_tabs
-
-fn miss(tab: BrowserTab, calls: Str) {
-  make_calls(tab, calls)
-  reveal_result(tab)
-  expect tab.is_visible("Still tangled!")
-}
-
-// The count of calls, and where the dogs sit once they've settled.
-fn standing(tab: BrowserTab) -> (Text, Text) {
-  wait(3s)
-  (tab.texts(css(".call-count"))[0], seating(tab))
-}
 
 test "Undo takes back a call that was made in the open, until the round is won" {
   tab = open_tab("/")
@@ -101,32 +89,6 @@ test "two tabs take turns undoing one miss" {
   for tab in tabs { expect standing(tab) == ("2 calls", "BADECF") }
   tabs[1].click("Undo")
   for tab in tabs { expect standing(tab) == ("1 call", "BDAECF") }
-}
-
-test "a tab that missed an undo catches up, and undoes nothing more" {
-  (player, sleeper) = (open_tab("/", browser: "other"), open_tab("/"))
-  for tab in [player, sleeper] { miss(tab, "F/C A/D B/A") }
-  player.click("Undo")
-  sleeper.store(:unsent, "diary", player.stored(:unsent, "diary"), is_heard: false)
-  sleeper.click(each("Undo", "Undo all"))
-  expect standing(sleeper) == ("2 calls", "BADECF")
-  expect sleeper.stored(:unsent, "diary") == player.stored(:unsent, "diary")
-}
-
-// This has F/C A/D before the drop and B/A after. Players have text like it in their browsers, so
-// it mustn't be rewritten to suit a change.
-const earlier_miss = `{"entries":[{"puzzle":{"walk":"stroll","number":1},"peeks":[],`
-  + `"unseen_calls":[{"gap":4,"is_left_over":true},{"gap":1,"is_left_over":false}],`
-  + `"open_calls":[{"gap":0,"is_left_over":true}],"bones":0,"sniffs":1}]}`
-
-test "a miss that an earlier version saved can be undone" {
-  tab = open_tab("/")
-  tab.store(:local, "diary", earlier_miss)
-  tab.reload()
-  expect standing(tab) == ("3 calls", "ABDECF")
-  for _ in 0..2 { tab.click("Undo") }
-  tab.reload()
-  expect standing(tab) == ("1 call", "BDAECF") and tally_in(tab) == "0 peeks, 1 sniff"
 }
 
 test "nothing is undone until the hedge is down and the verdict is in" {

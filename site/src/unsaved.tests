@@ -1,6 +1,7 @@
-// Playing while the browser's storage is full.
+// Playing while the browser's storage is full, or has a diary that can't be read.
 import random
 import test_tabs { BrowserTab, css, open_tab, wait }
+import ./planting { old_area, plant, set_aside_in, sleep_through, todays_area }
 import ./player { is_in_sight, make_calls, peek_at, reveal_result, seating, tally_in }
 import ./rules/notation { initials }
 import ./rules/trio { all_trios }
@@ -61,7 +62,7 @@ test "a tab that didn't hear of the other's move catches up in place of its own,
   // The other tab has played on even if it then undid its move.
   make_calls(player, "A/D")
   if each(false, true) { player.click("Undo") }
-  sleeper.store(:unsent, "diary", player.stored(:unsent, "diary"), is_heard: false)
+  sleep_through(sleeper, player)
   make_calls(sleeper, "F/C")
   for _ in 0..2 {
     expect counts_in(sleeper) == counts_in(player) and not warns(sleeper)
@@ -80,7 +81,7 @@ test "an unsaved win is warned of on the next tangle, and saved even if storage 
   reveal_result(tab)
   tab.click("Next tangle")
   tab.set_storage_full(false)
-  if each(false, true) { tab.store(:unsent, "diary", none) }
+  if each(false, true) { plant(tab, none) }
   expect warns(tab) and tab.texts(css(".hoard")) == ["3 bones"]
   peek_at(tab, "ABC")
   expect not warns(tab)
@@ -90,10 +91,20 @@ test "an unsaved win is warned of on the next tangle, and saved even if storage 
 
 test "a diary that can't be read is set aside, and not saved over" {
   tab = open_tab("/")
-  tab.store(:unsent, "diary", "woof")
+  plant(tab, "woof")
   peek_at(tab, "ABD")
   tab.reload()
-  expect tally_in(tab) == "1 peek" and tab.stored(:unsent, "diary.unread") == "woof"
+  expect tally_in(tab) == "1 peek" and set_aside_in(tab) == "woof"
+}
+
+test "the game can be played when storage is spoiled and full" {
+  tab = open_tab("/")
+  plant(tab, "woof", area: each(todays_area, old_area))
+  tab.set_storage_full(true)
+  tab.reload()
+  make_calls(tab, winning_calls)
+  reveal_result(tab)
+  expect tab.is_visible("You earned 3 bones")
 }
 
 // Scrolls down the whole page. `controls` are those that the warning has to be in sight with.
