@@ -1,6 +1,6 @@
 // The first tangle is D/C E/C A/B A/D F/C, which leaves the dogs sitting as BDAEFC.
 import test_tabs { css, open_tab, wait }
-import ./player { crossings_in, make_calls, peek_at, seating }
+import ./player { crossings_in, make_calls, peek_at, seating, tally_in }
 import ./samples { wrong_last_call }
 
 with test_tabs
@@ -78,6 +78,22 @@ test "Undo all leaves calls alone that another tab has changed since it asked" {
   make_calls(other, "D/C")
   asker.click("Undo them")
   expect asker.is_visible("5 calls") and other.is_visible("5 calls")
+}
+
+test "Undo all goes ahead if another tab has played on, and left the calls as they were" {
+  (asker, other) = (open_tab("/"), open_tab("/"))
+  make_calls(asker, "F/C A/D A/B E/C")
+  asker.click("Undo all")
+  (has_peeked, peeks) = each((true, "1 peek"), (false, "0 peeks"))
+  if has_peeked {
+    peek_at(other, "ABC")
+  } else {
+    make_calls(other, "D/C")
+    other.click("Undo")
+  }
+
+  asker.click("Undo them")
+  expect [asker, other].all(tab => tally_in(tab) == peeks and tab.is_visible("0 calls"))
 }
 
 test "Undo all leaves the calls alone if another tab has dropped the hedge since it asked" {

@@ -1,6 +1,8 @@
 // The first tangle is D/C E/C A/B A/D F/C, which leaves the dogs sitting as BDAEFC.
 import test_tabs { BrowserTab, css, open_tab }
-import ./player { crossings_in, make_calls, order_of, peek_at, pick, reveal_result }
+import ./player {
+  crossings_in, drop_hedge, make_calls, order_of, peek_at, pick, picked_in, reveal_result,
+}
 import ./samples {
   eighth_squirrel, lookalike_calls, lookalike_peeks, sliding_calls, third_squirrel,
   third_squirrel_win,
@@ -54,6 +56,20 @@ test "picking the same three again points to their view, and costs nothing" {
   pick(tab, "DBA")
   expect tab.is_disabled("Seen") and tab.is_visible("2 peeks")
   expect crossings_in(tab, ".view.picked") == "A/B A/D"
+}
+
+test "the picks are cleared by the key for a view that's been seen, the drop or another tab's move" {
+  (tab, other) = (open_tab("/"), open_tab("/"))
+  peek_at(tab, "ABD")
+  pick(tab, "ABD")
+  expect tab.count(css(".view.picked")) == 1
+  match each("key", "drop", "other tab") {
+    "key" => tab.press("p")
+    "drop" => drop_hedge(tab)
+    else => make_calls(other, "F/C")
+  }
+
+  expect tab.count(css(".view.picked")) == 0 and picked_in(tab) == ""
 }
 
 test "par turns to a warning only once it's passed" {

@@ -1,14 +1,30 @@
 // Plays whole rounds on the page, and checks all that it says against a pencil and paper.
 import random
 import test_tabs { BrowserTab, css, open_tab }
-import ./player { crossings_in, peek_at }
+import ./player { crossings_in, make_calls, peek_at, reveal_result }
 import ./rules/braid { Crossing, all_crossings }
 import ./rules/notation { braid_of, initials, retraced, spelled, trio_named }
 import ./rules/pencil { has_twin, narrowed, slow_count, slow_ticks, slow_view }
 import ./rules/tangle { Puzzle, Walk }
 import ./rules/trio { Trio, all_trios }
+import ./samples { winning_calls }
 
 with test_tabs
+
+test "the round in README.md plays as it's shown there" {
+  tab = open_tab("/")
+  for (trio, view) in [("ABD", "A/B A/D"), ("CDE", "D/C E/C"), ("ACF", "F/C")] {
+    peek_at(tab, trio)
+    expect crossings_in(tab, ".view:first-child") == view
+  }
+
+  expect tab.is_visible("5 of 5 crossings found")
+  expect tab.is_visible("Only one braid fits your peeks")
+  make_calls(tab, winning_calls)
+  expect tab.texts(css(".caption")) == List<Text>.filled(3, "Hangs straight")
+  reveal_result(tab)
+  expect tab.is_visible("Good dogs!") and tab.is_visible("You earned 3 bones")
+}
 
 type Detour = peek | slip_and_undo | slip_and_mend | reload
 

@@ -137,3 +137,21 @@ test "what comes back after a crash doesn't take the player from a tangle that t
   tab.click("Walkies")
   expect tab.is_visible("No. 4") and tab.is_visible("1 peek")
 }
+
+test "nor from a round that they've played in or stepped to since the page opened" {
+  player = open_tab("/?walk=walkies&tangle=4")
+  peek_at(player, "ABC")
+  wait(2s)
+  tab = open_tab("/", browser: "reopened")
+  if each(false, true) {
+    make_calls(tab, "F/C")
+    tab.click("Undo")
+  } else {
+    for button in ["Tangle after", "Tangle before"] { tab.click(button) }
+  }
+
+  plant(tab, diary_of(player))
+  expect tab.address() == "/?walk=stroll&tangle=1"
+  tab.click("Walkies")
+  expect tab.is_visible("No. 4") and tab.is_visible("1 peek")
+}

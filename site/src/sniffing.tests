@@ -1,8 +1,10 @@
 import test_tabs { BrowserTab, css, open_tab, wait }
 import ./player {
-  advice_in, drop_hedge, label_of, make_calls, peek_at, picked_in, reveal_result, tally_in,
+  advice_in, drop_hedge, label_of, make_calls, peek_at, pick, picked_in, reveal_result, tally_in,
 }
-import ./samples { third_squirrel, third_squirrel_win, winning_calls, wrong_last_call }
+import ./samples {
+  enough_peeks, third_squirrel, third_squirrel_win, winning_calls, wrong_last_call,
+}
 
 with test_tabs
 
@@ -53,6 +55,27 @@ test "advice to peek outlasts a view that's been seen, but not a new one or the 
   }
 
   expect advice_in(tab) == ""
+}
+
+test "advice to call leaves the player's picks alone, until a reload" {
+  tab = open_tab("/")
+  peek_at(tab, enough_peeks)
+  pick(tab, "AB")
+  expect sniff(tab) == "Call Alfie over Dot" and picked_in(tab) == "AB" and tab.is_visible("Pick 1")
+  make_calls(tab, "A/D")
+  expect picked_in(tab) == "AB"
+  tab.reload()
+  expect picked_in(tab) == ""
+}
+
+test "advice to peek replaces the player's picks, who may then change them" {
+  tab = open_tab("/")
+  pick(tab, "EF")
+  expect sniff(tab) == "Peek at Alfie, Biscuit and Dot" and picked_in(tab) == "ABD"
+  pick(tab, "B")
+  make_calls(tab, "F/C")
+  tab.press("s")
+  expect picked_in(tab) == "AD"
 }
 
 test "with four braids fitting, a sniff names the first trio that leaves two" {

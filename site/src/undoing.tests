@@ -106,6 +106,18 @@ test "nothing is undone until the hedge is down and the verdict is in" {
   expect standing(tab) == ("1 call", "BDAECF")
 }
 
+test "coming back to a round skips the rest of its fall, and Undo works at once" {
+  tab = open_tab("/")
+  make_calls(tab, "F/C A/D")
+  drop_hedge(tab)
+  tab.press("ctrl+z")
+  expect tab.is_visible("Down comes the hedge…") and tab.is_visible("2 calls")
+  for button in ["Tangle after", "Tangle before"] { tab.click(button) }
+  expect tab.is_visible("Still tangled!")
+  tab.press("ctrl+z")
+  expect standing(tab) == ("1 call", "BDAECF")
+}
+
 test "an undo that untangles a miss wins one bone, which isn't blamed on sniffs" {
   tab = open_tab("/")
   tab.click("Sniff")

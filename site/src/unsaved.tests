@@ -1,7 +1,7 @@
 // Playing while the browser's storage is full, or has a diary that can't be read.
 import random
 import test_tabs { BrowserTab, css, open_tab, wait }
-import ./planting { old_area, plant, set_aside_in, sleep_through, todays_area }
+import ./planting { diary_of, old_area, plant, set_aside_in, sleep_through, todays_area }
 import ./player { is_in_sight, make_calls, peek_at, reveal_result, seating, tally_in }
 import ./rules/notation { initials }
 import ./rules/trio { all_trios }
@@ -95,6 +95,37 @@ test "a diary that can't be read is set aside, and not saved over" {
   peek_at(tab, "ABD")
   tab.reload()
   expect tally_in(tab) == "1 peek" and set_aside_in(tab) == "woof"
+}
+
+test "a diary that's cut short opens as a new one, and stays put until there's room to set it aside" {
+  tab = open_tab("/")
+  make_calls(tab, winning_calls)
+  reveal_result(tab)
+  whole = diary_of(tab) else panic("the win was saved")
+  cut = whole.first_bytes(whole.size - 5)
+  plant(tab, cut)
+  tab.reload()
+  expect tab.is_visible("0 bones") and counts_in(tab) == "0 peeks, 0 calls"
+  expect not warns(tab) and not tab.is_visible("Dismiss")
+  tab.set_storage_full(true)
+  peek_at(tab, "ABD")
+  expect warns(tab) and diary_of(tab) == cut and set_aside_in(tab) is none
+  tab.set_storage_full(false)
+  make_calls(tab, "F/C")
+  expect not warns(tab) and set_aside_in(tab) == cut
+  tab.reload()
+  expect tab.is_visible("0 bones") and counts_in(tab) == "1 peek, 1 call"
+}
+
+test "the switch for the ticks isn't a move, so it gets the usual notice and not the warning" {
+  tab = open_tab("/")
+  tab.set_storage_full(true)
+  tab.click("Tick off my calls")
+  expect not tab.is_checked("Tick off my calls")
+  expect tab.is_visible("Dismiss") and not tab.is_visible(warning)
+  tab.set_storage_full(false)
+  tab.reload()
+  expect tab.is_checked("Tick off my calls")
 }
 
 test "the game can be played when storage is spoiled and full" {

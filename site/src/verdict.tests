@@ -3,7 +3,7 @@ import test_tabs { css, open_tab, wait }
 import ./player { crossings_in, make_calls, peek_at, reveal_result, seating }
 import ./rules/notation { initials }
 import ./rules/trio { all_trios }
-import ./samples { eighth_squirrel, sliding_calls, winning_calls, wrong_third_call }
+import ./samples { eighth_squirrel, enough_peeks, sliding_calls, winning_calls, wrong_third_call }
 
 with test_tabs
 
@@ -100,4 +100,16 @@ test "views that only slide straight don't make a win certain, as the help says"
   expect tab.is_visible("Still tangled!")
   tab.click("How to play")
   expect tab.has_text(css(".help"), "all your views say “Hangs straight”")
+}
+
+test "every sign can be good and the drop still lose, after more calls than crossings" {
+  tab = open_tab("/")
+  peek_at(tab, enough_peeks)
+  make_calls(tab, "{winning_calls} B/C C/B")
+  expect tab.is_visible("Only one braid fits your peeks")
+  expect tab.texts(css(".caption")) == List<Text>.filled(3, "Hangs straight")
+  reveal_result(tab)
+  expect tab.is_visible("Still tangled!")
+  expect tab.texts(css(".lesson :is(p, figcaption)"))
+    == ["A peek at Alfie, Biscuit and Coco would have warned you", "At the drop: 1 undone, 2 added"]
 }

@@ -1,5 +1,5 @@
 import test_tabs { css, open_tab, wait }
-import ./player { crossings_in, make_calls, peek_at, pick, reveal_result, seating }
+import ./player { crossings_in, make_calls, miss, peek_at, pick, reveal_result, seating }
 import ./samples { winning_calls }
 
 with test_tabs
@@ -72,4 +72,12 @@ test "a win takes the focus to the next tangle, but stepping back to an old win 
   expect tab.is_visible("No. 3")
   tab.press_in("Tangle before", "enter")
   expect tab.is_visible("Next tangle") and tab.is_focused("Tangle before")
+}
+
+test "a win in the open takes the focus too, but another tab's win doesn't" {
+  (tab, other) = (open_tab("/"), open_tab("/"))
+  miss(tab, "{winning_calls} E/F")
+  tab.press("ctrl+z")
+  wait(5s)
+  expect tab.is_focused("Next tangle") and not other.is_focused("Next tangle")
 }

@@ -1,4 +1,4 @@
-import ./notation { retraced }
+import ./notation { braid_of, retraced, written }
 import ./trio { all_trios }
 
 type Deed =
@@ -39,6 +39,25 @@ test "a round comes back from storage just as it was left" (deeds: List<Deed>) {
   loaded = json.decode<Diary>(json.encode(diary))
   expect loaded.resume(puzzle) == game and loaded.bones_apart_from(puzzle) == 0
   expect loaded.bones_apart_from(Puzzle { walk: :stroll, number: 4 }) == game.bones()
+}
+
+// Players' browsers have rounds in each of these shapes, and older versions read them.
+test "calls are saved in two parts, with those at the drop beside them once any has been undone" {
+  puzzle = Puzzle { walk: :stroll, number: 1 }
+  call = Deed.call(braid_of("3")[0])
+  (deeds, saved): (List<Deed>, Text) = each(
+    ([], "1 2 | none | none"),
+    ([:drop_hedge], "1 2 |  | none"),
+    ([:drop_hedge, call], "1 2 | 3 | none"),
+    ([:drop_hedge, :take_back, call], " | 1 3 | 1 2"),
+  )
+  var diary = Diary(), game = diary.resume(puzzle)
+  for crossing in braid_of("1 2") { game.call(crossing) }
+  for deed in deeds { play(edit game, deed) }
+  diary.record(puzzle, game)
+  entry = diary.entries[0]
+  parts = [some(entry.unseen_calls), entry.open_calls, entry.missed_calls]
+  expect parts.map(part => part.map(calls => written(calls)) else "none").join(" | ") == saved
 }
 
 // The miss has one call too many, so an undo can win it.
