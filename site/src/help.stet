@@ -4,7 +4,7 @@ import widgets/dialog
 import widgets/shortcuts { Command }
 import ./controls
 import ./guide { Guide }
-import ./round
+import ./picker
 import ./rules/braid { Dog }
 
 type Shortcut = pick(Dog) | peek | sniff | undo | help
@@ -26,8 +26,8 @@ fn pick_command(dog: Dog) -> Command<Shortcut> {
 pub fn hear_key(event: KeyEvent) {
   shortcut = @listener.press(event, commands) else return
   match shortcut {
-    :pick(dog) => round.toggle_pick(dog)
-    :peek => round.peek()
+    :pick(dog) => picker.toggle(dog)
+    :peek => picker.peek()
     :sniff => controls.sniff()
     :undo => controls.undo()
     :help => @is_open = true

@@ -1,6 +1,7 @@
 // Leading a dog by hand. A tap picks it for a peek, and a drag sends it over its neighbor.
 import extra/sortable/dragging
 import ./drawing/scenery { lanes }
+import ./picker
 import ./round
 import ./rules/braid { Crossing, jump_from }
 import ./stage
@@ -63,7 +64,7 @@ pub view Handles() {
       width={lanes.bottom_spacing}
       height="156"
       on.pointerdown={take_hold(lane, event)}
-      on.click={if not @grip.has_moved { round.toggle_pick(dog) }}
+      on.click={if not @grip.has_moved { picker.toggle(dog) }}
     />
   }
 }

@@ -2,6 +2,7 @@
 import icons { Icon }
 import storage
 import ./drawing/diagram { Diagram }
+import ./picker
 import ./round
 import ./rules/fairness { Fit, braids_that_fit }
 import ./rules/found { crossings_found }
@@ -74,7 +75,7 @@ view View(trio: Trio) {
 
   <li
     class="view"
-    class.picked={round.picked_trio == trio}
+    class.picked={picker.picked_trio == trio}
     class.straight={@progress?.hangs_straight() == true}
     class.sliding={@progress?.slides_straight == true}
     class.worse={(@progress?.added else 0) > 0}

@@ -8,6 +8,7 @@ import ./drawing/leashes { Leashes, Weave }
 import ./drawing/scenery
 import ./drawing/scenes
 import ./leading { Handles }
+import ./picker
 import ./round
 import ./rules/braid { Dog }
 import ./rules/game { Game }
@@ -56,7 +57,7 @@ view DogOnLeash(dog: Dog) {
   >
     <SittingDog
       dog={dog}
-      is_happy={@lift > 1.0 or round.picked.has(dog) or stage.act == :celebrating}
+      is_happy={@lift > 1.0 or picker.picked.has(dog) or stage.act == :celebrating}
     />
     if @lift <= 1.0 { <text class="name" y="99">{dog.title}</text> }
   </g>

@@ -1,10 +1,10 @@
 // The round that's being played, which is saved after every move.
 import router
 import storage
-import ./rules/braid { Crossing, Dog, lineup_after }
+import ./rules/braid { Crossing, lineup_after }
 import ./rules/game { Game }
 import ./rules/tangle { Number, Puzzle, Walk }
-import ./rules/trio { trio_of }
+import ./rules/trio { Trio }
 import ./saving
 
 live other_tabs = storage.watch(saving.key, on.outside_change: catch_up())
@@ -21,15 +21,6 @@ pub var times_opened = 0
 
 // The order that the dogs are sitting in.
 pub live lineup = lineup_after(@game.braid())
-
-// The dogs that are picked for the next peek, with the latest last.
-pub var picked = advised_dogs(@game)
-pub live picked_trio = trio_of(@picked)
-pub live can_peek = @picked_trio is some(trio) and not @game.peeks.has(trio)
-
-fn advised_dogs(shown: Game) -> List<Dog> {
-  if shown.advice is some(:peek(trio)) { trio.dogs() } else { [] }
-}
 
 fn linked_puzzle() -> Puzzle? {
   walk = try Walk.from_name(try router.query("walk"))
@@ -49,7 +40,6 @@ pub fn open(chosen: Puzzle) {
   @puzzle = chosen
   @game = saving.diary.resume(chosen)
   @arrived_at = none
-  @picked = advised_dogs(@game)
   @times_opened += 1
 }
 
@@ -81,29 +71,13 @@ fn play(move: fn(edit Game)) {
   if saving.save_move(@puzzle, @game, played) { @game = played } else { open(@puzzle) }
 }
 
-pub fn toggle_pick(dog: Dog) {
-  if @game.phase != :hidden { return }
-  if @picked.has(dog) { @picked.retain(other => other != dog) } else { @picked.push(dog) }
-  if @picked.size > 3 { _ = @picked.remove(0) }
-}
+pub fn peek(trio: Trio) { play(game => game.peek(trio)) }
 
-pub fn peek() {
-  trio = @picked_trio else return
-  play(game => game.peek(trio))
-  @picked = advised_dogs(@game)
-}
-
-pub fn sniff() {
-  play(game => game.sniff())
-  if @game.advice is some(:peek(trio)) { @picked = trio.dogs() }
-}
+pub fn sniff() { play(game => game.sniff()) }
 
 pub fn call(crossing: Crossing) { play(game => game.call(crossing)) }
 
-pub fn drop_hedge() {
-  play(game => game.drop_hedge())
-  @picked = advised_dogs(@game)
-}
+pub fn drop_hedge() { play(game => game.drop_hedge()) }
 
 pub fn take_back() { play(game => game.take_back()) }
 
