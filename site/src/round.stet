@@ -45,7 +45,10 @@ fn play(move: fn(edit Game)) {
   if played == @game { return }
 
   @is_untouched = false
-  if saving.save_move(@puzzle, @game, played) { @game = played } else { open(@puzzle) }
+  match saving.offer_move(@puzzle, @game, played) {
+    :accepted => @game = played
+    :out_of_date => open(@puzzle)
+  }
 }
 
 pub fn peek(trio: Trio) { play(game => game.peek(trio)) }

@@ -1,5 +1,6 @@
 // Keeps the diary in the browser, and holds on to the moves that it has no room for.
 import json
+import page { StorageArea }
 import storage
 import ./rules/diary { Diary }
 import ./rules/game { Game }
@@ -8,11 +9,14 @@ import ./rules/tangle { Puzzle }
 
 pub const key = "diary"
 
-// Earlier versions saved in :local, which a crash can set back, and which is now only read.
+// This is Stet's name for the area that outlasts a crash. It has nothing to do with unsaved moves.
+const crash_proof_area = StorageArea.unsent
+
+// Earlier versions saved in the default area, which a crash can set back. It's now only read.
 live earlier = storage.slot(key, Diary())
 
-// The diary in :unsent isn't a slot, since after a failed save a slot stops hearing other tabs, and
-// can't say what they've saved.
+// Today's diary isn't a slot, since after a failed save a slot stops hearing other tabs, and can't
+// say what they've saved.
 var ledger = first_ledger()
 
 pub live diary = @ledger.diary()
@@ -26,7 +30,7 @@ fn first_ledger() -> Ledger {
 
 // This is none if there's text that can't be read.
 fn read_saved() -> Diary? {
-  text = Storage.get(:unsent, key) else return Diary()
+  text = Storage.get(crash_proof_area, key) else return Diary()
   json.try_decode<Diary>(text)
 }
 
@@ -38,20 +42,25 @@ pub fn read_again() -> ignorable Bool {
   saved is not none
 }
 
-// Saves a move from `shown` to `played`, along with all the unsaved ones. This tab may not have
-// heard of another's save yet, so if the round is no longer as shown, that move is refused.
-pub fn save_move(puzzle: Puzzle, shown: Game, played: Game) -> Bool {
+// A move that's accepted is in `diary`. Whether it has been saved is for `has_unsaved_moves` to
+// say.
+pub type Reply = accepted | out_of_date
+
+// Offers a move from `shown` to `played`. This tab may not have heard of another's save yet, so the
+// move is only accepted if the round is still as shown. Either way, it tries to save all it holds.
+pub fn offer_move(puzzle: Puzzle, shown: Game, played: Game) -> Reply {
   is_readable = read_again()
   is_current = @diary.resume(puzzle) == shown
   if is_current { @ledger.record(puzzle, played, Clock.now()) }
-  if @has_unsaved_moves and (is_readable or set_aside()) {
-    if Storage.set(:unsent, key, json.encode(@ledger.to_save())) { @ledger.note_saved() }
-  }
-
-  is_current
+  if @has_unsaved_moves and (is_readable or set_aside()) { try_to_save() }
+  if is_current { :accepted } else { :out_of_date }
 }
 
-// Text that can't be read may be a later version's, so it's kept.
+// Text that can't be read may be a later version's, so it's kept. Returns false if there's no room.
 fn set_aside() -> Bool {
-  Storage.set(:unsent, "{key}.unread", Storage.get(:unsent, key))
+  Storage.set(crash_proof_area, "{key}.unread", Storage.get(crash_proof_area, key))
+}
+
+fn try_to_save() {
+  if Storage.set(crash_proof_area, key, json.encode(@ledger.to_save())) { @ledger.note_saved() }
 }

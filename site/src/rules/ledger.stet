@@ -7,17 +7,19 @@ import ./tangle { Puzzle }
 pub type Ledger {
   // What the versions from before saves outlasted a crash have saved.
   pub readonly earlier: Diary = Diary(),
+  // What this version has saved, in any tab.
   pub readonly saved: Diary = Diary(),
+  // The rounds with moves that only this tab has, in its memory.
   pub readonly unsaved: Diary = Diary(),
 }
 
 pub fn Ledger.new() -> Ledger { Ledger {} }
 
-// What a reload would find.
-fn Ledger.stored(self) -> Diary { @saved.over(@earlier) }
+// What this tab would show if it were reloaded, and so lost its unsaved moves.
+fn Ledger.after_reload(self) -> Diary { @saved.over(@earlier) }
 
 // What this tab shows.
-pub fn Ledger.diary(self) -> Diary { @unsaved.over(@stored()) }
+pub fn Ledger.diary(self) -> Diary { @unsaved.over(@after_reload()) }
 
 // What to save in place of `saved`.
 pub fn Ledger.to_save(self) -> Diary {
@@ -36,7 +38,7 @@ pub fn Ledger.catch_up(edit self, take earlier: Diary, take saved: Diary) {
   // A round that another tab has played on in is shown and saved as that tab left it. No other
   // round loses its unsaved moves, even if storage has been cleared.
   claim every puzzle: Puzzle {
-    if @stored().entry_for(puzzle) is some(theirs) and old @stored().entry_for(puzzle) != theirs {
+    if @after_reload().entry_for(puzzle) is some(theirs) and old @after_reload().entry_for(puzzle) != theirs {
       @diary().entry_for(puzzle) == theirs
         and @to_save().entry_for(puzzle) == saved.entry_for(puzzle)
     } else {
@@ -44,10 +46,10 @@ pub fn Ledger.catch_up(edit self, take earlier: Diary, take saved: Diary) {
     }
   }
 
-  known = @stored()
+  known = @after_reload()
   @earlier = earlier
   @saved = saved
-  @unsaved = @unsaved.apart_from_changes(known, @stored())
+  @unsaved = @unsaved.apart_from_changes(known, @after_reload())
 }
 
 pub fn Ledger.record(edit self, puzzle: Puzzle, game: Game, played_at: Moment) {
@@ -67,7 +69,7 @@ pub fn Ledger.note_saved(edit self) {
   // A reload would now find every round as this tab showed it.
   claim @unsaved.is_empty()
   claim every puzzle: Puzzle {
-    @stored().entry_for(puzzle) == old @diary().entry_for(puzzle)
+    @after_reload().entry_for(puzzle) == old @diary().entry_for(puzzle)
   }
 
   @saved = @to_save()
