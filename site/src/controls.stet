@@ -5,9 +5,8 @@ import ./round
 import ./rules/advice { Advice }
 import ./rules/braid { jump_from }
 import ./rules/game { most_sniffs_for_two_bones }
-import ./sniffing
+import ./sight { Landmark }
 import ./stage
-import ./verdict
 
 const most_calls_undone_unasked = 3
 
@@ -44,7 +43,7 @@ view Arrow(lane: Int, is_rightward: Bool) {
 }
 
 pub view Toolbar() {
-  <div class="toolbar" id="toolbar" tabindex="-1">
+  <div class="toolbar" id={Landmark.toolbar.id} tabindex="-1">
     <p class="call-count">{round.game.calls.size.with_noun("call", "calls")}</p>
     if round.game.phase == :hidden {
       <button class="sniff" disabled={not round.game.can_sniff()} on.click={sniff()}>
@@ -55,7 +54,7 @@ pub view Toolbar() {
     } else if stage.act == :snagged {
       <div class="not-free">
         <p><span>"Not free yet."</span> " " <span>"Keep calling!"</span></p>
-        <button on.click={verdict.bring_into_sight()}>"See why"</button>
+        <button on.click={sight.show_verdict()}>"See why"</button>
       </div>
       <UndoButtons/>
     }
@@ -80,7 +79,7 @@ pub action sniff() {
     )
   if not is_meant { return }
   round.sniff()
-  sniffing.bring_into_sight()
+  sight.show_advice()
 }
 
 pub fn undo() {

@@ -4,6 +4,7 @@ import ./notebook { caption }
 import ./round
 import ./rules/progress { first_warning, progress_of }
 import ./rules/trio { Trio }
+import ./sight { Landmark }
 
 pub view Lesson() {
   live warning = first_warning(round.game.tangle, round.game.peeks, round.game.unseen_calls())
@@ -11,7 +12,7 @@ pub view Lesson() {
   <div class="lesson">
     match @warning {
       some(trio) => <Warning trio={trio}/>
-      none => <p id="why">"No three leashes show what's wrong"</p>
+      none => <p id={Landmark.sentence.id}>"No three leashes show what's wrong"</p>
     }
   </div>
 }
@@ -19,7 +20,7 @@ pub view Lesson() {
 view Warning(trio: Trio) {
   live progress = progress_of(trio, round.game.tangle, round.game.unseen_calls())
 
-  <p id="why">
+  <p id={Landmark.sentence.id}>
     if round.game.peeks.has(trio) {
       "Your view of {trio.names()} wasn't straight"
     } else {

@@ -133,6 +133,19 @@ test "a player who scrolls away during the fall is left there, win or miss" {
   expect tab.bounding_box(css("h1")) == title and is_in_sight(tab, "h1", height)
 }
 
+// The first is the smallest in which the whole park fits beside the views.
+test "in a large window the park can't be scrolled away from, so a win takes the focus" {
+  set_time_limit(120s)
+  (width, height) = each((901, 621), (1279, 719), (1280, 720))
+  tab = in_a_window("/", width, height)
+  peek_at(tab, "ABC ABD ABE ABF ACD ACE ACF ADE ADF")
+  make_calls(tab, winning_calls)
+  drop_hedge(tab)
+  tab.scroll_by(css("main"), 0, each(-5000.0, 5000.0))
+  expect is_in_sight(tab, ".toolbar", height)
+  expect becomes_true(10s, () => tab.is_visible("Good dogs!")) and tab.is_focused("Next tangle")
+}
+
 fn after_a_long_miss(width: Int, height: Int) -> BrowserTab {
   tab = in_a_window(third_squirrel, width, height)
   make_calls(tab, lookalike_calls)

@@ -4,12 +4,13 @@ import icons { Icon }
 import ./round
 import ./rules/braid { lineup_after }
 import ./rules/game { Game }
+import ./sight { Landmark }
 
 live is_about_peeking = round.game.advice is some(:peek(_))
 
 // This goes round the picker, and puts its advice underneath.
 pub view PeekAdvice(children: view()) {
-  <div class="under" id="peek-advice">
+  <div class="under" id={Landmark.peek_advice.id}>
     children()
     <Status is_its_turn={@is_about_peeking}/>
   </div>
@@ -19,12 +20,8 @@ pub view PeekAdvice(children: view()) {
 pub view CallAdvice(children: view()) {
   <div class="over">
     children()
-    <Status id="call-advice" is_its_turn={not @is_about_peeking}/>
+    <Status id={Landmark.call_advice.id} is_its_turn={not @is_about_peeking}/>
   </div>
-}
-
-pub fn bring_into_sight() {
-  Window.scroll_into_view(if @is_about_peeking { "peek-advice" } else { "call-advice" })
 }
 
 // A screen reader only announces a status that was already there, so this one starts empty.

@@ -1,5 +1,4 @@
 // What the park shows at this moment. It follows the round, a little behind, and never changes it.
-import page
 import ./drawing/knots { Knot, blend, ease }
 import ./drawing/leashes { Weave }
 import ./drawing/scenes
@@ -19,9 +18,8 @@ pub type Act = hiding | revealing | snagged | celebrating
 pub var act = Act.hiding
 pub var weave = scenes.below_hedge(round.game)
 
-// This is false for a round that was already won when it was opened, and for a player who scrolled
-// away during the fall, since the focus would pull them back.
-pub var prize_takes_focus = false
+// The act that this one was seen to follow. It's none if the park cut straight to it.
+pub var act_before: Act? = none
 
 // How many of the braid's loose pairs have been seen to lift off.
 var pairs_lifted = 0
@@ -49,22 +47,14 @@ pub action settle() {
   } else {
     if @act == :hiding { await fell_hedge() }
     await pull_tight()
-    is_fall_over = @act == :revealing
-    is_away = is_fall_over and has_scrolled_away()
-    @act = closing_act(round.game.phase)
-    @prize_takes_focus = @act == :celebrating and not is_away
-    if is_fall_over and @act == :snagged and not is_away { keep_dogs_in_sight() }
+    move_on_to(closing_act(round.game.phase))
   }
 }
 
-// On a phone, the verdict and the lesson are above the park, so each pushes it down as it comes in.
-fn keep_dogs_in_sight() { Window.scroll_into_view("toolbar") }
-
-fn has_scrolled_away() -> Bool {
-  // In a larger window the park stays put, and measuring would send every page test to Chromium.
-  if not Window.matches_media("(max-width: 900px), (max-height: 620px)") { return false }
-  row = page.rect("#toolbar") else panic("the toolbar is always drawn")
-  not (0.0 <= row.y + row.height / 2.0 <= F64(Window.size().1))
+fn move_on_to(next: Act) {
+  if next == @act { return }
+  @act_before = @act
+  @act = next
 }
 
 // Shows a call that's partly made, while its dog is being dragged.
@@ -89,7 +79,7 @@ table closing_act(phase: Phase) -> Act {
 // A round that has just been opened appears as it stands, with no animation.
 fn cut_to_round() {
   @opening_shown = round.times_opened
-  @prize_takes_focus = false
+  @act_before = none
   @act = closing_act(round.game.phase)
   @pairs_lifted = loose_pairs(round.game.braid()).size
   @weave = at_rest(round.game)
@@ -97,8 +87,7 @@ fn cut_to_round() {
 }
 
 fn fell_hedge() {
-  @act = :revealing
-  keep_dogs_in_sight()
+  move_on_to(:revealing)
   @pairs_lifted = 0
   @weave = scenes.uncovered(round.game)
   await sleep(hedge_fall)

@@ -4,6 +4,7 @@ import ./drawing/diagram { Diagram }
 import ./lesson { Lesson }
 import ./round
 import ./rules/braid { Dog, passes_of }
+import ./sight { Landmark }
 import ./stage { Act }
 
 // What each of the three bones is for.
@@ -26,9 +27,9 @@ table comment(act: Act) -> Str {
 
 // This takes the picker's place.
 pub view Verdict() {
-  <div class="verdict" id="verdict" tabindex="-1">
+  <div class="verdict" id={Landmark.verdict.id} tabindex="-1">
     <div role="status">
-      <h2 id="headline">{headline(stage.act)}</h2>
+      <h2 id={Landmark.headline.id}>{headline(stage.act)}</h2>
       <p>{comment(stage.act)}</p>
     </div>
     <figure>
@@ -36,19 +37,10 @@ pub view Verdict() {
       <figcaption>"What the hedge hid"</figcaption>
     </figure>
     // A screen reader only announces a status that was already there, so this one starts empty.
-    <div class="after-miss" id="after-miss" role="status">
+    <div class="after-miss" id={Landmark.lesson.id} role="status">
       if stage.act == :snagged { <Lesson/> }
     </div>
   </div>
-}
-
-// The focus goes along, so that a screen reader is taken there too.
-pub fn bring_into_sight() {
-  Window.focus("verdict")
-  Window.scroll_to("verdict")
-
-  // If the window is too short for it all, each of these matters more than the one before.
-  for part in ["after-miss", "headline", "why"] { Window.scroll_into_view(part) }
 }
 
 // This hangs over the park, where there's no longer anything to cover up.
@@ -74,7 +66,7 @@ pub view Prize() {
       </p>
     }
     if round.puzzle.step(1) is some(next) {
-      <button class="primary" autofocus={stage.prize_takes_focus} on.click={round.open(next)}>
+      <button class="primary" autofocus={sight.prize_takes_focus} on.click={round.open(next)}>
         "Next tangle"
       </button>
     }
