@@ -10,6 +10,7 @@
   --lawn: #cbe59a;
   --paper: #fffdf6;
   --radius: 12px;
+  --warning-height: 28px;
   --font-heading: "Iowan Old Style", "Palatino Linotype", Palatino, Georgia, serif;
 }
 

@@ -24,8 +24,10 @@
 
 /* The advice hangs under the hedge's sign, and slides down the park if the hedge is scrolled away. */
 .over [role="status"] { position: sticky; top: 6px; place-self: start center; margin: 38% 10px 0 }
-.over:has(:global(.unsaved)) [role="status"] { top: 34px }
 .over .advice { box-shadow: 0 3px 0 rgb(0 0 0 / 0.25) }
+
+/* The warning of unsaved moves slides down too, so the advice leaves room for it. */
+.over:has(:global(.unsaved)) [role="status"] { top: calc(6px + var(--warning-height)) }
 
 @media (max-width: 520px) {
   .advice { padding: 5px 10px; font-size: 14px }

@@ -17,7 +17,8 @@
   color: #fff;
   font-size: 14px;
   font-weight: 700;
-  line-height: 20px;
+  /* The padding and the border take up the rest. */
+  line-height: calc(var(--warning-height) - 8px);
 }
 
 .unsaved :global(svg) { width: 16px; height: 16px }
