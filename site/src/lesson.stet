@@ -7,7 +7,7 @@ import ./rules/trio { Trio }
 import ./sight { Landmark }
 
 pub view Lesson() {
-  live warning = first_warning(round.game.tangle, round.game.peeks, round.game.unseen_calls())
+  live warning = first_warning(round.game.tangle, round.game.peeks, round.game.calls_before_drop())
 
   <div class="lesson">
     match @warning {
@@ -18,7 +18,7 @@ pub view Lesson() {
 }
 
 view Warning(trio: Trio) {
-  live progress = progress_of(trio, round.game.tangle, round.game.unseen_calls())
+  live progress = progress_of(trio, round.game.tangle, round.game.calls_before_drop())
 
   <p id={Landmark.sentence.id}>
     if round.game.peeks.has(trio) {

@@ -7,22 +7,56 @@ import ./tangle { Puzzle, Walk }
 import ./trio { Trio }
 
 // An entry has what the player did and was told, and not the tangle, so the browser's storage gives
-// nothing away.
+// nothing away. Its fields are in players' browsers, so they can't be changed to match a Game's.
+// `entry_of` shares the calls out among three of them, and the methods below it read them back.
 pub data Entry {
   puzzle: Puzzle,
   peeks: List<Trio>,
+  // The calls from before the drop, for as long as they all still stand.
   unseen_calls: List<Crossing>,
-  // This is none while the hedge is up.
+  // The rest of the calls. This is none while the hedge is up.
   open_calls: List<Crossing>?,
   bones: u8,
   sniffs: Size = 0,
   advice: Advice? = none,
-  // The calls at the drop, once some of them have been undone. Every call then counts as open, so
-  // an older version, which drops this field, still reads the round as a miss.
+  // The calls at the drop, once some of them have been undone.
   missed_calls: List<Crossing>? = none,
   // When the last move was made. Earlier versions didn't say.
   played_at: Moment? = none,
 }
+
+fn entry_of(puzzle: Puzzle, game: Game, played_at: Moment?) -> Entry {
+  claim result.calls() == game.calls and result.calls_before_drop() == game.calls_before_drop()
+  claim result.is_hedge_down() == (game.phase != :hidden)
+
+  entry = Entry {
+    puzzle,
+    peeks: game.peeks,
+    unseen_calls: game.calls_before_drop().list(),
+    open_calls: none,
+    bones: u8(game.bones()),
+    sniffs: game.sniffs,
+    advice: game.advice,
+    played_at,
+  }
+
+  if game.phase == :hidden { return entry }
+  if game.calls.starts_with(entry.unseen_calls) {
+    return Entry { ..entry, open_calls: game.calls[entry.unseen_calls.size..].list() }
+  }
+
+  // Undo has gone back past the drop. Every call then counts as open, so an older version, which
+  // knows nothing of `missed_calls`, still reads the round as a miss.
+  Entry { ..entry, unseen_calls: [], open_calls: game.calls, missed_calls: game.missed_calls }
+}
+
+fn Entry.calls(self) -> List<Crossing> { @unseen_calls + (@open_calls else []) }
+
+fn Entry.calls_before_drop(self) -> [Crossing] {
+  if @missed_calls is some(missed) { missed } else { @unseen_calls }
+}
+
+fn Entry.is_hedge_down(self) -> Bool { @open_calls is not none }
 
 // The entry that was played last is at the end.
 pub type Diary { entries: List<Entry> = [] }
@@ -38,20 +72,8 @@ pub fn Diary.entry_for(self, puzzle: Puzzle) -> Entry? {
 }
 
 pub fn Diary.record(edit self, puzzle: Puzzle, game: Game, played_at: Moment? = none) {
-  is_drop_undone = not game.calls.starts_with(game.unseen_calls())
-  unseen = if is_drop_undone { 0 } else { game.unseen_calls().size }
   @entries.retain(entry => entry.puzzle != puzzle)
-  @entries.push(Entry {
-    puzzle,
-    peeks: game.peeks,
-    unseen_calls: game.calls[..unseen].list(),
-    open_calls: if game.phase == :hidden { none } else { game.calls[unseen..].list() },
-    bones: u8(game.bones()),
-    sniffs: game.sniffs,
-    advice: game.advice,
-    missed_calls: if is_drop_undone { game.missed_calls } else { none },
-    played_at,
-  })
+  @entries.push(entry_of(puzzle, game, played_at))
 }
 
 // These rounds, after those of the other diary that aren't among them.
@@ -79,11 +101,11 @@ pub fn Diary.resume(self, puzzle: Puzzle) -> Game {
   var game = Game(puzzle.tangle(), puzzle.walk.par)
   entry = @entry_for(puzzle) else return game
   for trio in entry.peeks { game.peek(trio) }
-  for crossing in (entry.missed_calls else entry.unseen_calls) { game.call(crossing) }
+  for crossing in entry.calls_before_drop() { game.call(crossing) }
   game.recall_sniffs(entry.sniffs, entry.advice)
-  if entry.open_calls is some(calls) {
+  if entry.is_hedge_down() {
     game.drop_hedge()
-    game.recall_calls(entry.unseen_calls + calls)
+    game.recall_calls(entry.calls())
   }
 
   game

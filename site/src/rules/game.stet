@@ -73,8 +73,8 @@ pub fn Game.new(take tangle: List<Crossing>, par: Size) -> Game {
 // Everything between the rail and the dogs.
 pub fn Game.braid(self) -> List<Crossing> { @tangle + @calls }
 
-// The calls as they last stood with the hedge up.
-pub fn Game.unseen_calls(self) -> [Crossing] {
+// The calls as they last stood with the hedge up, even if some have been undone since.
+pub fn Game.calls_before_drop(self) -> [Crossing] {
   if @missed_calls is some(missed) { missed } else { @calls }
 }
 
@@ -111,7 +111,8 @@ pub fn Game.sniff(edit self) {
   @advice = advice
 }
 
-// Puts back the sniffs of a saved round, whose peeks and unseen calls have been made again.
+// Puts back the sniffs of a saved round, whose peeks and calls before the drop have been made
+// again.
 pub fn Game.recall_sniffs(edit self, sniffs: Size, advice: Advice?) {
   claim identical(self, Game { ..old self, sniffs: @sniffs, advice: @advice })
   claim if @phase == :hidden { @sniffs == max(old @sniffs, sniffs) }
@@ -198,7 +199,7 @@ pub fn Game.drop_hedge(edit self) {
     advice: none,
   })
 
-  claim @unseen_calls() == old @unseen_calls()
+  claim @calls_before_drop() == old @calls_before_drop()
 
   if @phase != :hidden { return }
   @advice = none
@@ -225,7 +226,7 @@ pub fn Game.bones(self) -> Int {
 
   // A second bone takes calls that had already untangled the leashes when the hedge dropped.
   claim (result >= 2)
-    == (@phase != :hidden and can_be_straightened(@tangle + @unseen_calls()) and @sniffs < 4)
+    == (@phase != :hidden and can_be_straightened(@tangle + @calls_before_drop()) and @sniffs < 4)
 
   // However a miss is mended, it never earns what a clean drop does.
   claim if @missed_calls is not none { result <= 1 }

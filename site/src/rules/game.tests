@@ -27,7 +27,7 @@ test "the calls at the drop are kept, whatever is called or dropped afterward" {
   game.drop_hedge()
   game.call(braid_of("2")[0])
   game.drop_hedge()
-  expect game.unseen_calls() == braid_of("3 -5") and game.calls == braid_of("3 -5 2")
+  expect game.calls_before_drop() == braid_of("3 -5") and game.calls == braid_of("3 -5 2")
 }
 
 test "a peek over par costs a bone, and a repeated one doesn't" {
@@ -54,7 +54,7 @@ test "calls can be taken back with the hedge up or down, whenever they were made
   game.take_all_back()
   game.take_back()
   expect game.calls.is_empty() and game.phase == :exposed
-  expect game.unseen_calls() == braid_of("3 4 2")
+  expect game.calls_before_drop() == braid_of("3 4 2")
 }
 
 test "an undo that leaves a miss untangled wins one bone, and then nothing can be taken back" {
