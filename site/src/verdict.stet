@@ -46,7 +46,7 @@ pub view Verdict() {
 // This hangs over the park, where there's no longer anything to cover up.
 pub view Prize() {
   live bones = round.game.bones()
-  live is_lost_to_sniffs = @bones == 1 and round.game.missed_calls is none
+  live is_lost_to_sniffs = round.game.setback() == :too_many_sniffs
 
   <div class="prize">
     <h2>"You earned {@bones.with_noun("bone", "bones")}"</h2>

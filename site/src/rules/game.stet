@@ -163,10 +163,7 @@ pub fn Game.take_back(edit self) {
   claim if old @phase != :won { @calls == (old @calls)[..max(old @calls.size - 1, 0)] }
   claim @advice == after_undoing(old @advice, @calls.size)
 
-  if not @can_take_back() { return }
-  _ = @calls.pop()
-  @advice = still_open(@advice, @peeks, @calls)
-  if @phase == :exposed { @phase = verdict(@tangle + @calls) }
+  if @can_take_back() { @go_back_to(@calls.size - 1) }
 }
 
 // The peeks stay, since what's been seen can't be unseen.
@@ -176,10 +173,16 @@ pub fn Game.take_all_back(edit self) {
   claim if old @phase != :won { @calls.is_empty() }
   claim @advice == after_undoing(old @advice, @calls.size)
 
-  if not @can_take_back() { return }
-  @calls.clear()
+  if @can_take_back() { @go_back_to(0) }
+}
+
+// It goes there in one step, so only the calls that are kept can win.
+fn Game.go_back_to(edit self, calls_kept: Size) {
+  proved require @phase != :won
+
+  @calls.truncate(calls_kept)
   @advice = still_open(@advice, @peeks, @calls)
-  if @phase == :exposed { @phase = verdict(@tangle) }
+  if @phase == :exposed { @phase = verdict(@tangle + @calls) }
 }
 
 // Advice outlasts the undoing of the calls that it names, and of no others.
@@ -214,6 +217,19 @@ fn verdict(braid: [Crossing]) -> Phase {
 // A sniff counts against par as a peek does.
 pub fn Game.is_over_par(self) -> Bool { @peeks.size + @sniffs > @par }
 
+// What keeps a win from earning all three bones.
+pub type Setback = missed_drop | too_many_sniffs | over_par
+
+// If there are several, it's the first of them.
+pub fn Game.setback(self) -> Setback? {
+  // Sniffs are only blamed when they're all that cost the second bone.
+  claim (result == :too_many_sniffs) == (@missed_calls is none and @sniffs >= 4)
+
+  if @missed_calls is not none { return :missed_drop }
+  if @sniffs > most_sniffs_for_two_bones { return :too_many_sniffs }
+  if @is_over_par() { :over_par } else { none }
+}
+
 // One bone is for untangling the leashes, a second for doing it unseen with few sniffs, and a third
 // for doing that within par.
 pub fn Game.bones(self) -> Int {
@@ -233,6 +249,9 @@ pub fn Game.bones(self) -> Int {
   claim (result == 3) == (result >= 2 and @peeks.size + @sniffs <= @par)
 
   if @phase != :won { return 0 }
-  if @missed_calls is not none or @sniffs > most_sniffs_for_two_bones { return 1 }
-  if @is_over_par() { 2 } else { 3 }
+  match @setback() {
+    some(:missed_drop) | some(:too_many_sniffs) => 1
+    some(:over_par) => 2
+    none => 3
+  }
 }
