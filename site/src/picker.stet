@@ -36,11 +36,7 @@ pub fn peek() {
 pub view Picker() {
   <div class="picker" role="group" aria-label="Pick three dogs">
     for dog in Dog.all key dog {
-      <button
-        class="pick dog-{dog.name}"
-        aria-pressed={@picked.has(dog)}
-        on.click={toggle(dog)}
-      >
+      <button class="pick dog-{dog.name}" aria-pressed={@picked.has(dog)} on.click={toggle(dog)}>
         <Portrait dog={dog}/>
         {dog.title}
       </button>

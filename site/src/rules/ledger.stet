@@ -38,7 +38,8 @@ pub fn Ledger.catch_up(edit self, take earlier: Diary, take saved: Diary) {
   // A round that another tab has played on in is shown and saved as that tab left it. No other
   // round loses its unsaved moves, even if storage has been cleared.
   claim every puzzle: Puzzle {
-    if @after_reload().entry_for(puzzle) is some(theirs) and old @after_reload().entry_for(puzzle) != theirs {
+    if @after_reload().entry_for(puzzle) is some(theirs)
+        and old @after_reload().entry_for(puzzle) != theirs {
       @diary().entry_for(puzzle) == theirs
         and @to_save().entry_for(puzzle) == saved.entry_for(puzzle)
     } else {
