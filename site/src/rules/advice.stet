@@ -2,13 +2,16 @@
 import ./braid { Crossing }
 import ./fairness {
   Calls, are_clear, braids_that_fit, clearing_takes_a_call_for_each_crossing, enough_for,
-  enough_views_leave_no_lookalike, going_back_restores_a_view, has_lookalike,
-  no_view_has_four_leashes, same_view_from_there_on, views_are_enough,
+  enough_views_leave_no_lookalike, has_lookalike, views_are_enough,
 }
 import ./found { crossings_found, found_by, most_seen_by }
 import ./judge { shape_of, wins_along }
-import ./moves { Move, can_be_straightened, one_more_move }
+import ./moves { can_be_straightened }
 import ./outcomes { way_back }
+import ./proofs/views {
+  a_loop_changes_nothing, are_interchangeable, going_back_restores_a_view,
+  slipping_past_changes_nothing,
+}
 import ./slack { tightened, tightened_along }
 import ./trio { Trio, all_trios }
 import ./ways { ways_to_clear }

@@ -1,20 +1,23 @@
 // Checks that a tangle's views tell the truth about it, and whether they tell all of the truth.
 import ./braid {
-  Crossing, Dog, Pass, all_crossings, lineup_after, no_dog_is_in_two_lanes, traced_dog,
-  traced_lineup, traced_pass, traced_passes,
+  Crossing, Dog, Pass, all_crossings, lineup_after, no_dog_is_in_two_lanes, traced_dog, traced_pass,
+  traced_passes,
 }
 import ./found {
   crossings_found, crossings_of, crossings_shown, each_crossing_has_one_pair, found_by,
   most_seen_by, nothing_is_found_twice, pair_of, shortfalls_add_up, views_show_what_is_found,
 }
 import ./judge { is_untangled }
-import ./moves { Move, can_be_straightened, one_more_move }
-import ./outcomes { a_slide_moves_no_dog, same_from_there_on, way_back }
-import ./progress { left_stays_left, progress_of }
+import ./moves { can_be_straightened }
+import ./outcomes { way_back }
+import ./progress { progress_of }
+import ./proofs/views {
+  are_interchangeable, going_back_restores_a_view, lane_of, same_view_from_there_on,
+  slipping_past_changes_nothing, views_fix_the_lineup,
+}
 import ./trio { Trio, add_or_cancel, all_trios }
 
 part proofs/fairness
-part proofs/guessing
 part proofs/lookalikes
 
 // One view for each of some trios.

@@ -1,47 +1,6 @@
 // A sniff searches on from the calls that count, which hang just as all of the calls do.
 part of advice
 
-spec fn are_alike(one: [Crossing], other: [Crossing]) -> Bool {
-  can_be_straightened(one) == can_be_straightened(other)
-    and every trio: Trio { trio.seen(one) == trio.seen(other) }
-}
-
-proof fn a_loop_changes_nothing(above: [Crossing], call: Crossing, below: [Crossing]) {
-  spec pair = [call, call.opposite()]
-  claim are_alike(above + pair + below, above + below)
-
-  one_more_move(Move { above, from: pair, to: [], below })
-  one_more_move(Move { above, from: [], to: pair, below })
-  prove every trio: Trio { trio.seen(above + pair + below) == trio.seen(above + below) } by {
-    same_view_from_there_on(trio, above + pair, above, below)
-  }
-}
-
-proof fn slipping_past_changes_nothing(
-  above: [Crossing],
-  a: Crossing,
-  b: Crossing,
-  below: [Crossing],
-) {
-  require (a.gap - b.gap).abs() >= 2
-  claim are_alike(above + [a, b] + below, above + [b, a] + below)
-
-  one_more_move(Move { above, from: [a, b], to: [b, a], below })
-  one_more_move(Move { above, from: [b, a], to: [a, b], below })
-  prove every trio: Trio {
-    trio.seen(above + [a, b] + below) == trio.seen(above + [b, a] + below)
-  } by {
-    // The two crossings have four leashes between them, so a view has one of them at most.
-    if b.gap < a.gap {
-      no_view_has_four_leashes(trio, above, a, b)
-    } else {
-      no_view_has_four_leashes(trio, above, b, a)
-    }
-
-    same_view_from_there_on(trio, above + [a, b], above + [b, a], below)
-  }
-}
-
 proof fn lifting_off_changes_nothing(
   above: [Crossing],
   call: Crossing,
@@ -50,7 +9,10 @@ proof fn lifting_off_changes_nothing(
 ) {
   require every other in between { (other.gap - call.gap).abs() >= 2 }
   decreases between.size
-  claim are_alike(above + [call] + between + [call.opposite()] + below, above + between + below)
+  claim are_interchangeable(
+    above + [call] + between + [call.opposite()] + below,
+    above + between + below,
+  )
 
   if between.first() is some(first) {
     slipping_past_changes_nothing(above, call, first, between[1..] + [call.opposite()] + below)
@@ -62,7 +24,7 @@ proof fn lifting_off_changes_nothing(
 
 proof fn tightening_changes_nothing(above: [Crossing], calls: [Crossing], below: [Crossing]) {
   decreases calls.size
-  claim are_alike(above + calls + below, above + tightened(calls) + below)
+  claim are_interchangeable(above + calls + below, above + tightened(calls) + below)
 
   if calls.last() is some(last) {
     earlier = calls[..calls.size - 1]
@@ -80,7 +42,7 @@ proof fn is_cleared_by(peeks: [Trio], braid: [Crossing], most: Int, more: Calls)
   claim can_be_cleared(peeks, braid, most)
 }
 
-proof fn tightened_calls_clear_alike(
+proof fn tightened_calls_clear_the_same(
   tangle: [Crossing],
   peeks: [Trio],
   calls: [Crossing],
@@ -104,7 +66,7 @@ proof fn only_what_is_counted_matters(tangle: [Crossing], peeks: [Trio], calls: 
   claim every next: Crossing {
     leads_on(tangle, peeks, calls, next) == can_be_cleared(peeks, tight + [next], to_go - 1)
   } by {
-    tightened_calls_clear_alike(tangle, peeks, calls, [next], to_go - 1)
+    tightened_calls_clear_the_same(tangle, peeks, calls, [next], to_go - 1)
   }
 
   tightening_changes_nothing(tangle, calls, [])

@@ -20,6 +20,11 @@ spec fn none_mislead(trios: [Trio], braid: [Crossing], size: Int, last_gap: Int)
   }
 }
 
+pub proof fn enough_for(trios: [Trio], tangle: [Crossing], calls: Calls) {
+  require views_are_enough(trios, tangle), calls.list.size <= tangle.size
+  claim not misleads(trios, tangle + calls.list)
+}
+
 proof fn not_these_calls(trios: [Trio], braid: [Crossing], last_gap: Int, calls: Calls) {
   require none_mislead(trios, braid, calls.list.size, last_gap), is_in_order(last_gap, calls.list)
   claim not misleads(trios, braid + calls.list)
@@ -103,32 +108,25 @@ proof fn one_order_is_enough(trios: [Trio], tangle: [Crossing]) {
   } by {
     clearing_takes_a_call_for_each_crossing(trios, tangle, calls.list)
     if calls.list.size == tangle.size {
-      not_these_calls(trios, tangle, 0, Calls { list: ordered(trios, tangle, calls.list, []) })
+      not_these_calls(trios, tangle, 0, Calls { list: ordered(tangle, calls.list, []) })
     }
   }
 }
 
 // Sorts calls by letting those that share no leash slip past each other.
-pub spec fn ordered(
-  trios: [Trio],
-  above: [Crossing],
-  calls: [Crossing],
-  below: [Crossing],
-) -> [Crossing] {
+pub spec fn ordered(above: [Crossing], calls: [Crossing], below: [Crossing]) -> [Crossing] {
   decreases calls.size
   claim result.size == calls.size and is_in_order(0, result)
   claim calls.size == 0 or result[0].gap <= calls[0].gap
-  claim misleads(trios, above + result + below) == misleads(trios, above + calls + below)
-  claim are_clear(trios, above + result + below) == are_clear(trios, above + calls + below)
+  claim are_interchangeable(above + result + below, above + calls + below)
 
   last = calls.last() else return calls
   earlier = calls[..calls.size - 1]
-  sorted = ordered(trios, above, earlier, [last] + below)
-  inserted(trios, above, sorted, last, below)
+  sorted = ordered(above, earlier, [last] + below)
+  inserted(above, sorted, last, below)
 }
 
 spec fn inserted(
-  trios: [Trio],
   above: [Crossing],
   sorted: [Crossing],
   call: Crossing,
@@ -139,66 +137,14 @@ spec fn inserted(
   claim result.size == sorted.size + 1 and is_in_order(0, result)
   claim result.last() == call or result.last() == sorted.last()
   claim result[0].gap <= (sorted.first() else call).gap
-  claim misleads(trios, above + result + below)
-    == misleads(trios, above + sorted + ([call] + below))
-  claim are_clear(trios, above + result + below)
-    == are_clear(trios, above + sorted + ([call] + below))
+  claim are_interchangeable(above + result + below, above + sorted + ([call] + below))
 
   if sorted.last() is some(last) and call.gap < last.gap - 1 {
     earlier = sorted[..sorted.size - 1]
-    start = inserted(trios, above, earlier, call, [last] + below)
-    proof slipping_past_shows_nowhere(trios, above + earlier, last, call, below)
+    start = inserted(above, earlier, call, [last] + below)
+    proof slipping_past_changes_nothing(above + earlier, last, call, below)
     return start + [last]
   }
 
   sorted + [call]
-}
-
-proof fn slipping_past_shows_nowhere(
-  trios: [Trio],
-  above: [Crossing],
-  a: Crossing,
-  b: Crossing,
-  below: [Crossing],
-) {
-  require b.gap < a.gap - 1
-  claim misleads(trios, above + [a, b] + below) == misleads(trios, above + [b, a] + below)
-  claim are_clear(trios, above + [a, b] + below) == are_clear(trios, above + [b, a] + below)
-
-  one_more_move(Move { above, from: [a, b], to: [b, a], below })
-  one_more_move(Move { above, from: [b, a], to: [a, b], below })
-  a_slide_moves_no_dog(above, [a, b], [b, a])
-  prove every trio in trios {
-    trio.seen(above + [a, b] + below) == trio.seen(above + [b, a] + below)
-  } by {
-    no_view_has_four_leashes(trio, above, a, b)
-    same_view_from_there_on(trio, above + [a, b], above + [b, a], below)
-  }
-}
-
-pub proof fn no_view_has_four_leashes(trio: Trio, above: [Crossing], a: Crossing, b: Crossing) {
-  require b.gap < a.gap - 1
-  claim trio.seen(above + [a, b]) == trio.seen(above + [b, a])
-
-  no_dog_is_in_two_lanes(above)
-  prove not (trio.sees(traced_pass(above, a)) and trio.sees(traced_pass(above, b)))
-}
-
-pub proof fn same_view_from_there_on(
-  trio: Trio,
-  one: [Crossing],
-  other: [Crossing],
-  below: [Crossing],
-) {
-  require traced_lineup(one) == traced_lineup(other), trio.seen(one) == trio.seen(other)
-  claim trio.seen(one + below) == trio.seen(other + below)
-
-  if below.last() is some(last) {
-    earlier = below[..below.size - 1]
-    same_view_from_there_on(trio, one, other, earlier)
-    same_from_there_on(one, other, earlier)
-    prove traced_pass(one + earlier, last) == traced_pass(other + earlier, last) by {
-      cases last.gap
-    }
-  }
 }

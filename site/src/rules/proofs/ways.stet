@@ -62,7 +62,7 @@ proof fn one_order_finds_a_way(trios: [Trio], braid: [Crossing], calls: [Crossin
     call.gap <= calls[0].gap and can_start(trios, braid, calls.size, 0, call)
   }
 
-  sorted = ordered(trios, braid, calls, [])
+  sorted = ordered(braid, calls, [])
   if sorted.first() is some(first) {
     is_a_way(trios, braid + [first], first.gap, Calls { list: sorted[1..] })
   }
