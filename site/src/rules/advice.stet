@@ -1,8 +1,7 @@
 // What a sniff says.
 import ./braid { Crossing }
 import ./fairness {
-  Calls, are_clear, braids_that_fit, clearing_takes_a_call_for_each_crossing, enough_for,
-  enough_views_leave_no_lookalike, has_lookalike, views_are_enough,
+  braids_that_fit, enough_for, enough_views_leave_no_lookalike, has_lookalike, views_are_enough,
 }
 import ./found { crossings_found, found_by, most_seen_by }
 import ./judge { shape_of, wins_along }
@@ -12,6 +11,7 @@ import ./proofs/views {
   a_loop_changes_nothing, are_interchangeable, going_back_restores_a_view,
   slipping_past_changes_nothing,
 }
+import ./search { Calls, are_clear, clearing_takes_a_call_for_each_crossing }
 import ./slack { tightened, tightened_along }
 import ./trio { Trio, all_trios }
 import ./ways { ways_to_clear }

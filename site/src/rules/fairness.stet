@@ -1,6 +1,6 @@
 // Checks that a tangle's views tell the truth about it, and whether they tell all of the truth.
 import ./braid {
-  Crossing, Dog, Pass, all_crossings, lineup_after, no_dog_is_in_two_lanes, traced_dog, traced_pass,
+  Crossing, Pass, all_crossings, lineup_after, no_dog_is_in_two_lanes, traced_dog, traced_pass,
   traced_passes,
 }
 import ./found {
@@ -12,30 +12,22 @@ import ./moves { can_be_straightened }
 import ./outcomes { way_back }
 import ./progress { progress_of }
 import ./proofs/views {
-  are_interchangeable, going_back_restores_a_view, lane_of, same_view_from_there_on,
-  slipping_past_changes_nothing, views_fix_the_lineup,
+  going_back_restores_a_view, lane_of, same_view_from_there_on, views_fix_the_lineup,
 }
-import ./trio { Trio, add_or_cancel, all_trios }
+import ./search {
+  Calls, Views, after_pass, are_clear, are_views_of, clearing_takes_a_call_for_each_crossing,
+  is_in_order, nothing_found_means_clear, ordered,
+}
+import ./trio { Trio, all_trios }
 
 part proofs/fairness
 part proofs/lookalikes
-
-// One view for each of some trios.
-pub type Views = List<List<Pass>>
-
-// These trios' views all hang straight.
-pub spec fn are_clear(trios: [Trio], braid: [Crossing]) -> Bool {
-  every trio in trios { trio.seen(braid).size == 0 }
-}
 
 // These trios' views are all clear, and yet the six leashes are tangled.
 pub spec fn misleads(trios: [Trio], braid: [Crossing]) -> Bool {
   opaque
   are_clear(trios, braid) and not can_be_straightened(braid)
 }
-
-// This lets `every` go over lists of calls of any length.
-pub spec data Calls { list: [Crossing] }
 
 // Calls that clear these trios' views win, if there are no more of them than the tangle has
 // crossings.
@@ -171,16 +163,4 @@ fn can_mislead(
     next_views = after_pass(trios, copy views, call.pass(lineup))
     can_mislead(trios, braid + [call], next_views, calls_left - 1, call.gap)
   })
-}
-
-pub fn after_pass(trios: [Trio], take views: Views, pass: Pass) -> Views {
-  proved require views.size == trios.size
-  claim result.size == trios.size
-  claim every at, trio in trios { result[at] == trio.seen_after((old views)[at], pass) }
-
-  for at, trio in trios {
-    if trio.sees(pass) { add_or_cancel(edit views[at], pass) }
-  }
-
-  views
 }

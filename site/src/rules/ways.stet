@@ -1,10 +1,10 @@
 // The ways to leave some views hanging straight, with no call to spare.
 import ./braid { Crossing, all_crossings, lineup_after }
-import ./fairness {
+import ./found { crossings_shown, found_by, views_show_what_is_found }
+import ./search {
   Calls, Views, after_pass, are_clear, are_views_of, clearing_takes_a_call_for_each_crossing,
   is_in_order, nothing_found_means_clear, ordered,
 }
-import ./found { crossings_shown, found_by, views_show_what_is_found }
 import ./trio { Trio }
 
 part proofs/ways

@@ -31,18 +31,6 @@ proof fn how_to_find(trios: [Trio], braid: [Crossing], size: Int) {
   }
 }
 
-pub proof fn nothing_found_means_clear(trios: [Trio], braid: [Crossing]) {
-  claim if found_by(trios, braid) <= 0 { are_clear(trios, braid) }
-
-  if found_by(trios, braid) > 0 { return }
-  prove every trio in trios { trio.seen(braid).size == 0 } by {
-    if trio.seen(braid).last() is some(pass) {
-      prove crossings_of(pair_of(pass), trio.seen(braid)) > 0
-      shortfalls_add_up(36, _ => 0, pair => most_seen_by(trios, braid, pair))
-    }
-  }
-}
-
 proof fn one_call_sooner(trios: [Trio], braid: [Crossing], call: Crossing, size: Int) {
   claim if some_mislead(trios, braid + [call], size - 1) { some_mislead(trios, braid, size) }
 

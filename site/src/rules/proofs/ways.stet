@@ -1,4 +1,4 @@
-// The search for ways takes the same two shortcuts as the one for misleading calls.
+// Neither of the search's two shortcuts loses a way, or the leftmost call that starts one.
 part of ways
 
 spec fn has_way(trios: [Trio], braid: [Crossing], size: Int, last_gap: Int) -> Bool {
