@@ -4,7 +4,7 @@ import storage
 import ./drawing/diagram { Diagram }
 import ./picker
 import ./round
-import ./rules/fairness { Fit, braids_that_fit }
+import ./rules/fitting { Fit, braids_that_fit }
 import ./rules/found { crossings_found }
 import ./rules/progress { Progress, progress_of }
 import ./rules/trio { Trio }

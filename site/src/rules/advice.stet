@@ -1,10 +1,9 @@
 // What a sniff says.
 import ./braid { Crossing }
-import ./fairness {
-  braids_that_fit, enough_for, enough_views_leave_no_lookalike, has_lookalike, views_are_enough,
-}
+import ./fitting { braids_that_fit, enough_views_leave_no_lookalike, has_lookalike }
 import ./found { crossings_found, found_by, most_seen_by }
 import ./judge { shape_of, wins_along }
+import ./misleading { enough_for, views_are_enough }
 import ./moves { can_be_straightened }
 import ./outcomes { way_back }
 import ./proofs/views {

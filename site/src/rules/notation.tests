@@ -1,5 +1,5 @@
 // Short ways to write braids in tests.
-import ./braid { Crossing, Dog, Pass }
+import ./braid { Crossing, Dog, Pass, all_crossings }
 import ./trio { Trio, trio_of }
 
 // Reads a braid such as "1 -3". The gaps count from 1, and a minus puts the right leash on top.
@@ -35,4 +35,11 @@ pub fn written(braid: [Crossing]) -> Text {
   braid
     .map(crossing => "{if crossing.is_left_over { "" } else { "-" }}{crossing.gap + 1}")
     .join(" ")
+}
+
+// Adds each crossing in the first few gaps, apart from the one that would make a loop.
+pub fn one_longer(braid: [Crossing], gaps: Int) -> List<List<Crossing>> {
+  all_crossings[..2 * gaps]
+    .filter(next => braid.last() != next.opposite())
+    .map(next => braid + [next])
 }

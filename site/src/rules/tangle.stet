@@ -1,9 +1,10 @@
 // Makes the tangles. A walk and a number give everyone the same one, so it can be shared by a link.
 import random
 import ./braid { Crossing }
-import ./fairness { is_fair, views_are_enough }
+import ./fairness { is_fair }
 import ./found { found_by }
 import ./judge { is_untangled }
+import ./misleading { views_are_enough }
 import ./moves { can_be_straightened }
 import ./slack { is_snug, undone_by }
 import ./trio { all_trios }

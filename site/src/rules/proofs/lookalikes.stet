@@ -1,47 +1,7 @@
 // The search looks for calls that mislead, and the notebook speaks of braids that fit. Once every
 // crossing is found, each is the other undone. The hard part is that the dogs end up in the same
 // order, though some may be in no view together.
-part of fairness
-
-spec fn some_mislead(trios: [Trio], braid: [Crossing], size: Int) -> Bool {
-  opaque
-  any calls: Calls {
-    calls.list.size == size and misleads(trios, braid + calls.list)
-  }
-}
-
-proof fn these_mislead(trios: [Trio], braid: [Crossing], calls: Calls) {
-  require misleads(trios, braid + calls.list)
-  claim some_mislead(trios, braid, calls.list.size)
-}
-
-// These are the two ways in which the search says yes.
-proof fn how_to_find(trios: [Trio], braid: [Crossing], size: Int) {
-  spec is_lost = size == 0 and found_by(trios, braid) <= 0 and not can_be_straightened(braid)
-  claim if is_lost { some_mislead(trios, braid, size) }
-  claim every call in all_crossings {
-    if some_mislead(trios, braid + [call], size - 1) { some_mislead(trios, braid, size) }
-  } by {
-    one_call_sooner(trios, braid, call, size)
-  }
-
-  if is_lost {
-    nothing_found_means_clear(trios, braid)
-    these_mislead(trios, braid, Calls { list: [] })
-  }
-}
-
-proof fn one_call_sooner(trios: [Trio], braid: [Crossing], call: Crossing, size: Int) {
-  claim if some_mislead(trios, braid + [call], size - 1) { some_mislead(trios, braid, size) }
-
-  prove every rest: Calls {
-    if rest.list.size == size - 1 and misleads(trios, braid + [call] + rest.list) {
-      some_mislead(trios, braid, size)
-    }
-  } by {
-    these_mislead(trios, braid, Calls { list: [call] + rest.list })
-  }
-}
+part of fitting
 
 pub proof fn enough_views_leave_no_lookalike(trios: [Trio], tangle: [Crossing]) {
   require found_by(trios, tangle) == tangle.size, views_are_enough(trios, tangle)

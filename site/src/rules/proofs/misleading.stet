@@ -1,5 +1,6 @@
-// The search for misleading calls takes two shortcuts, and neither can miss any.
-part of fairness
+// The search for misleading calls is right when it says no, despite its two shortcuts, and when it
+// says yes.
+part of misleading
 
 spec fn none_mislead(trios: [Trio], braid: [Crossing], size: Int, last_gap: Int) -> Bool {
   opaque
@@ -56,5 +57,45 @@ proof fn one_order_is_enough(trios: [Trio], tangle: [Crossing]) {
     if calls.list.size == tangle.size {
       not_these_calls(trios, tangle, 0, Calls { list: ordered(tangle, calls.list, []) })
     }
+  }
+}
+
+pub spec fn some_mislead(trios: [Trio], braid: [Crossing], size: Int) -> Bool {
+  opaque
+  any calls: Calls {
+    calls.list.size == size and misleads(trios, braid + calls.list)
+  }
+}
+
+proof fn these_mislead(trios: [Trio], braid: [Crossing], calls: Calls) {
+  require misleads(trios, braid + calls.list)
+  claim some_mislead(trios, braid, calls.list.size)
+}
+
+// These are the two ways in which the search says yes.
+proof fn how_to_find(trios: [Trio], braid: [Crossing], size: Int) {
+  spec is_lost = size == 0 and found_by(trios, braid) <= 0 and not can_be_straightened(braid)
+  claim if is_lost { some_mislead(trios, braid, size) }
+  claim every call in all_crossings {
+    if some_mislead(trios, braid + [call], size - 1) { some_mislead(trios, braid, size) }
+  } by {
+    one_call_sooner(trios, braid, call, size)
+  }
+
+  if is_lost {
+    nothing_found_means_clear(trios, braid)
+    these_mislead(trios, braid, Calls { list: [] })
+  }
+}
+
+proof fn one_call_sooner(trios: [Trio], braid: [Crossing], call: Crossing, size: Int) {
+  claim if some_mislead(trios, braid + [call], size - 1) { some_mislead(trios, braid, size) }
+
+  prove every rest: Calls {
+    if rest.list.size == size - 1 and misleads(trios, braid + [call] + rest.list) {
+      some_mislead(trios, braid, size)
+    }
+  } by {
+    these_mislead(trios, braid, Calls { list: [call] + rest.list })
   }
 }
