@@ -28,14 +28,23 @@ pub fn undone_by(braid: [Crossing], lower: Int) -> Int? {
   if braid[nearest] == crossing.opposite() { nearest } else { none }
 }
 
+// Adds a crossing below those that are kept, unless it undoes one of them. Then both lift off, and
+// this says where that one was.
+fn add_or_lift(edit kept: List<Crossing>, crossing: Crossing) -> ignorable Int? {
+  kept.push(crossing)
+  upper = try undone_by(kept, kept.size - 1)
+  _ = kept.pop()
+  _ = kept.remove(upper)
+  upper
+}
+
 // The positions of the crossings that lift off when a braid is pulled tight, a pair at a time.
 pub fn loose_pairs(braid: [Crossing]) -> List<(Int, Int)> {
-  var kept = List<Int>(), pairs = List<(Int, Int)>()
-  for lower in 0..braid.size {
-    kept.push(lower)
-    if undone_by(kept.map(at => braid[at]), kept.size - 1) is some(upper) {
-      _ = kept.pop()
-      pairs.push((kept.remove(upper), lower))
+  var kept = List<Crossing>(), positions = List<Int>(), pairs = List<(Int, Int)>()
+  for at, crossing in braid {
+    match add_or_lift(edit kept, crossing) {
+      some(upper) => pairs.push((positions.remove(upper), at))
+      none => positions.push(at)
     }
   }
 
@@ -66,12 +75,7 @@ pub fn tightened_along(calls: [Crossing], most: Size) -> List<List<Crossing>?> {
   for at, call in calls {
     invariant kept == tightened(calls[..at]) and stages.size == at + 1
 
-    kept.push(call)
-    if undone_by(kept, kept.size - 1) is some(upper) {
-      _ = kept.pop()
-      _ = kept.remove(upper)
-    }
-
+    add_or_lift(edit kept, call)
     stages.push(if kept.size <= most { kept } else { none })
   }
 
