@@ -72,7 +72,7 @@ pub action sniff() {
 
   if not round.game.can_sniff() { return }
   is_meant = round.game.sniffs != most_sniffs_for_two_bones
-    or await confirm_move(
+    or await confirm_for_this_round(
       "Sniff a fourth time?",
       "Four or more sniffs leave you one bone at most.",
       "Sniff anyway",
@@ -89,17 +89,10 @@ pub fn undo() {
 action undo_all() {
   skip if running
 
-  (calls, phase) = (copy round.game.calls, copy round.game.phase)
-  is_meant = calls.size <= most_calls_undone_unasked
-    or await dialog.confirm(
-      "Undo all {calls.size} calls?",
-      accept: "Undo them",
-      decline: "Keep them",
-      is_destructive: true,
-    )
-
-  // Another tab may have played on meanwhile, and the answer wasn't about its calls or its drop.
-  if is_meant and round.game.calls == calls and round.game.phase == phase { round.take_all_back() }
+  calls = round.game.calls.size
+  is_meant = calls <= most_calls_undone_unasked
+    or await confirm_for_these_calls("Undo all {calls} calls?", "Undo them", "Keep them")
+  if is_meant { round.take_all_back() }
 }
 
 // With fewer calls than crossings, the press was probably a slip.
@@ -109,7 +102,7 @@ action drop_hedge() {
   (crossings, calls) = (round.game.tangle.size, round.game.calls.size)
   made = calls.with_noun("call", "calls")
   is_meant = calls >= crossings
-    or await confirm_move(
+    or await confirm_for_this_round(
       "Drop the hedge already?",
       "It hides {crossings} crossings, and you've made {made}. It won't go back up.",
       "Drop it",
@@ -117,9 +110,20 @@ action drop_hedge() {
   if is_meant { round.drop_hedge() }
 }
 
-// A yes doesn't count if another tab has played on meanwhile, even if that tab then undid its move.
-fn confirm_move(question: Str, detail: Str, accept: Str) -> Bool {
-  opening = copy round.times_opened
+// Another tab may play on while a question is showing. A sniff or a drop is for good, so a yes to
+// one doesn't count after any move at all in the round, even if that tab then undid it.
+fn confirm_for_this_round(question: Str, detail: Str, accept: Str) -> Bool {
+  times_replaced = copy round.times_replaced
   is_accepted = await dialog.confirm(question, detail: detail, accept: accept, decline: "Not yet")
-  is_accepted and round.times_opened == opening
+  has_other_tab_played = round.times_replaced != times_replaced
+  is_accepted and not has_other_tab_played
+}
+
+// Undo all has a looser rule, since it only asks about the calls. A yes counts if they and the
+// hedge are as they were, even if another tab has peeked, or has made a call and undone it.
+fn confirm_for_these_calls(question: Str, accept: Str, decline: Str) -> Bool {
+  (calls, phase) = (copy round.game.calls, copy round.game.phase)
+  is_accepted =
+    await dialog.confirm(question, accept: accept, decline: decline, is_destructive: true)
+  is_accepted and round.game.calls == calls and round.game.phase == phase
 }

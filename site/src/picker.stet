@@ -16,7 +16,7 @@ fn start_over() { @picked = @advised_dogs }
 
 // Advice to call or to drop the hedge names no dogs to peek at, so it leaves the picks alone.
 task follow_round {
-  restart on round.times_opened, round.game.phase, @advised_dogs
+  restart on round.times_replaced, round.game.phase, @advised_dogs
 
   start_over()
 }

@@ -10,8 +10,9 @@ pub var puzzle = visit.first_puzzle()
 pub var game = saving.diary.resume(@puzzle)
 pub live bones_from_other_rounds = saving.diary.bones_apart_from(@puzzle)
 
-// This goes up whenever the game is replaced, as opposed to played on.
-pub var times_opened = 0
+// This goes up whenever the game is replaced, as opposed to played on in this tab. That's when a
+// round is opened, and each time that this one catches up with another tab's move.
+pub var times_replaced = 0
 
 // The visit is still in the round that it began with, and no move has been made.
 pub var is_untouched = true
@@ -23,7 +24,7 @@ pub fn open(chosen: Puzzle) {
   @puzzle = chosen
   @game = saving.diary.resume(chosen)
   @is_untouched = false
-  @times_opened += 1
+  @times_replaced += 1
 }
 
 pub fn go_on(walk: Walk) {

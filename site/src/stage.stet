@@ -24,14 +24,14 @@ pub var act_before: Act? = none
 // How many of the braid's loose pairs have been seen to lift off.
 var pairs_lifted = 0
 
-// What round.times_opened was when the park last started afresh.
-var opening_shown: Int? = none
+// What round.times_replaced was when the park last started afresh.
+var replacement_shown: Int? = none
 
 // Calls and undos wait during the reveal, or the buttons would give its ending away.
 pub live takes_calls = @act != :revealing and round.game.phase != :won
 
 task follow_round {
-  restart on round.game, round.times_opened
+  restart on round.game, round.times_replaced
 
   settle()
 }
@@ -40,7 +40,7 @@ task follow_round {
 pub action settle() {
   restart if running
 
-  if @opening_shown != round.times_opened {
+  if @replacement_shown != round.times_replaced {
     cut_to_round()
   } else if round.game.phase == :hidden {
     await glide_to(at_rest(round.game).knots, jump_ms)
@@ -78,7 +78,7 @@ table closing_act(phase: Phase) -> Act {
 
 // A round that has just been opened appears as it stands, with no animation.
 fn cut_to_round() {
-  @opening_shown = round.times_opened
+  @replacement_shown = round.times_replaced
   @act_before = none
   @act = closing_act(round.game.phase)
   @pairs_lifted = loose_pairs(round.game.braid()).size
