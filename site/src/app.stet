@@ -13,7 +13,7 @@ import ./sniffing { CallAdvice, PeekAdvice }
 import ./stage
 import ./verdict { Hoard, Prize, Verdict }
 import ./walks { Walks }
-import ./warning { Warning }
+import ./warning { UnsavedWarning }
 
 // This lets the built page be served from any folder.
 const config = site.Config { base: "./" }
@@ -39,7 +39,7 @@ view Page() {
       <Notebook/>
     </div>
     <section class="board" aria-label="The park">
-      <CallAdvice><Park/><Warning/></CallAdvice>
+      <CallAdvice><Park/><UnsavedWarning/></CallAdvice>
       if stage.act == :celebrating { <Prize/> }
       <controls.Arrows/>
       <controls.Toolbar/>

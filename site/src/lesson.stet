@@ -1,23 +1,23 @@
 // What went wrong in a miss. It goes by the calls at the drop, whatever has been called since.
+import ./captions { ticked_caption }
 import ./drawing/diagram { Diagram }
-import ./notebook { caption }
 import ./round
 import ./rules/progress { first_warning, progress_of }
 import ./rules/trio { Trio }
 import ./sight { Landmark }
 
 pub view Lesson() {
-  live warning = first_warning(round.game.tangle, round.game.peeks, round.game.calls_before_drop())
+  live telltale = first_warning(round.game.tangle, round.game.peeks, round.game.calls_before_drop())
 
   <div class="lesson">
-    match @warning {
-      some(trio) => <Warning trio={trio}/>
+    match @telltale {
+      some(trio) => <TelltaleView trio={trio}/>
       none => <p id={Landmark.sentence.id}>"No three leashes show what's wrong"</p>
     }
   </div>
 }
 
-view Warning(trio: Trio) {
+view TelltaleView(trio: Trio) {
   live progress = progress_of(trio, round.game.tangle, round.game.calls_before_drop())
 
   <p id={Landmark.sentence.id}>
@@ -29,6 +29,6 @@ view Warning(trio: Trio) {
   </p>
   <figure>
     <Diagram dogs={trio.dogs()} passes={trio.view_of(round.game.tangle)} ticks={@progress.undone}/>
-    <figcaption>"At the drop: " <span>{caption(@progress.crossings, @progress)}</span></figcaption>
+    <figcaption>"At the drop: " <span>{ticked_caption(@progress)}</span></figcaption>
   </figure>
 }

@@ -1,6 +1,7 @@
 // The views that the player has had so far, with the newest first.
 import icons { Icon }
 import storage
+import ./captions { plain_caption, ticked_caption }
 import ./drawing/diagram { Diagram }
 import ./picker
 import ./round
@@ -73,6 +74,8 @@ view View(trio: Trio) {
     none
   }
 
+  live caption = @progress.map(ticked_caption) else plain_caption(@passes.size)
+
   <li
     class="view"
     class.picked={picker.picked_trio == trio}
@@ -81,17 +84,6 @@ view View(trio: Trio) {
     class.worse={(@progress?.added else 0) > 0}
   >
     <Diagram dogs={trio.dogs()} passes={@passes} ticks={@progress?.undone else 0}/>
-    <p class="caption">{caption(@passes.size, @progress)}</p>
+    <p class="caption">{@caption}</p>
   </li>
-}
-
-pub fn caption(crossings: Int, ticked: Progress?) -> Text {
-  if ticked is some(progress) {
-    if progress.hangs_straight() { return "Hangs straight" }
-    if progress.slides_straight { return "Slides straight" }
-    if progress.added > 0 { return "{progress.undone} undone, {progress.added} added" }
-    if progress.undone > 0 { return "{progress.undone} of {crossings} undone" }
-  }
-
-  crossings.with_noun("crossing", "crossings")
 }

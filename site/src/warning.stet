@@ -3,7 +3,7 @@ import icons { Icon }
 import ./saving
 import ./stage
 
-pub view Warning() {
+pub view UnsavedWarning() {
   // A screen reader only announces an alert that was already there, so this one starts empty.
   <div class="track while-{stage.act.name}" role="alert">
     if saving.has_unsaved_moves {
