@@ -8,10 +8,17 @@
   --font-size: 15px;
   --ink: #33261f;
   --lawn: #cbe59a;
-  --paper: #fffdf6;
   --radius: 12px;
   --warning-height: 28px;
   --font-heading: "Iowan Old Style", "Palatino Linotype", Palatino, Georgia, serif;
+
+  /* Paper is light in dark mode too, and good and bad news is only written on it. */
+  --paper: #fffdf6;
+  --paper-border: 1px solid #ddd2b6;
+  --paper-dashes: 2px dashed #d3c59f;
+  --paper-radius: 14px;
+  --good: #236636;
+  --bad: #a8480f;
 }
 
 h1, h2 { font-family: var(--font-heading) }

@@ -5,8 +5,8 @@
   justify-content: center;
   gap: 16px;
   padding: 20px;
-  border: 2px dashed #d3c59f;
-  border-radius: 14px;
+  border: var(--paper-dashes);
+  border-radius: var(--paper-radius);
   background: var(--paper);
   color: var(--ink);
 }
@@ -19,5 +19,5 @@ strong { display: block }
 .examples { display: flex }
 figure { width: 112px; margin: 0 }
 figcaption { margin: 0; color: inherit; font-size: 13px; line-height: 1.3; text-align: center }
-.good { color: #236636 }
-.bad { color: #a8480f }
+.good { color: var(--good) }
+.bad { color: var(--bad) }

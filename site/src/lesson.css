@@ -5,10 +5,10 @@
   gap: 12px;
   margin-top: 10px;
   padding-top: 10px;
-  border-top: 2px dashed #d3c59f;
+  border-top: var(--paper-dashes);
 }
 
-p { margin: 0; color: #a8480f; font-size: 1.05rem; font-weight: 700 }
+p { margin: 0; color: var(--bad); font-size: 1.05rem; font-weight: 700 }
 p:only-child { grid-column: 1 / -1 }
 figure { margin: 0 }
 figure :global(svg) { max-width: 140px; margin-inline: auto }

@@ -22,17 +22,17 @@ label { margin-left: auto; font-weight: 400 }
   align-content: space-between;
   margin: 0;
   padding-block: 8px;
-  border: 1px solid #ddd2b6;
-  border-radius: 14px;
+  border: var(--paper-border);
+  border-radius: var(--paper-radius);
   background: var(--paper);
   color: var(--ink);
   box-shadow: 0 2px 4px rgb(60 40 10 / 0.1);
 }
 
-.straight .caption { color: #236636; font-weight: 700 }
+.straight .caption { color: var(--good); font-weight: 700 }
 .sliding { --paper: #e6f1fb; border-color: #1f5c99 }
 .sliding .caption { margin-inline: 4px; border-radius: 8px; background: #1f5c99; color: #fff; font-weight: 700 }
-.worse .caption { color: #a8480f; font-weight: 700 }
+.worse .caption { color: var(--bad); font-weight: 700 }
 .picked { outline: 3px solid var(--primary-text) }
 .caption { margin: 0; font-size: 13px; text-align: center }
 

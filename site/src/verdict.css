@@ -6,8 +6,8 @@ h2 { margin: 0; font-size: 1.6rem; font-weight: 700; line-height: 1.15 }
   align-items: center;
   gap: 0 12px;
   padding: 12px 12px 10px 22px;
-  border: 1px solid #ddd2b6;
-  border-radius: 14px;
+  border: var(--paper-border);
+  border-radius: var(--paper-radius);
   background: var(--paper);
   color: var(--ink);
   scroll-margin: 10px;
