@@ -1,4 +1,9 @@
-// A braid that leans never leaves the bands at rest, and nor does one that's like it.
+// The end of the longest proof, that only a real untangling wins. Any braid can be worked until
+// it's straight or it leans, with all the crossings in its leftmost gap the same (one_way, trees,
+// grafting and leaning). That borrows spare leashes (wide), which can be cut out again (cutting).
+//
+// Only this last part depends on how the judge works. A braid that leans never leaves the bands at
+// rest, and nor does one that's like it.
 part of judge
 
 // How the band in one lane is stretched below a braid of any width.
